@@ -1,0 +1,84 @@
+import ./samples { cued, picture, run_of }
+import ./trial { Step, Trial }
+
+const a = Signal { condition: 0, kind: :picture }
+const a_cue = Signal { condition: 0, kind: :cue }
+const b = Signal { condition: 1, kind: :picture }
+const b_cue = Signal { condition: 1, kind: :cue }
+
+const a_with_b = Comparison { these: [a], those: [b] }
+const a_alone = Comparison { these: [a] }
+
+fn mixed() -> List<Trial> {
+  [
+    picture(1, 0, 20), cued(2, 1, 130, 40), picture(3, 0, 310), cued(4, 1, 500, 80),
+    picture(5, 0, 800, 30), cued(6, 1, 1100, 20),
+  ]
+}
+
+fn is_about(score: Score?, expected: F64) -> Bool {
+  score is some(it) and it.is_near(expected, 1e-5)
+}
+
+// These answers come from a separate program, which integrated the response numerically and
+// inverted the whole of XᵀX, with its drift columns, in exact fractions.
+test "scores match an independent calculation" {
+  comparisons = [a_with_b, Comparison { these: [a, b], those: [b_cue] }]
+  report = assess(run_of(1500, mixed()), Scanner {}, comparisons)
+  expect is_about(report.verdicts[0].score(), 4.376793)
+  expect is_about(report.verdicts[1].score(), 1.101169)
+  expect is_about(report.overall(), 1.759628)
+
+  steady = assess(run_of(1500, mixed()), Scanner { has_drift: false }, comparisons)
+  expect is_about(steady.overall(), 1.769365)
+
+  faster = assess(run_of(1495, mixed()), Scanner { interval: 15 }, [a_alone])
+  expect is_about(faster.overall(), 23.457385)
+}
+
+test "a rest scores the same as a blank screen" {
+  rest = Trial { id: 9, condition: 2, start: 1300, steps: [Step { kind: :rest, length: 100 }] }
+  expect assess(run_of(1500, mixed() + [rest]), Scanner {}, [a_with_b])
+    == assess(run_of(1500, mixed()), Scanner {}, [a_with_b])
+}
+
+test "a picture that's glued to its cue is tangled with it, and spoils the overall score" {
+  trials = List.filled_by(12, i => if i % 2 == 0 {
+    cued(u32(i), 0, i * 200, 0)
+  } else {
+    picture(u32(i), 1, i * 200)
+  })
+
+  report = assess(run_of(2600, trials), Scanner {}, [a_alone, Comparison { these: [b] }])
+  expect report.verdicts[0] is :tangled(found, _) and found == [a_cue, a]
+  expect report.verdicts[1] is :scored(_)
+  expect report.overall() is none
+}
+
+test "signals that only the same image catches are tangled" {
+  run = run_of(300, [picture(1, 0, 200), picture(2, 1, 210)])
+  report = assess(run, Scanner { interval: 50 }, [a_with_b])
+  expect report.verdicts[0] is :tangled(found, inflation) and found == [a, b] and inflation > 1e6
+}
+
+test "one long block is tangled with the drift, if there is any" {
+  run = run_of(6000, List.filled_by(5, i => picture(u32(i), 0, 1500 + i * 600, 600)))
+  expect assess(run, Scanner {}, [a_alone]).verdicts[0] is :tangled(found, _) and found == [a]
+  expect assess(run, Scanner { has_drift: false }, [a_alone]).overall() is not none
+}
+
+test "a signal with no trials, or none before the last image, is unseen" {
+  runs: [List<Trial>] = [[picture(1, 0, 20)], [picture(1, 0, 20), picture(2, 1, 285)]]
+  for trials in runs {
+    report = assess(run_of(300, trials), Scanner {}, [a_with_b, a_alone])
+    expect report.verdicts[0] == :unseen(b) and report.verdicts[1] is :scored(_)
+  }
+
+  expect assess(Run.empty(300), Scanner {}, [a_alone]).verdicts == [:unseen(a)]
+}
+
+test "there's no score for a comparison of a thing with itself, or for no comparisons" {
+  run = run_of(1500, mixed())
+  expect assess(run, Scanner {}, [Comparison { these: [a], those: [a] }]).verdicts == [:empty]
+  expect assess(run, Scanner {}, []).overall() is none
+}

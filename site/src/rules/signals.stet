@@ -1,0 +1,49 @@
+// What the analysis looks for in the scan. Each condition has one signal for its pictures and
+// another for its cues. A rest has none, since it's the baseline that they're measured from.
+import json { Json }
+import ./least_squares
+import ./response
+import ./ticks
+import ./trial { ConditionId, Event, Kind }
+
+// Anything slower than this is taken for the scanner's drift. It's SPM's usual cutoff.
+pub const drift_period = 128 * ticks.per_second
+
+pub data Signal { condition: ConditionId, kind: Kind }
+pub Signal is Json
+
+pub type Interval = Int where 5 <= it <= 50, "must be from 0.5 to 5 seconds"
+
+// The scanner takes an image of the brain at the start of each interval.
+pub data Scanner { interval: Interval = 20, has_drift: Bool = true }
+pub Scanner is Json
+
+pub fn signal_of(event: Event) -> Signal? {
+  if event.kind == :rest { none } else { Signal { condition: event.condition, kind: event.kind } }
+}
+
+pub fn Scanner.image_count(self, length: Int) -> Int { length.ceil_div(@interval) }
+
+// The shapes that drift can take, from the slowest up.
+pub fn Scanner.drifts(self, length: Int) -> List<List<F64>> {
+  images = @image_count(length)
+  count = if @has_drift { 2 * images * @interval / drift_period } else { 0 }
+  List.filled_by(count, i => least_squares.cosine(images, i + 1))
+}
+
+// The level of each signal in each image.
+pub fn Scanner.sample(self, events: [Event], length: Int) -> Map<Signal, List<F64>> {
+  images = @image_count(length)
+  var columns = Map<Signal, List<F64>>()
+  for event in events {
+    signal = signal_of(event) else continue
+    if not columns.has(signal) { columns[signal] = List.filled(images, 0.0) }
+    edit column = columns.get(signal) else panic("it was just added")
+    last = min(images, (event.end() + response.fade_time).ceil_div(@interval))
+    for image in event.start.ceil_div(@interval)..last {
+      column[image] += response.level(image * @interval - event.start, event.length)
+    }
+  }
+
+  columns
+}
