@@ -1,0 +1,89 @@
+// A design is all that the researcher has set up, and is what the page saves.
+import json { Json }
+import ./limits { Limits }
+import ./run { Run }
+import ./scoring { Comparison, Report }
+import ./signals { Scanner, Signal }
+import ./trial { ConditionId, Kind, Steps }
+
+pub const longest_name = 40
+pub const most_comparisons = 8
+
+pub type Name = Text where 1 <= it.size <= 4 * longest_name, "must be a short name"
+
+// What the page draws in place of a condition's real pictures.
+pub table Subject | label: Str {
+  faces           | "Faces"
+  houses          | "Houses"
+  tools           | "Tools"
+  animals         | "Animals"
+  food            | "Food"
+  vehicles        | "Vehicles"
+  shapes          | "Shapes"
+  money           | "Money"
+}
+
+// Each of a condition's trials has these kinds of step in this order, but has its own times.
+pub data Condition { key id: ConditionId, name: Name, subject: Subject, steps: Steps }
+
+pub data Design {
+  title: Name,
+  conditions: List<Condition>,
+  run: Run,
+  comparisons: List<Comparison>,
+  scanner: Scanner = Scanner {},
+  limits: Limits = Limits {},
+}
+
+pub Design is Json
+
+pub fn Condition.signals(self) -> List<Signal> {
+  [Kind.cue, :picture]
+    .filter(kind => @steps.any(step => step.kind == kind))
+    .map(kind => Signal { condition: @id, kind })
+}
+
+pub fn Condition.is_rest(self) -> Bool { @steps.all(step => step.kind == :rest) }
+
+pub fn Design.condition(self, id: ConditionId) -> Condition? {
+  @conditions.first_where(it => it.id == id)
+}
+
+pub fn Design.signals(self) -> List<Signal> { @conditions.flat_map(it => it.signals()) }
+
+// How this design would score if it had that run.
+pub fn Design.assess(self, run: Run) -> Report { scoring.assess(run, @scanner, @comparisons) }
+
+// Gives "Faces" for a condition's pictures, and "Faces cue" for its cues.
+pub fn Design.signal_name(self, signal: Signal) -> Text {
+  name: Text = @condition(signal.condition)?.name else "Deleted"
+  if signal.kind == :cue { "{name} cue" } else { name }
+}
+
+pub fn Design.comparison_name(self, comparison: Comparison) -> Text {
+  these = comparison.these.map(it => @signal_name(it)).join(" + ")
+  those = comparison.those.map(it => @signal_name(it)).join(" + ")
+  "{these} vs {if those.is_empty() { "baseline" } else { those }}"
+}
+
+// Whether its parts agree with each other. Every edit keeps this, and a file has to pass it.
+pub fn Design.is_coherent(self) -> Bool {
+  signals = @signals()
+  Set.of(@conditions.map(it => it.id)).size == @conditions.size
+    and Set.of(@run.trials.map(it => it.id)).size == @run.trials.size
+    and @run.trials.all(
+      it => @condition(it.condition) is some(owner) and kinds(owner.steps) == kinds(it.steps)
+    )
+    and @comparisons.size <= most_comparisons
+    and @comparisons.all(
+      it => not it.these.is_empty() and (it.these + it.those).all(signal => signals.has(signal))
+    )
+}
+
+pub fn kinds(steps: Steps) -> List<Kind> { steps.map(step => step.kind) }
+
+// Reads a saved design, or gives none if the text isn't one.
+pub fn read(text: Str) -> Design? {
+  design = try json.try_decode<Design>(text)
+  if design.is_coherent() { design } else { none }
+}

@@ -1,0 +1,74 @@
+// The researcher's limits on what the search may do. Her own design is free to break them.
+import json { Json }
+import ./run { Run }
+import ./ticks
+import ./trial { Trial, Wait }
+
+pub data Range { low: Wait, high: Wait } where low <= high
+
+pub type Streak = Int where 1 <= it <= 99, "must be from 1 to 99"
+
+pub data Limits {
+  // The blank time between one trial and the next.
+  gaps: Range = Range { low: 10, high: 120 },
+  // The blank time between the steps of a trial, which is left alone unless `varies_waits`.
+  waits: Range = Range { low: 10, high: 60 },
+  varies_waits: Bool = true,
+  // A volunteer starts to expect a condition that keeps coming.
+  most_in_a_row: Streak = 3,
+  // The blank time that the last response needs before the scanner stops.
+  ending: Wait = 80,
+}
+
+pub Limits is Json
+
+// One trial too many in a row is as bad as a gap that's this far out.
+const streak_strain = 2 * ticks.per_second
+
+pub table Limit | label: Str {
+  gaps          | "the gaps between trials"
+  waits         | "the waits inside trials"
+  most_in_a_row | "the number in a row"
+  ending        | "the blank ending"
+}
+
+fn Range.distance_to(self, time: Int) -> Int { max(0, max(@low - time, time - @high)) }
+
+// How far a run is outside all the limits, which is 0 if it keeps them.
+pub fn Limits.strain(self, run: Run) -> Int { Limit.all.sum(limit => @strain_on(limit, run)) }
+
+pub fn Limits.broken_by(self, run: Run) -> List<Limit> {
+  Limit.all.filter(limit => @strain_on(limit, run) > 0)
+}
+
+fn Limits.strain_on(self, limit: Limit, run: Run) -> Int {
+  match limit {
+    :gaps => @strain_on_gaps(run.trials)
+    :waits => if @varies_waits { run.trials.sum(trial => @strain_on_waits(trial)) } else { 0 }
+    :most_in_a_row => streak_strain * @count_past_streak(run.trials)
+    :ending => {
+      last = run.trials.last() else return 0
+      max(0, last.end() + @ending - run.length)
+    }
+  }
+}
+
+fn Limits.strain_on_gaps(self, trials: [Trial]) -> Int {
+  var total = 0
+  for i in 1..trials.size {
+    total += @gaps.distance_to(trials[i].start - trials[i - 1].end())
+  }
+
+  total
+}
+
+fn Limits.strain_on_waits(self, trial: Trial) -> Int {
+  trial.steps[1..].sum(step => @waits.distance_to(step.wait))
+}
+
+// A run with only one condition has nothing to break its streak with, so it has none too long.
+fn Limits.count_past_streak(self, trials: [Trial]) -> Int {
+  streaks = trials.chunks_by(trial => trial.condition)
+  if streaks.size <= 1 { return 0 }
+  streaks.sum(streak => max(0, streak.size - @most_in_a_row))
+}

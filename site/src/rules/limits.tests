@@ -1,0 +1,37 @@
+import ./samples { cued, picture, run_of }
+
+const tight = Limits {
+  gaps: Range { low: 10, high: 30 },
+  waits: Range { low: 5, high: 20 },
+  most_in_a_row: 2,
+  ending: 100,
+}
+
+test "a run that just meets every limit has no strain" {
+  run = run_of(300, [picture(1, 0, 95), picture(2, 0, 115), cued(3, 1, 155, 20)])
+  expect tight.strain(run) == 0 and tight.broken_by(run).is_empty()
+  expect tight.strain(Run.empty(300)) == 0
+}
+
+test "strain is how far each gap is too short or too long" {
+  run = run_of(300, [picture(1, 0, 0), picture(2, 1, 17), picture(3, 0, 62)])
+  expect tight.strain(run) == 3 + 5 and tight.broken_by(run) == [:gaps]
+}
+
+test "waits count only if the search may vary them" {
+  run = run_of(300, [cued(1, 0, 0, 27)])
+  expect tight.strain(run) == 7 and tight.broken_by(run) == [:waits]
+  expect Limits { ..tight, varies_waits: false }.strain(run) == 0
+}
+
+test "each trial past the longest streak counts, unless there's only one condition" {
+  streak = List.filled_by(4, i => picture(u32(i), 0, i * 20))
+  expect tight.strain(run_of(300, streak)) == 0
+  run = run_of(300, streak + [picture(9, 1, 80)])
+  expect tight.strain(run) == 2 * streak_strain and tight.broken_by(run) == [:most_in_a_row]
+}
+
+test "the last trial has to leave the ending blank" {
+  run = run_of(300, [picture(1, 0, 194)])
+  expect tight.strain(run) == 4 and tight.broken_by(run) == [:ending]
+}
