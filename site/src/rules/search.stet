@@ -1,0 +1,122 @@
+// Looks for a better arrangement by simulated annealing. A walk takes one random move at a time,
+// and goes downhill now and then so as not to get stuck. The best run that it has passed is kept.
+import random { Rng }
+import ./design { Design }
+import ./moves { is_rearrangement }
+import ./proposals
+import ./run { Run }
+import ./scoring { Report }
+
+// The number of moves in one round, over which the walk cools.
+pub const round_size = 24_000
+
+// A run that the walk has reached, with how far it's outside the limits, and how badly it scores.
+data Place { run: Run, strain: Int, cost: F64 }
+
+pub type Search {
+  pub readonly design: Design,
+  pub readonly baseline: Report,
+  pub readonly best: Run,
+  pub readonly report: Report,
+  pub readonly tried: Int = 0,
+  walker: Place,
+  rng: Rng,
+}
+  // Both runs have the design's own trials, locks and length.
+  claim is_rearrangement(@design.run, @best)
+  claim is_rearrangement(@design.run, @walker.run)
+  // The reports are those of the design and of the best run, which never scores worse.
+  claim identical(@baseline, @design.assess(@design.run))
+  claim identical(@report, @design.assess(@best))
+  claim is_no_worse(@report, @baseline)
+  // The best run is never further outside the limits than the design is.
+  claim @design.limits.strain(@best) <= @design.limits.strain(@design.run)
+  claim @walker.strain == @design.limits.strain(@walker.run)
+
+pub fn Search.new(design: Design, seed: Int) -> Search {
+  claim identical(result.design, design)
+
+  report = design.assess(design.run)
+  walker = Place {
+    run: design.run,
+    strain: design.limits.strain(design.run),
+    cost: cost_of(report),
+  }
+
+  Search { design, baseline: report, best: design.run, report, walker, rng: random.new(seed) }
+}
+
+// The design with the best arrangement in place of its own.
+pub fn Search.suggestion(self) -> Design {
+  claim identical(result, Design { ..@design, run: result.run })
+  claim is_rearrangement(@design.run, result.run)
+
+  // Taking the suggestion never lowers the overall score, or takes away a comparison's score.
+  spec before = @design.assess(@design.run)
+  spec after = result.assess(result.run)
+  claim if before.overall() is some(was) { after.overall() is some(now) and now >= was }
+  claim every i, verdict in before.verdicts {
+    if verdict is :scored(_) { after.verdicts[i] is :scored(_) }
+  }
+
+  Design { ..@design, run: @best }
+}
+
+pub fn Search.has_improved(self) -> Bool { @best != @design.run }
+
+// Tries this many more moves.
+pub fn Search.advanced(take self, count: Int) -> Search {
+  claim identical(result.design, @design)
+
+  var search = self
+  for _ in 0..count { search.try_move() }
+  search
+}
+
+fn Search.try_move(edit self) {
+  claim identical(@design, old @design)
+
+  heat = temperature(@tried, @best.trials.size)
+  @tried += 1
+  run = proposals.propose(@walker.run, @design.limits, edit @rng) else return
+  strain = @design.limits.strain(run)
+  if strain > @walker.strain { return }
+  report = @design.assess(run)
+  cost = cost_of(report)
+  if strain == @walker.strain and cost > @walker.cost - heat * (1.0 - @rng.float()).ln() { return }
+  @walker = Place { run, strain, cost }
+
+  // Getting within the limits comes first, but never at the price of a worse score than hers.
+  best_strain = @design.limits.strain(@best)
+  is_better = strain < best_strain
+    or (strain == best_strain and not is_no_worse(@report, report) and is_no_worse(report, @report))
+  if is_better and is_no_worse(report, @baseline) { (@best, @report) = (run, report) }
+}
+
+// No comparison has lost its score, and either more have one, or those that do are as precise.
+pub fn is_no_worse(report: Report, other: Report) -> Bool {
+  if report.verdicts.size != other.verdicts.size { return false }
+  for i, verdict in other.verdicts {
+    if verdict is :scored(_) and report.verdicts[i] is not :scored(_) { return false }
+  }
+
+  report.scored_count() > other.scored_count() or report.combined >= other.combined
+}
+
+// What the walk tries to lower. A comparison with no score costs more than any score could, and
+// more again the more tangled it is, which gives the walk a slope to follow.
+fn cost_of(report: Report) -> F64 {
+  unscored = report.verdicts.sum(verdict => match verdict {
+    :scored(_) => 0.0
+    :tangled(_, inflation) => 20.0 + inflation.ln()
+    :unseen(_) | :empty => 100.0
+  })
+
+  if report.combined > 0.0 { unscored - report.combined.ln() } else { unscored }
+}
+
+// Moving one trial changes the cost by about its share of the run, so the heat is in those shares.
+fn temperature(tried: Int, trial_count: Int) -> F64 {
+  progress = F64(tried % round_size) / F64(round_size)
+  0.2 * (0.01).pow(progress) / F64(trial_count + 1)
+}

@@ -1,0 +1,68 @@
+import ./examples { Example }
+import ./limits { Limits, Range }
+import ./samples { cued, locked, picture, run_of }
+import ./trial { Trial }
+
+fn searched(design: Design, count: Int) -> Search { Search(design, 1).advanced(count) }
+
+test "strict turns at a steady beat can be made much more precise, within the limits" {
+  design = Example.faces_and_houses.design()
+  search = searched(design, 3000)
+  expect search.report.combined > 1.5 * search.baseline.combined
+  expect design.limits.strain(search.best) == 0
+}
+
+test "cues that were glued to their pictures are pulled apart" {
+  search = searched(Example.glued_cues.design(), 2000)
+  expect search.baseline.overall() is none and search.report.overall() is not none
+}
+
+test "waits stay as they are if they may not vary, even if that leaves a tangle" {
+  design = Design { ..Example.glued_cues.design(), limits: Limits { varies_waits: false } }
+  search = searched(design, 1000)
+  expect search.best.trials.all(trial => trial.steps[1].wait == 0)
+  expect search.report.overall() is none
+}
+
+test "a design that's outside its limits is brought within them" {
+  limits = Limits { gaps: Range { low: 10, high: 38 }, waits: Range { low: 20, high: 40 } }
+  design = Design { ..Example.faces_and_houses.design(), limits }
+  expect limits.broken_by(design.run) == [:gaps, :waits]
+  expect limits.strain(searched(design, 4000).best) == 0
+}
+
+test "there's nothing to suggest if every trial is locked, or there are none" {
+  example = Example.faces_and_houses.design()
+  for run in [run_of(2100, example.run.trials.map(locked)), Run.empty(2100)] {
+    expect not searched(Design { ..example, run }, 200).has_improved()
+  }
+}
+
+type Gap = Int where 0 <= it <= 80
+data Sketch { is_house: Bool, gap: Gap, wait: Gap, is_locked: Bool }
+
+fn drawn(sketches: [Sketch]) -> Run {
+  var trials = List<Trial>(), time = 0
+  for i, sketch in sketches.first_items(10) {
+    trial = cued(u32(i), if sketch.is_house { 1 } else { 0 }, time + sketch.gap, sketch.wait)
+    trials.push(Trial { ..trial, is_locked: sketch.is_locked })
+    time = trial.end()
+  }
+
+  run_of(max(300, time + 40), trials)
+}
+
+test "whatever the design, a suggestion keeps its trials and scores no worse" (
+  sketches: List<Sketch>,
+  seed: u8,
+) {
+  design = Design { ..Example.faces_and_houses.design(), run: drawn(sketches) }
+  suggested = Search(design, seed).advanced(30).suggestion()
+  expect suggested.is_coherent() and suggested.run.length == design.run.length
+  expect suggested.run.trials.size == design.run.trials.size
+  expect suggested.run.trials.filter(it => it.is_locked)
+    == design.run.trials.filter(it => it.is_locked)
+  if design.assess(design.run).overall() is some(before) {
+    expect suggested.assess(suggested.run).overall() is some(after) and after >= before
+  }
+}
