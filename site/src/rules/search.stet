@@ -52,14 +52,18 @@ pub fn Search.suggestion(self) -> Design {
   claim is_rearrangement(@design.run, result.run)
 
   // Taking the suggestion never lowers the overall score, or takes away a comparison's score.
-  spec before = @design.assess(@design.run)
-  spec after = result.assess(result.run)
-  claim if before.overall() is some(was) { after.overall() is some(now) and now >= was }
-  claim every i, verdict in before.verdicts {
-    if verdict is :scored(_) { after.verdicts[i] is :scored(_) }
+  claim if @design.assess(@design.run) returns before {
+    if result.assess(result.run) returns after { loses_nothing(before, after) }
   }
 
   Design { ..@design, run: @best }
+}
+
+spec fn loses_nothing(before: Report, after: Report) -> Bool {
+  (if before.overall() is some(was) { after.overall() is some(now) and now >= was })
+    and every i, verdict in before.verdicts {
+      if verdict is :scored(_) { after.verdicts[i] is :scored(_) }
+    }
 }
 
 pub fn Search.has_improved(self) -> Bool { @best != @design.run }
