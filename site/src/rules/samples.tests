@@ -1,4 +1,5 @@
 // Small trials and runs for the tests of the rules.
+import ./design { Condition, Design }
 import ./run { Run, RunLength }
 import ./ticks { Ticks }
 import ./trial { ConditionId, Length, Step, Trial, TrialId, Wait }
@@ -21,3 +22,16 @@ pub fn run_of(length: RunLength, trials: List<Trial>) -> Run {
 
 // Each trial's id and start, in the order that they're shown.
 pub fn starts(run: Run) -> List<(Int, Int)> { run.trials.map(it => (Int(it.id), Int(it.start))) }
+
+// A design of half a minute, with pictures in condition 0 and cued pictures in condition 1.
+pub fn design_of(trials: List<Trial>) -> Design {
+  Design {
+    title: "Test",
+    conditions: [
+      Condition { id: 0, name: "Plain", subject: :faces, steps: picture(0, 0, 0).steps },
+      Condition { id: 1, name: "Cued", subject: :houses, steps: cued(0, 1, 0, 20).steps },
+    ],
+    run: run_of(300, trials),
+    comparisons: [],
+  }
+}

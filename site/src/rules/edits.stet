@@ -1,0 +1,130 @@
+// The changes that the researcher makes to single trials and to the scan's length. Each either
+// fails and changes nothing, or makes room by pushing unlocked trials aside.
+import ./design { Design, kinds }
+import ./moves
+import ./run { Run, RunLength }
+import ./ticks
+import ./trial { ConditionId, Steps, Trial, TrialId }
+
+pub table Refusal      | message: Str {
+  no_room              | "There's no room for that. Lengthen the scan, or unlock or remove some trials."
+  too_many_trials      | "A scan can have at most 400 trials."
+  locked               | "That trial is locked. Unlock it first."
+  too_many_locked      | "More trials than that are locked. Unlock some first."
+  name_taken           | "Another condition already has that name."
+  too_many_comparisons | "A design can have at most 8 comparisons."
+  gone                 | "That's no longer in the design."
+}
+
+// Makes a run of these trials in this order, moving unlocked ones if they'd overlap.
+pub fn fitted(length: RunLength, take trials: List<Trial>) -> Run {
+  if trials.size > run.most_trials { fail Refusal.too_many_trials }
+  var pushed = trials
+  moves.make_fit(edit pushed, length)
+  Run.of(length, pushed) else fail Refusal.no_room
+}
+
+pub fn set_length(edit design: Design, length: RunLength) {
+  design.run = fitted(length, design.run.trials)
+}
+
+// Adds a trial as near to `start` as it fits, and returns its id.
+pub fn add_trial_at(edit design: Design, condition: ConditionId, start: Int) -> TrialId {
+  position = design.run.trials.count(it => it.start + it.length() / 2 < start)
+  insert_trial(edit design, condition, position, start)
+}
+
+// Adds a trial in the middle of the widest gap that can be made to take it, and returns its id.
+pub fn add_trial(edit design: Design, condition: ConditionId) -> TrialId {
+  length = trial.length_of(steps_of(design, condition))
+  last_end = design.run.length - design.limits.ending
+  gaps = List.filled_by(design.run.trials.size + 1, position => {
+    (from, to) = design.run.gap_before(position)
+    (position, from, min(to, last_end))
+  })
+
+  for (position, from, to) in gaps.sorted_by(((_, from, to)) => from - to) {
+    id = insert_trial(edit design, condition, position, (from + to - length) / 2) catch :no_room {
+      continue
+    }
+
+    return id
+  }
+
+  fail Refusal.no_room
+}
+
+fn insert_trial(edit design: Design, condition: ConditionId, position: Int, start: Int) -> TrialId {
+  id = unused_id(design.run)
+  var trials = design.run.trials
+  trials.insert(position, Trial {
+    id,
+    condition,
+    start: start.clamp(0, ticks.most),
+    steps: steps_of(design, condition),
+  })
+
+  design.run = fitted(design.run.length, trials)
+  id
+}
+
+fn unused_id(run: Run) -> TrialId {
+  used = Set.of(run.trials.map(it => it.id))
+  var id: TrialId = 1
+  while used.has(id) { id += 1 }
+  id
+}
+
+fn steps_of(design: Design, condition: ConditionId) -> Steps {
+  design.condition(condition)?.steps else fail Refusal.gone
+}
+
+pub fn remove_trial(edit design: Design, id: TrialId) {
+  var trials = design.run.trials
+  trials.remove(unlocked_position(design.run, id))
+  design.run = fitted(design.run.length, trials)
+}
+
+pub fn move_trial(edit design: Design, id: TrialId, start: Int) {
+  design.run =
+    moves.place(design.run, unlocked_position(design.run, id), start) else fail Refusal.no_room
+}
+
+// Gives one trial its own wait and length for one of its steps.
+pub fn retime_step(
+  edit design: Design,
+  id: TrialId,
+  index: Int,
+  wait: trial.Wait,
+  length: trial.Length,
+) {
+  var trials = design.run.trials
+  edit step = trials[unlocked_position(design.run, id)].steps[index]
+  (step.wait, step.length) = (wait, length)
+  design.run = fitted(design.run.length, trials)
+}
+
+// The trial keeps its own times if the new condition has the same kinds of step.
+pub fn set_condition(edit design: Design, id: TrialId, condition: ConditionId) {
+  steps = steps_of(design, condition)
+  var trials = design.run.trials
+  edit changed = trials[unlocked_position(design.run, id)]
+  changed.condition = condition
+  if kinds(changed.steps) != kinds(steps) { changed.steps = steps }
+  design.run = fitted(design.run.length, trials)
+}
+
+pub fn set_locked(edit design: Design, ids: [TrialId], is_locked: Bool) {
+  trials = design.run.trials.map(it => if ids.has(it.id) { Trial { ..it, is_locked } } else { it })
+  design.run = fitted(design.run.length, trials)
+}
+
+pub fn space_evenly(edit design: Design) {
+  design.run = moves.space_evenly(design.run, design.limits.ending) else fail Refusal.no_room
+}
+
+fn unlocked_position(run: Run, id: TrialId) -> Int {
+  position = run.position_of(id) else fail Refusal.gone
+  if run.trials[position].is_locked { fail Refusal.locked }
+  position
+}
