@@ -9,7 +9,10 @@ import ./trial { ConditionId, Kind, Steps }
 pub const longest_name = 40
 pub const most_comparisons = 8
 
-pub type Name = Text where 1 <= it.size <= 4 * longest_name, "must be a short name"
+// A name goes in one cell of an export, so it can't hold a tab or a line break.
+pub type Name = Text
+  where 1 <= it.size <= 4 * longest_name and it.bytes.all(byte => byte >= ' '),
+    "must be a short name on one line"
 
 // What the page draws in place of a condition's real pictures.
 pub table Subject | label: Str {
@@ -45,6 +48,11 @@ pub fn Condition.signals(self) -> List<Signal> {
 
 pub fn Condition.is_rest(self) -> Bool { @steps.all(step => step.kind == :rest) }
 
+// Gives "Faces" for a condition's pictures, and "Faces cue" for its cues.
+pub fn Condition.step_name(self, kind: Kind) -> Text {
+  if kind == :picture or @is_rest() { @name } else { "{@name} {kind.name}" }
+}
+
 pub fn Design.condition(self, id: ConditionId) -> Condition? {
   @conditions.first_where(it => it.id == id)
 }
@@ -54,10 +62,12 @@ pub fn Design.signals(self) -> List<Signal> { @conditions.flat_map(it => it.sign
 // How this design would score if it had that run.
 pub fn Design.assess(self, run: Run) -> Report { scoring.assess(run, @scanner, @comparisons) }
 
-// Gives "Faces" for a condition's pictures, and "Faces cue" for its cues.
+pub fn Design.step_name(self, id: ConditionId, kind: Kind) -> Text {
+  @condition(id)?.step_name(kind) else "Deleted"
+}
+
 pub fn Design.signal_name(self, signal: Signal) -> Text {
-  name: Text = @condition(signal.condition)?.name else "Deleted"
-  if signal.kind == :cue { "{name} cue" } else { name }
+  @step_name(signal.condition, signal.kind)
 }
 
 pub fn Design.comparison_name(self, comparison: Comparison) -> Text {
@@ -74,10 +84,17 @@ pub fn Design.is_coherent(self) -> Bool {
     and @run.trials.all(
       it => @condition(it.condition) is some(owner) and kinds(owner.steps) == kinds(it.steps)
     )
+    and @has_distinct_names()
     and @comparisons.size <= most_comparisons
     and @comparisons.all(
       it => not it.these.is_empty() and (it.these + it.those).all(signal => signals.has(signal))
     )
+}
+
+// Two things with the same name would be taken for one in an export.
+pub fn Design.has_distinct_names(self) -> Bool {
+  names = @conditions.flat_map(owner => Set.of(Kind.all.map(kind => owner.step_name(kind))).keys())
+  Set.of(names.map(name => name.lower_ascii())).size == names.size
 }
 
 pub fn kinds(steps: Steps) -> List<Kind> { steps.map(step => step.kind) }

@@ -13,6 +13,7 @@ pub table Refusal      | message: Str {
   too_many_locked      | "More trials than that are locked. Unlock some first."
   name_taken           | "Another condition already has that name."
   too_many_comparisons | "A design can have at most 8 comparisons."
+  already_compared     | "You already have that comparison."
   gone                 | "That's no longer in the design."
 }
 

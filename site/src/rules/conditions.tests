@@ -1,0 +1,99 @@
+import ./examples { Example }
+import ./samples { cued, design_of, locked, picture, starts }
+import ./signals { Signal }
+import ./trial { Step }
+
+fn condition_in(design: Design, id: ConditionId) -> Condition {
+  design.condition(id) else panic("it's there")
+}
+
+test "a new condition gets just the trials that were asked for" {
+  var design = design_of([picture(1, 0, 20)])
+  expect unused_id(design) == 2
+  save(edit design, Condition { ..condition_in(design, 0), id: 2, name: "Tools" }, 5)
+  expect [0, 1, 2].map(id => design.run.count_of(id)) == [1, 0, 5]
+}
+
+test "a lower count removes the last trials that aren't locked" {
+  var design = design_of([
+    picture(1, 0, 20), picture(2, 0, 40), cued(3, 1, 60, 20), locked(picture(4, 0, 200)),
+  ])
+  save(edit design, condition_in(design, 0), 2)
+  expect starts(design.run) == [(1, 20), (3, 60), (4, 200)]
+  expect save(edit design, condition_in(design, 0), 0) fails Refusal.too_many_locked
+}
+
+test "a longer picture leaves each trial its own wait" {
+  var design = design_of([cued(1, 1, 0, 12), cued(2, 1, 100, 34)])
+  steps: Steps = [Step { kind: :cue, length: 5 }, Step { kind: :picture, length: 30, wait: 20 }]
+  save(edit design, Condition { ..condition_in(design, 1), steps }, 2)
+  expect design.run.trials.map(it => (it.steps[1].wait, it.steps[1].length)) == [(12, 30), (34, 30)]
+}
+
+test "a name can't be that of another condition, or of its cue" {
+  var design = design_of([])
+  renamed = Condition { ..condition_in(design, 0), name: each("cued", "Cued cue") }
+  expect save(edit design, renamed, 0) fails Refusal.name_taken
+}
+
+test "a condition takes its trials and its comparisons with it" {
+  var design = Example.four_kinds.design()
+  remove(edit design, 1)
+  expect design.run.count_of(1) == 0 and design.run.trials.size == 37
+  expect design.comparisons.map(it => design.comparison_name(it)) == ["Food vs Vehicles"]
+}
+
+test "a comparison can be replaced, but not repeated" {
+  var design = Example.faces_and_houses.design()
+  (first, second) = (design.comparisons[0], design.comparisons[1])
+  cues = Comparison { these: [Signal { condition: 0, kind: :cue }] }
+  expect save_comparison(edit design, second, first) fails Refusal.already_compared
+  save_comparison(edit design, cues, first)
+  expect design.comparisons == [cues, second]
+}
+
+type FewId = Int where 0 <= it <= 2
+type FewTrial = u32 where it <= 6
+type Time = Int where -20 <= it <= 320
+
+type Change =
+  | save(id: FewId, kinds: List<trial.Kind>, count: FewTrial)
+  | remove(FewId)
+  | add(FewId, Time)
+  | move(FewTrial, Time)
+  | lock(FewTrial)
+  | recondition(FewTrial, FewId)
+  | compare(FewId, trial.Kind)
+  | space
+
+fn apply(edit design: Design, change: Change) {
+  match change {
+    :save(id, kinds, count) => {
+      steps = Steps.of(kinds.first_items(3).map(kind => Step { kind, length: 20 })) else return
+      save(edit design, Condition { id, name: "Kind {id}", subject: :food, steps }, count)
+    }
+    :remove(id) => remove(edit design, id)
+    :add(id, time) => _ = edits.add_trial_at(edit design, id, time)
+    :move(id, time) => edits.move_trial(edit design, id, time)
+    :lock(id) => edits.set_locked(edit design, [id], true)
+    :recondition(id, condition) => edits.set_condition(edit design, id, condition)
+    :compare(condition, kind) =>
+      save_comparison(edit design, Comparison { these: [Signal { condition, kind }] }, none)
+    :space => edits.space_evenly(edit design)
+  }
+}
+
+test "any changes leave the design coherent and its locks in place, and a refusal changes nothing" (
+  changes: List<Change>,
+) {
+  var design = design_of([picture(1, 0, 20), cued(2, 1, 60, 20), picture(3, 0, 200)])
+  for change in changes {
+    before = copy design
+    apply(edit design, change) catch _ { expect design == before }
+    expect design.is_coherent()
+    _ = design.assess(design.run)
+    for was in before.run.trials.filter(it => it.is_locked) {
+      expect design.run.trials.all(now => now.id != was.id or now.start == was.start)
+    }
+  }
+}
