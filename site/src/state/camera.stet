@@ -1,0 +1,20 @@
+// Which part of the scan the timeline shows.
+import ../rules/viewport { Viewport }
+import ./studio
+
+var start = 0
+var span = 700
+
+pub live viewport = Viewport(@start, @span, studio.design.run.length)
+pub live can_zoom_in = @viewport.span > viewport.narrowest
+pub live can_zoom_out = @viewport.span < studio.design.run.length
+
+pub fn scroll_to(time: Int) { @start = time }
+
+pub fn center_on(time: Int) { @start = time - @viewport.span / 2 }
+
+pub fn zoom(factor: F64, anchor: Int) {
+  wanted = (F64(@viewport.span) / factor).round().to_int_clamped(0, studio.design.run.length)
+  zoomed = @viewport.zoomed(wanted, anchor, studio.design.run.length)
+  (@start, @span) = (zoomed.start, zoomed.span)
+}

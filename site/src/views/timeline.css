@@ -1,0 +1,46 @@
+.timeline {
+  position: relative;
+  display: grid;
+  grid-template-columns: var(--gutter) minmax(0, 1fr);
+  padding: 0 1rem 0.75rem;
+  user-select: none;
+}
+
+.toolbar {
+  grid-column: 1 / -1;
+  display: flex;
+  flex-wrap: wrap;
+  align-items: center;
+  gap: 0.5rem 0.75rem;
+  padding-block: 0.6rem;
+}
+
+.zoom { display: flex; margin-inline-start: auto }
+
+.ruler {
+  position: relative;
+  height: 1.5rem;
+  overflow: clip;
+  color: var(--muted-foreground);
+  font-size: 0.72rem;
+  font-variant-numeric: tabular-nums;
+}
+
+.ruler span {
+  position: absolute;
+  bottom: 0;
+  padding: 0 0 0.2rem 0.3rem;
+  border-left: 1px solid var(--line);
+}
+
+.caption { align-self: center; margin-top: 0.6rem; color: var(--muted-foreground) }
+
+.overview { margin-top: 0.6rem; cursor: grab; touch-action: pan-y }
+.overview svg { display: block; width: 100%; height: 1.6rem; border-radius: 5px; background: var(--well) }
+
+.window {
+  fill: rgb(255 255 255 / 0.09);
+  stroke: rgb(255 255 255 / 0.7);
+  stroke-width: 1.5;
+  vector-effect: non-scaling-stroke;
+}

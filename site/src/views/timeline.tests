@@ -1,0 +1,37 @@
+import test_tabs { css, open_tab }
+
+with test_tabs
+
+test "each condition has a track, with its trials at their times" {
+  tab = open_tab("/")
+  expect tab.texts(css(".names .name")) == ["Faces", "Houses", "Rest"]
+  expect tab.texts(css(".names .count")) == ["12", "12", "1"]
+
+  // The ruler shows 70 seconds, and this trial's picture is its last second and a half.
+  lanes = tab.bounding_box(css(".lanes"))
+  clip = tab.bounding_box("Houses at 11.8 s")
+  picture = tab.bounding_boxes(css(".step.picture"))[1]
+  second = lanes.width / 70.0
+  expect clip.x.is_near(lanes.x + 11.8 * second, 0.5) and clip.width.is_near(3.5 * second, 0.5)
+  expect picture.x.is_near(lanes.x + 13.8 * second, 0.5)
+    and picture.width.is_near(1.5 * second, 0.5)
+  expect clip.y > lanes.y + lanes.height / 3.0
+    and clip.y + clip.height < lanes.y + lanes.height * 2.0 / 3.0
+}
+
+test "zooming out stops at the whole scan" {
+  tab = open_tab("/")
+  expect tab.texts(css(".ruler span")) == ["0:00", "0:10", "0:20", "0:30", "0:40", "0:50", "1:00"]
+  tab.click("Zoom out")
+  tab.click("Zoom out")
+  expect tab.texts(css(".ruler span")) == ["0:00", "0:30", "1:00", "1:30", "2:00", "2:30", "3:00"]
+  expect tab.is_disabled("Zoom out")
+}
+
+test "a click on the overview goes to that part of the scan" {
+  tab = open_tab("/")
+  tab.point_at(css(".overview"), tab.bounding_box(css(".overview")).width - 2.0, 10.0)
+  tab.pointer_down()
+  tab.pointer_up()
+  expect tab.texts(css(".ruler span")) == ["2:20", "2:30", "2:40", "2:50", "3:00", "3:10", "3:20"]
+}
