@@ -8,10 +8,11 @@
   --well: #1a1f2e;
   --line: #333b52;
   --gutter: 9.5rem;
+  --plot-height: clamp(9rem, 24vh, 18rem);
   --lane-height: 2.5rem;
 }
 
-body { background: var(--sidebar) }
+html, body { background: var(--sidebar) }
 
 .app { max-width: 110rem; margin-inline: auto; padding: 0 1.25rem 1.25rem }
 

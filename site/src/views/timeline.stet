@@ -1,16 +1,20 @@
-// The ruler and the tracks, which share one stretch of time, and the overview that picks it.
+// The ruler, the responses and the tracks, which share one stretch of time, and the overview that
+// picks it.
 import icons { Icon }
 import ../rules/ticks
 import ../state/camera
 import ../state/studio
 import ./colors { tone }
+import ./plot
 import ./tracks
 
 pub view Timeline() {
   <div class="timeline">
-    <div class="toolbar"><Zoom/></div>
+    <div class="toolbar"><plot.ModeSwitch/><Zoom/></div>
     <div></div>
     <Ruler/>
+    <plot.Legend/>
+    <plot.Plot/>
     <tracks.Names/>
     <tracks.Lanes/>
     <small class="caption">"Whole scan, {ticks.clock(studio.design.run.length)}"</small>
