@@ -1,5 +1,6 @@
 import icons { Icon }
 import widgets/tooltips
+import ./views/stage { Stage }
 import ./views/timeline { Timeline }
 
 view Page() {
@@ -12,7 +13,7 @@ view Page() {
       </hgroup>
     </header>
     <main>
-      <section class="console dark" aria-label="Timeline"><Timeline/></section>
+      <section class="console dark" aria-label="Timeline"><Stage/><Timeline/></section>
     </main>
     <tooltips.Tooltips/>
   </div>

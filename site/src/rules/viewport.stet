@@ -17,6 +17,8 @@ pub fn Viewport.new(start: Int, span: Int, length: RunLength) -> Viewport {
 
 pub fn Viewport.end(self) -> Int { @start + @span }
 
+pub fn Viewport.has(self, time: Int) -> Bool { @start <= time <= @end() }
+
 // How far across the timeline a time is, where its edges are 0 and 100.
 pub fn Viewport.percent(self, time: F64) -> F64 { 100.0 * (time - F64(@start)) / F64(@span) }
 

@@ -18,3 +18,7 @@ pub fn zoom(factor: F64, anchor: Int) {
   zoomed = @viewport.zoomed(wanted, anchor, studio.design.run.length)
   (@start, @span) = (zoomed.start, zoomed.span)
 }
+
+pub fn bring_into_view(time: Int) {
+  if not @viewport.has(time) { @start = time - @viewport.span / 10 }
+}

@@ -17,6 +17,27 @@
 
 .zoom { display: flex; margin-inline-start: auto }
 
+.labels { display: flex; flex-direction: column; justify-content: space-between; padding-top: 1.5rem }
+.time { position: relative; overflow: clip }
+.scrubber { cursor: col-resize; touch-action: pan-y }
+
+.playhead {
+  position: absolute;
+  inset-block: 0;
+  width: 2px;
+  margin-left: -1px;
+  background: #ffe9a8;
+  pointer-events: none;
+}
+
+.playhead::before {
+  content: "";
+  position: absolute;
+  left: -5px;
+  border: 6px solid transparent;
+  border-top: 9px solid #ffe9a8;
+}
+
 .ruler {
   position: relative;
   height: 1.5rem;

@@ -3,27 +3,30 @@
 import icons { Icon }
 import ../rules/ticks
 import ../state/camera
+import ../state/playback
 import ../state/studio
 import ./colors { tone }
 import ./plot
 import ./tracks
+import ./transport { Transport }
 
 pub view Timeline() {
   <div class="timeline">
-    <div class="toolbar"><plot.ModeSwitch/><Zoom/></div>
-    <div></div>
-    <Ruler/>
-    <plot.Legend/>
-    <plot.Plot/>
-    <tracks.Names/>
-    <tracks.Lanes/>
+    <div class="toolbar"><Transport/><plot.ModeSwitch/><Zoom/></div>
+    <div class="labels"><plot.Legend/><tracks.Names/></div>
+    <div class="time">
+      <Scrubber><Ruler/><plot.Plot/></Scrubber>
+      <tracks.Lanes/>
+      <div class="playhead" style.left="{camera.viewport.percent(playback.exact_time)}%"></div>
+    </div>
     <small class="caption">"Whole scan, {ticks.clock(studio.design.run.length)}"</small>
     <Overview/>
   </div>
 }
 
 view Zoom() {
-  live anchor = camera.viewport.start + camera.viewport.span / 2
+  live middle = camera.viewport.start + camera.viewport.span / 2
+  live anchor = if camera.viewport.has(playback.time) { playback.time } else { @middle }
 
   <div class="zoom">
     <button
@@ -44,6 +47,29 @@ view Zoom() {
     >
       <Icon name={icons.zoom_in}/>
     </button>
+  </div>
+}
+
+// A press or a drag here moves the playhead.
+view Scrubber(children: view()) {
+  var is_held = false
+
+  fn seek(event: PointerEvent) {
+    playback.seek(camera.viewport.time_at(event.x.clamp(0.0, event.width), event.width))
+  }
+
+  <div
+    class="scrubber"
+    on.pointerdown={
+      if event.button != 0 { return }
+      @is_held = true
+      seek(event)
+    }
+    on.pointermove={if @is_held { seek(event) }}
+    on.pointerup={@is_held = false}
+    on.pointercancel={@is_held = false}
+  >
+    children()
   </div>
 }
 
