@@ -16,12 +16,6 @@ html, body { background: var(--sidebar) }
 
 .app { max-width: 110rem; margin-inline: auto; padding: 0 1.25rem 1.25rem }
 
-.top { display: flex; flex-wrap: wrap; align-items: center; gap: 0.5rem 0.75rem; padding-block: 0.75rem }
-.top .logo { width: 2rem; height: 2rem; color: var(--primary-text) }
-.top hgroup { flex: 1 1 14rem }
-.top h1 { margin: 0; font-size: 1.15rem; line-height: 1.3 }
-.top p { margin: 0; color: var(--muted-foreground); font-size: 0.85rem }
-
 main { display: grid; grid-template-columns: minmax(0, 1fr) 21.5rem; align-items: start; gap: 1rem }
 
 .console {

@@ -1,0 +1,14 @@
+// Steps and questions that the page tests share.
+import test_tabs { BrowserTab, css }
+
+pub fn open_example(tab: BrowserTab, title: Str) {
+  tab.click("Examples")
+  tab.click(title)
+}
+
+// Each track's name and number of trials.
+pub fn tracks(tab: BrowserTab) -> List<Text> {
+  counts = tab.texts(css(".names .count"))
+  names = tab.texts(css(".names .name"))
+  List.filled_by(names.size, i => "{names[i]} {counts[i]}")
+}

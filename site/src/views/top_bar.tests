@@ -1,0 +1,60 @@
+import test_tabs { css, open_blank_tab, open_tab, wait }
+import ./driving { open_example, tracks }
+
+with test_tabs
+
+const first_tracks: List<Text> = ["Faces 12", "Houses 12", "Rest 1"]
+const glued_tracks: List<Text> = ["Reward 12", "Neutral 12"]
+
+test "opening an example can be undone and redone, and outlasts a reload" {
+  tab = open_tab("/")
+  expect tab.is_disabled("Undo")
+  open_example(tab, "Cues glued to pictures")
+  expect tracks(tab) == glued_tracks
+  tab.click("Undo")
+  expect tracks(tab) == first_tracks
+  tab.click("Redo")
+  tab.reload()
+  expect tracks(tab) == glued_tracks
+}
+
+test "a saved file opens again, and any other file is refused" {
+  tab = open_tab("/")
+  tab.click("Save the design")
+  saved = tab.downloads()[0]
+  expect saved.name == "Faces and houses.json"
+  open_example(tab, "Cues glued to pictures")
+
+  tab.add_file("notes.json", "application/json", `{"title": "Notes"}`.bytes)
+  tab.type(css("input[type=file]"), "notes.json")
+  wait(1s)
+  expect tab.is_visible("notes.json isn't a design that this page saved.")
+    and tracks(tab) == glued_tracks
+
+  tab.add_file(saved.name, "application/json", saved.body)
+  tab.type(css("input[type=file]"), saved.name)
+  wait(1s)
+  expect tracks(tab) == first_tracks
+}
+
+test "two tabs show the same design, and neither can undo the other's change" {
+  (one, other) = (open_tab("/"), open_tab("/"))
+  open_example(one, "Four kinds of picture")
+  open_example(other, "Cues glued to pictures")
+  wait(1s)
+  expect tracks(one) == glued_tracks and one.is_disabled("Undo")
+}
+
+test "a saved design that's damaged is reported" {
+  tab = open_tab("/")
+  tab.store(:local, "design", "\{ damaged")
+  tab.reload()
+  expect tab.has_text(css(".alert"), "can't be read") and tracks(tab) == first_tracks
+}
+
+test "the page still works if the browser can't save" {
+  tab = open_tab("/")
+  tab.set_storage_full(true)
+  open_example(tab, "Cues glued to pictures")
+  expect tracks(tab) == glued_tracks
+}
