@@ -24,3 +24,17 @@ main { display: grid; grid-template-columns: minmax(0, 1fr) 21.5rem; align-items
   background: var(--console);
   color: var(--foreground);
 }
+
+.panels { display: grid; gap: 0.75rem; align-content: start }
+
+.panel {
+  display: grid;
+  gap: 0.55rem;
+  align-content: start;
+  padding: 0.9rem 1rem 1rem;
+  border: 1px solid var(--border);
+  border-radius: 14px;
+  background: var(--card);
+}
+
+.panel h2 { margin: 0; font-size: 0.9rem }

@@ -1,5 +1,7 @@
 import widgets/toasts
 import widgets/tooltips
+import ./views/comparisons { Comparisons }
+import ./views/score { Score }
 import ./views/stage { Stage }
 import ./views/timeline { Timeline }
 import ./views/top_bar { TopBar }
@@ -9,6 +11,7 @@ view Page() {
     <TopBar/>
     <main>
       <section class="console dark" aria-label="Timeline"><Stage/><Timeline/></section>
+      <div class="panels"><Score/><Comparisons/></div>
     </main>
     <toasts.ToastList/>
     <tooltips.Tooltips/>

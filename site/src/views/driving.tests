@@ -12,3 +12,11 @@ pub fn tracks(tab: BrowserTab) -> List<Text> {
   names = tab.texts(css(".names .name"))
   List.filled_by(names.size, i => "{names[i]} {counts[i]}")
 }
+
+pub fn score(tab: BrowserTab) -> Text { tab.texts(css(".figures strong")).join("") }
+
+// Each comparison's name, and its score or what's said in place of one.
+pub fn answers(tab: BrowserTab) -> List<Text> {
+  (names, figures) = (tab.texts(css(".question")), tab.texts(css(".answer")))
+  List.filled_by(names.size, i => "{names[i]}: {figures[i]}")
+}

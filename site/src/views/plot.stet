@@ -4,6 +4,7 @@ import ../rules/pile { Layer }
 import ../rules/signals
 import ../rules/trial { Event }
 import ../state/camera
+import ../state/shown
 import ../state/studio
 import ./colors { tone }
 
@@ -14,11 +15,9 @@ table Mode | label: Str {
 
 var mode = Mode.piled
 
-live events = studio.design.run.events()
-
 // The scale fits the whole scan, so that it holds still while the timeline scrolls.
-live top = 108.0 * max(1.0, pile.reach(@events, studio.design.run.length, 1.0))
-live bottom = 108.0 * max(0.1, pile.reach(@events, studio.design.run.length, -1.0))
+live top = 108.0 * max(1.0, pile.reach(shown.events, shown.run.length, 1.0))
+live bottom = 108.0 * max(0.1, pile.reach(shown.events, shown.run.length, -1.0))
 
 live times = pile.times_across(
   camera.viewport.start,
@@ -26,7 +25,7 @@ live times = pile.times_across(
   max(2, camera.viewport.span / 400),
 )
 
-live felt = pile.felt_between(@events, camera.viewport.start, camera.viewport.end())
+live felt = pile.felt_between(shown.events, camera.viewport.start, camera.viewport.end())
 
 pub view ModeSwitch() {
   <div class="segmented" role="group" aria-label="How to draw the responses">
@@ -71,7 +70,7 @@ pub view Plot() {
       :piled => <Pile/>
       :apart => <Curves/>
     }
-    <path class="zero" d="M0,0H{studio.design.run.length}"/>
+    <path class="zero" d="M0,0H{shown.run.length}"/>
   </svg>
 }
 
@@ -80,7 +79,7 @@ view Pile() {
     camera.viewport.start,
     camera.viewport.end(),
     studio.design.scanner.interval,
-  ).filter(time => time < studio.design.run.length)
+  ).filter(time => time < shown.run.length)
 
   <Layers sign={-1.0}/>
   <Layers sign={1.0}/>
@@ -119,8 +118,8 @@ view Curves() {
 
 fn point(time: Int, level: F64) -> Text { "{time},{(-1000.0 * level).round() / 10.0}" }
 
-fn curve(shown: [Event], at: [Int]) -> Text {
-  "M" + at.map(time => point(time, pile.total(shown, time))).join(" ")
+fn curve(events: [Event], at: [Int]) -> Text {
+  "M" + at.map(time => point(time, pile.total(events, time))).join(" ")
 }
 
 fn outline(layer: Layer) -> Text {

@@ -4,20 +4,19 @@ import ../rules/pile
 import ../rules/ticks
 import ../rules/trial { Event }
 import ../state/playback
+import ../state/shown
 import ../state/studio
 import ./colors { tone }
 import ./subjects
 
 const most_echoes = 5
 
-live events = studio.design.run.events()
-
 pub view Stage() {
   <div class="stage"><Screen/><Brain/><Echoes/></div>
 }
 
 view Screen() {
-  live showing = studio.design.run.event_at(playback.time)
+  live showing = shown.run.event_at(playback.time)
 
   <figure class="volunteer">
     <figcaption>"The volunteer sees " <strong>{caption(@showing)}</strong></figcaption>
@@ -44,7 +43,7 @@ fn caption(showing: Event?) -> Text {
 }
 
 view Brain() {
-  live total = pile.total(@events, playback.time)
+  live total = pile.total(shown.events, playback.time)
   live glow = (@total / 2.5).clamp(0.0, 1.0).sqrt()
 
   <figure class="brain">
@@ -86,7 +85,7 @@ view Brain() {
 }
 
 view Echoes() {
-  live echoes = pile.strongest(@events, playback.time, most_echoes)
+  live echoes = pile.strongest(shown.events, playback.time, most_echoes)
 
   <figure class="echoes">
     <figcaption>"Mostly made of"</figcaption>

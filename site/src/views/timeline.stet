@@ -4,6 +4,7 @@ import icons { Icon }
 import ../rules/ticks
 import ../state/camera
 import ../state/playback
+import ../state/shown
 import ../state/studio
 import ./colors { tone }
 import ./plot
@@ -19,7 +20,7 @@ pub view Timeline() {
       <tracks.Lanes/>
       <div class="playhead" style.left="{camera.viewport.percent(playback.exact_time)}%"></div>
     </div>
-    <small class="caption">"Whole scan, {ticks.clock(studio.design.run.length)}"</small>
+    <small class="caption">"Whole scan, {ticks.clock(shown.run.length)}"</small>
     <Overview/>
   </div>
 }
@@ -83,11 +84,10 @@ view Ruler() {
 
 view Overview() {
   var is_held = false
-  live run = studio.design.run
 
   fn look_at(event: PointerEvent) {
     camera.center_on(
-      (F64(@run.length) * event.x / max(event.width, 1.0)).to_int_clamped(0, @run.length)
+      (F64(shown.run.length) * event.x / max(event.width, 1.0)).to_int_clamped(0, shown.run.length)
     )
   }
 
@@ -102,12 +102,12 @@ view Overview() {
     on.pointercancel={@is_held = false}
   >
     <svg
-      viewBox="0 0 {@run.length} 10"
+      viewBox="0 0 {shown.run.length} 10"
       preserveAspectRatio="none"
       role="img"
       aria-label="The whole scan"
     >
-      for trial in @run.trials {
+      for trial in shown.run.trials {
         <rect
           x={trial.start}
           y="2.5"

@@ -3,6 +3,7 @@ import icons { Icon }
 import ../rules/ticks
 import ../rules/trial { Trial }
 import ../state/camera
+import ../state/shown
 import ../state/studio
 import ./colors { tone }
 
@@ -11,14 +12,14 @@ pub view Names() {
     for condition in studio.design.conditions {
       <li style.--tone={tone(studio.design, condition.id)}>
         <span class="name">{condition.name}</span>
-        <span class="count">"{studio.design.run.count_of(condition.id)}"</span>
+        <span class="count">"{shown.run.count_of(condition.id)}"</span>
       </li>
     }
   </ul>
 }
 
 pub view Lanes() {
-  live length = F64(studio.design.run.length)
+  live length = F64(shown.run.length)
 
   <div class="lanes">
     for condition in studio.design.conditions { <div class="lane"></div> }
@@ -28,13 +29,13 @@ pub view Lanes() {
       style.left="{camera.viewport.percent(0.0)}%"
       style.width="{100.0 * @length / F64(camera.viewport.span)}%"
     >
-      for trial in studio.design.run.trials { <Clip trial={trial}/> }
+      for trial in shown.run.trials { <Clip trial={trial}/> }
     </div>
   </div>
 }
 
 view Clip(trial: Trial) {
-  live length = F64(studio.design.run.length)
+  live length = F64(shown.run.length)
   live lane = studio.design.conditions.find_where(it => it.id == trial.condition) else 0
 
   <button

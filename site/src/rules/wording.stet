@@ -1,0 +1,53 @@
+// Puts scores, and the reasons for having none, into words.
+import ./design { Design }
+import ./run { Run }
+import ./scoring { Comparison, Score, Verdict }
+import ./signals { Scanner }
+
+pub fn figure(score: Score) -> Text {
+  if score < 0.005 { return "under 0.01" }
+  score.to_fixed(if score < 10.0 { 2 } else if score < 1000.0 { 1 } else { 0 })
+}
+
+// The standard error that a score stands for.
+pub fn margin(score: Score) -> Text { "±{(1.0 / score.sqrt()).to_fixed(2)}" }
+
+pub table headline(verdict: Verdict) -> Str {
+  :scored(_)           => "Scored"
+  :tangled(_, _)       => "Tangled"
+  :unseen(_) or :empty => "No data"
+}
+
+// Says how precise a comparison is in this run, or why it has no score.
+pub fn explain(design: Design, run: Run, comparison: Comparison, verdict: Verdict) -> Text {
+  match verdict {
+    :scored(score) => "Standard error {margin(score)} × the noise"
+    :empty => "Its two sides are the same."
+    :unseen(signal) => {
+      name = design.signal_name(signal)
+      if run.count_of(signal.condition) == 0 { return "{name} has no trials yet." }
+      "The scan ends before any response to {name} is caught."
+    }
+    :tangled(culprits, _) => {
+      names = listed(culprits.map(signal => design.signal_name(signal)))
+      if is_lost_in_drift(design, run, comparison) {
+        "{names} can't be separated from the scanner's slow drift. Break up long blocks."
+      } else if culprits.size == 1 {
+        "{names} can't be separated from the other responses. Vary the gaps or the order."
+      } else {
+        "{names} overlap too regularly to be separated. Vary the time between them."
+      }
+    }
+  }
+}
+
+fn is_lost_in_drift(design: Design, run: Run, comparison: Comparison) -> Bool {
+  steady = Scanner { ..design.scanner, has_drift: false }
+  scoring.assess(run, steady, [comparison]).overall() is not none
+}
+
+// Gives "a", "a and b" or "a, b and c".
+pub fn listed(words: [Text]) -> Text {
+  if words.size <= 1 { return words.join("") }
+  "{words[..words.size - 1].join(", ")} and {words[words.size - 1]}"
+}

@@ -1,0 +1,31 @@
+import ./samples { cued, design_of, picture, run_of }
+import ./signals { Signal }
+import ./trial
+
+fn explained(run: Run, condition: trial.ConditionId) -> Text {
+  design = Design {
+    ..design_of([]),
+    run,
+    comparisons: [Comparison { these: [Signal { condition, kind: :picture }] }],
+  }
+
+  explain(design, run, design.comparisons[0], design.assess(run).verdicts[0])
+}
+
+test "each reason for having no score has its own explanation" {
+  expect explained(Run.empty(300), 0) == "Plain has no trials yet."
+  expect explained(run_of(300, [picture(1, 0, 290)]), 0)
+    == "The scan ends before any response to Plain is caught."
+  expect explained(run_of(600, [cued(1, 1, 0, 0), cued(2, 1, 300, 0)]), 1)
+    == "Cued cue and Cued overlap too regularly to be separated. Vary the time between them."
+
+  block = run_of(6000, List.filled_by(5, i => picture(u32(i), 0, 1500 + i * 600, 600)))
+  expect explained(block, 0)
+    == "Plain can't be separated from the scanner's slow drift. Break up long blocks."
+}
+
+expect [figure(0.001), figure(1.317), figure(18.449), figure(1234.5678)]
+  == ["under 0.01", "1.32", "18.4", "1235"]
+
+expect margin(25.0) == "±0.20"
+expect [listed([]), listed(["a"]), listed(["a", "b", "c"])] == ["", "a", "a, b and c"]

@@ -1,0 +1,10 @@
+.comparisons { display: grid; gap: 0.8rem; margin: 0; padding: 0; list-style: none }
+
+li { display: grid; grid-template-columns: minmax(0, 1fr) auto; align-items: center; gap: 0.25rem 0.5rem; margin: 0 }
+
+.question { font-size: 0.9rem; font-weight: 500; overflow-wrap: anywhere }
+.answer { font-variant-numeric: tabular-nums; white-space: nowrap }
+small { grid-column: 1 / -1; color: var(--muted-foreground); font-size: 0.78rem }
+
+.meter { position: relative; grid-column: 1 / -1; height: 0.45rem; border-radius: 1rem; background: var(--secondary) }
+.meter i { position: absolute; inset-block: 0; left: 0; border-radius: inherit; background: var(--chart-1) }

@@ -1,0 +1,32 @@
+// The researcher's comparisons, each with its score or the reason that it has none.
+import ../rules/scoring { Comparison, Verdict }
+import ../rules/wording
+import ../state/shown
+import ../state/studio
+
+pub view Comparisons() {
+  live highest = shown.report.verdicts.filter_map(it => it.score()).max() else 1.0
+
+  <section class="panel" aria-labelledby="comparisons-title">
+    <h2 id="comparisons-title">"Comparisons"</h2>
+    <ul class="comparisons">
+      for i, comparison in studio.design.comparisons key i {
+        verdict = shown.report.verdicts.get(i) else continue
+        <Row comparison={comparison} verdict={verdict} highest={@highest}/>
+      }
+    </ul>
+  </section>
+}
+
+view Row(comparison: Comparison, verdict: Verdict, highest: F64) {
+  <li>
+    <span class="question">{studio.design.comparison_name(comparison)}</span>
+    if verdict.score() is some(score) {
+      <strong class="answer">{wording.figure(score)}</strong>
+      <span class="meter"><i style.width="{100.0 * score / highest}%"></i></span>
+    } else {
+      <span class="answer badge warning">{wording.headline(verdict)}</span>
+    }
+    <small>{wording.explain(studio.design, shown.run, comparison, verdict)}</small>
+  </li>
+}
