@@ -37,4 +37,5 @@ main { display: grid; grid-template-columns: minmax(0, 1fr) 21.5rem; align-items
   background: var(--card);
 }
 
+.panel > header { display: flex; align-items: center; justify-content: space-between; gap: 0.5rem; min-height: 1.9rem }
 .panel h2 { margin: 0; font-size: 0.9rem }

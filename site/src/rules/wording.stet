@@ -12,10 +12,12 @@ pub fn figure(score: Score) -> Text {
 // The standard error that a score stands for.
 pub fn margin(score: Score) -> Text { "±{(1.0 / score.sqrt()).to_fixed(2)}" }
 
-pub table headline(verdict: Verdict) -> Str {
-  :scored(_)           => "Scored"
-  :tangled(_, _)       => "Tangled"
-  :unseen(_) or :empty => "No data"
+pub fn headline(verdict: Verdict) -> Text {
+  match verdict {
+    :scored(score) => figure(score)
+    :tangled(_, _) => "Tangled"
+    :unseen(_) | :empty => "No data"
+  }
 }
 
 // Says how precise a comparison is in this run, or why it has no score.

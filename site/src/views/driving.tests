@@ -1,5 +1,5 @@
 // Steps and questions that the page tests share.
-import test_tabs { BrowserTab, css }
+import test_tabs { BrowserTab, css, wait }
 
 pub fn open_example(tab: BrowserTab, title: Str) {
   tab.click("Examples")
@@ -19,4 +19,16 @@ pub fn score(tab: BrowserTab) -> Text { tab.texts(css(".figures strong")).join("
 pub fn answers(tab: BrowserTab) -> List<Text> {
   (names, figures) = (tab.texts(css(".question")), tab.texts(css(".answer")))
   List.filled_by(names.size, i => "{names[i]}: {figures[i]}")
+}
+
+// What each clip says of itself, such as "Faces at 4.1 s", in the order that they're shown.
+pub fn clips(tab: BrowserTab) -> List<Text> {
+  List.filled_by(tab.count(css(".clip")), i => tab.name_of(css(".clip:nth-of-type({i + 1})")))
+}
+
+// Searches for long enough to find something, which is a small part of a round.
+pub fn search_briefly(tab: BrowserTab) {
+  tab.click("Untangle")
+  wait(55ms)
+  tab.click("Stop")
 }

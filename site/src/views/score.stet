@@ -2,16 +2,36 @@
 import ../rules/scoring { Report }
 import ../rules/wording
 import ../state/shown
+import ../state/suggestion
+import ./untangler
 
 pub view Score() {
   <section class="panel score" aria-labelledby="score-title">
-    <h2 id="score-title">"Precision score"</h2>
-    <p class="figures"><strong>{overall(shown.report)}</strong></p>
-    <p class="meaning">{meaning(shown.report)}</p>
+    <header>
+      <h2 id="score-title">"Precision score"</h2>
+      if suggestion.has_improved { <untangler.Switch/> }
+    </header>
+    <p class="figures">
+      if shown.baseline is some(own) { <span class="own">"{overall(own)} → "</span> }
+      <strong>{overall(shown.report)}</strong>
+    </p>
+    <p class="meaning">{gain(shown.baseline, shown.report) else meaning(shown.report)}</p>
+    <untangler.Untangler/>
   </section>
 }
 
 fn overall(report: Report) -> Text { wording.figure(report.overall() else return "No score") }
+
+fn gain(baseline: Report?, suggested: Report) -> Text? {
+  own = try baseline
+  now = try suggested.overall()
+  was = own.overall() else return "Every comparison can now be estimated."
+  if now < 1.1 * was {
+    return "That's {(100.0 * (now / was - 1.0)).to_fixed(1)}% more precise than yours."
+  }
+
+  "It would take {(now / was).to_fixed(1)} times as much scanning with your timing to be this precise."
+}
 
 fn meaning(report: Report) -> Text {
   count = report.verdicts.size

@@ -53,3 +53,7 @@
 }
 
 .lock :global(svg) { width: 9px; height: 9px; stroke-width: 3 }
+
+@media (prefers-reduced-motion: no-preference) {
+  .clip, .step { transition: left 0.25s, width 0.25s }
+}

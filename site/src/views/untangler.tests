@@ -1,0 +1,77 @@
+import test_tabs { BrowserTab, becomes_true, css, open_tab, wait }
+import ./driving { answers, clips, open_example, score, search_briefly, tracks }
+
+with test_tabs
+
+fn number(tab: BrowserTab) -> F64 { score(tab).to_float() else panic("there's no score") }
+
+test "a whole round doubles the first example's score, with the same trials, lock and length" {
+  set_time_limit(120s)
+  tab = open_tab("/")
+  tab.click("Untangle")
+  expect becomes_true(60s, () => tab.is_visible("Use the suggestion"))
+  expect tab.has_text(css(".untangler"), "The best of 24,000 moves")
+  expect number(tab) > 2.0 * 18.4 and answers(tab)[0].starts_with("Faces vs Houses: 18.1 → ")
+  expect tab.has_text(css(".meaning"), "It would take {(number(tab) / 18.45).to_fixed(1)} times")
+  expect tracks(tab) == ["Faces 12", "Houses 12", "Rest 1"]
+  expect clips(tab).has("Rest at 96 s, locked") and tab.is_visible("Whole scan, 3:30")
+}
+
+test "a suggestion can be compared with her own design, taken, and undone" {
+  tab = open_tab("/")
+  own = clips(tab)
+  search_briefly(tab)
+  (suggested, promised) = (clips(tab), score(tab))
+  expect suggested != own and tab.is_disabled("Undo")
+
+  tab.click("Mine")
+  expect clips(tab) == own and score(tab) == "18.4"
+  tab.click("Use the suggestion")
+  expect clips(tab) == suggested and score(tab) == promised and tab.is_visible("Untangle")
+
+  tab.click("Undo")
+  expect clips(tab) == own and tab.is_visible("Untangle")
+}
+
+test "keeping her own design changes nothing" {
+  tab = open_tab("/")
+  own = clips(tab)
+  search_briefly(tab)
+  tab.click("Keep mine")
+  expect clips(tab) == own and score(tab) == "18.4" and tab.is_disabled("Undo")
+}
+
+test "searching more goes on from the best so far" {
+  tab = open_tab("/")
+  search_briefly(tab)
+  first = number(tab)
+  tab.click("Search more")
+  wait(15ms)
+  tab.click("Stop")
+  expect number(tab) >= first
+}
+
+test "a tangled design gets a score" {
+  tab = open_tab("/")
+  open_example(tab, "Cues glued to pictures")
+  search_briefly(tab)
+  expect tab.is_visible("Every comparison can now be estimated.")
+  expect answers(tab)[1].starts_with("Reward vs Neutral: Tangled → ")
+}
+
+test "a search ends if the design changes under it, and Undo doesn't bring it back" {
+  tab = open_tab("/")
+  tab.click("Untangle")
+  wait(25ms)
+  open_example(tab, "Four kinds of picture")
+  wait(1s)
+  expect tab.is_visible("Untangle") and clips(tab)[0].starts_with("Animals")
+  tab.click("Undo")
+  expect tab.is_visible("Untangle") and score(tab) == "18.4"
+}
+
+test "there's nothing to untangle without trials" {
+  tab = open_tab("/")
+  open_example(tab, "New experiment")
+  expect tab.is_disabled("Untangle") and tab.is_visible("Add some trials first.")
+}
