@@ -4,6 +4,7 @@ import json
 import widgets/toasts
 import ../rules/design { Design }
 import ./playback
+import ./selection
 import ./studio
 
 // A design with every trial that it may have is well under this.
@@ -11,6 +12,7 @@ const largest_file = 1_000_000
 
 pub fn open(opened: Design) {
   studio.replace_with(opened)
+  selection.select(none)
   playback.seek(0)
   toasts.show("Opened “{opened.title}”. Undo brings back what you had.")
 }

@@ -1,13 +1,11 @@
 // The arrangement that the page is showing, and its scores.
+import ./selection
 import ./studio
 import ./suggestion
 
-pub live run = if suggestion.is_showing and suggestion.search is some(found) {
-  found.best
-} else {
-  studio.design.run
-}
+live suggested = if suggestion.is_showing { suggestion.search?.best } else { none }
 
+pub live run = selection.preview else (@suggested else studio.design.run)
 pub live events = @run.events()
 pub live report = studio.design.assess(@run)
 

@@ -31,8 +31,10 @@ pub fn change<R>(make: fn(edit Design) -> R fails Refusal) -> R fails Refusal {
 
 // The same, but a refusal is shown as a toast.
 pub fn attempt(make: fn(edit Design) fails Refusal) {
-  change(make) catch refusal { toasts.show(refusal.message, kind: :warning) }
+  change(make) catch refusal { tell(refusal) }
 }
+
+pub fn tell(refusal: Refusal) { toasts.show(refusal.message, kind: :warning) }
 
 pub fn replace_with(next: Design) {
   if next == @design { return }

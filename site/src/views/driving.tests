@@ -21,7 +21,7 @@ pub fn answers(tab: BrowserTab) -> List<Text> {
   List.filled_by(names.size, i => "{names[i]}: {figures[i]}")
 }
 
-// What each clip says of itself, such as "Faces at 4.1 s", in the order that they're shown.
+// What each clip says of itself, such as "Faces at 4.1 s", in the order of their ids.
 pub fn clips(tab: BrowserTab) -> List<Text> {
   List.filled_by(tab.count(css(".clip")), i => tab.name_of(css(".clip:nth-of-type({i + 1})")))
 }

@@ -7,6 +7,7 @@
 .layer { fill: var(--tone); fill-opacity: 0.85; stroke: var(--well); stroke-width: 0.5; stroke-opacity: 0.6 }
 .layer.cue { fill: color-mix(in srgb, var(--tone) 55%, white) }
 .layer.undershoot { fill-opacity: 0.45 }
+.layer.dimmed { opacity: 0.45 }
 
 .total { fill: none; stroke: white; stroke-width: 1.5 }
 .images { stroke: white; stroke-width: 6 }

@@ -4,6 +4,7 @@ import ../rules/pile { Layer }
 import ../rules/signals
 import ../rules/trial { Event }
 import ../state/camera
+import ../state/selection
 import ../state/shown
 import ../state/studio
 import ./colors { tone }
@@ -98,6 +99,7 @@ view Layers(sign: F64) {
   for i, layer in pile.layers(@felt, @times, sign) key i {
     <path
       class="layer {layer.event.kind.name}"
+      class.dimmed={selection.selected is some(it) and it.id != layer.event.trial}
       class.undershoot={sign < 0.0}
       style.--tone={tone(studio.design, layer.event.condition)}
       d={outline(layer)}

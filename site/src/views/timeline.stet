@@ -15,7 +15,7 @@ pub view Timeline() {
   <div class="timeline">
     <div class="toolbar"><Transport/><plot.ModeSwitch/><Zoom/></div>
     <div class="labels"><plot.Legend/><tracks.Names/></div>
-    <div class="time">
+    <div class="time" on.wheel={turn_wheel(event)}>
       <Scrubber><Ruler/><plot.Plot/></Scrubber>
       <tracks.Lanes/>
       <div class="playhead" style.left="{camera.viewport.percent(playback.exact_time)}%"></div>
@@ -23,6 +23,22 @@ pub view Timeline() {
     <small class="caption">"Whole scan, {ticks.clock(shown.run.length)}"</small>
     <Overview/>
   </div>
+}
+
+// A sideways turn scrolls, and a pinch or a turn with Ctrl zooms. Any other is left to the page.
+fn turn_wheel(event: PointerEvent) {
+  if event.ctrl or event.meta {
+    camera.zoom(
+      (-event.dy.clamp(-40.0, 40.0) / 150.0).exp(),
+      camera.viewport.time_at(event.x, event.width),
+    )
+  } else if event.dx.abs() > event.dy.abs() {
+    camera.scroll_to(camera.viewport.time_at(event.dx, event.width))
+  } else {
+    return
+  }
+
+  event.prevent_default()
 }
 
 view Zoom() {

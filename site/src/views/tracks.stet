@@ -1,10 +1,15 @@
-// A track for each condition, with its trials as clips.
+// A track for each condition, on which trials are added, selected and dragged.
 import icons { Icon }
-import ../rules/ticks
-import ../rules/trial { Trial }
+import page
+import extra/sortable/dragging
+import ../rules/edits { Refusal }
+import ../rules/trial { ConditionId, Trial, TrialId }
 import ../state/camera
+import ../state/selection
 import ../state/shown
 import ../state/studio
+import ../state/suggestion
+import ./clip { Clip }
 import ./colors { tone }
 
 pub view Names() {
@@ -13,51 +18,99 @@ pub view Names() {
       <li style.--tone={tone(studio.design, condition.id)}>
         <span class="name">{condition.name}</span>
         <span class="count">"{shown.run.count_of(condition.id)}"</span>
+        <button
+          class="add ghost icon small"
+          aria-label="Add a trial to {condition.name}"
+          data-tip="Add a trial"
+          on.click={selection.add(condition.id)}
+        >
+          <Icon name={icons.plus}/>
+        </button>
       </li>
     }
   </ul>
 }
 
 pub view Lanes() {
-  live length = F64(shown.run.length)
+  // How far into the dragged trial it was taken hold of.
+  var grip = 0
+  live drag = dragging.drag<TrialId>(
+    on.lift: lift(),
+    on.follow: follow(),
+    on.drop: selection.drop(),
+    on.cancel: selection.cancel_drag(),
+  )
 
-  <div class="lanes">
-    for condition in studio.design.conditions { <div class="lane"></div> }
+  fn press(trial: Trial, event: PointerEvent) {
+    if event.button != 0 or suggestion.is_showing { return }
+    selection.select(trial.id)
+    @grip = (F64(trial.length()) * event.x / max(event.width, 1.0)).round()
+      .to_int_clamped(0, trial.length())
+    @drag.begin(trial.id, event.handle)
+  }
+
+  fn lift() {
+    suggestion.stop()
+    if selection.selected?.is_locked == true { studio.tell(Refusal.locked) }
+  }
+
+  // Past either edge, the timeline scrolls to keep up.
+  fn follow() {
+    area = page.rect(".lanes") else return
+    time = camera.viewport.time_at(@drag.pointer.x - area.x, area.width)
+    beyond = time - time.clamp(camera.viewport.start, camera.viewport.end())
+    if beyond != 0 { camera.scroll_to(camera.viewport.start + beyond / 4) }
+    selection.drag_to(time.clamp(camera.viewport.start, camera.viewport.end()) - @grip)
+  }
+
+  task cancel_at_escape {
+    run while @drag.is_lifted
+
+    await Window.wait_for_key("Escape")
+    selection.cancel_drag()
+    @drag.stop()
+  }
+
+  <div class="lanes" on.touchmove={if @drag.is_lifted { event.prevent_default() }}>
+    for condition in studio.design.conditions { <Lane condition={condition.id}/> }
     // The strip is as long as the whole scan, so scrolling moves it and not each clip.
     <div
       class="strip"
       style.left="{camera.viewport.percent(0.0)}%"
-      style.width="{100.0 * @length / F64(camera.viewport.span)}%"
+      style.width="{100.0 * F64(shown.run.length) / F64(camera.viewport.span)}%"
     >
-      for trial in shown.run.trials { <Clip trial={trial}/> }
+      // Keeping these in one order lets a clip glide past another, and keep the focus as it does.
+      for trial in shown.run.trials.sorted_by(it => it.id) {
+        <Clip
+          trial={trial}
+          tabindex="-1"
+          on.pointerdown={press(trial, event)}
+          on.click={if selection.check_editable() { selection.select(trial.id) }}
+          on.dblclick={selection.toggle_lock()}
+        />
+      }
     </div>
   </div>
 }
 
-view Clip(trial: Trial) {
-  live length = F64(shown.run.length)
-  live lane = studio.design.conditions.find_where(it => it.id == trial.condition) else 0
+// The empty part of a track. A drag scrolls it, and a double click adds a trial.
+view Lane(condition: ConditionId) {
+  var held_time: Int? = none
 
-  <button
-    class="clip plain"
-    aria-label={describe(trial)}
-    style.--tone={tone(studio.design, trial.condition)}
-    style.--lane="{@lane}"
-    style.left="{100.0 * F64(trial.start) / @length}%"
-    style.width="{100.0 * F64(trial.length()) / @length}%"
-  >
-    for i, event in trial.events() key i {
-      <span
-        class="step {event.kind.name}"
-        style.left="{100.0 * F64(event.start - trial.start) / F64(trial.length())}%"
-        style.width="{100.0 * F64(event.length) / F64(trial.length())}%"
-      ></span>
+  fn scroll(event: PointerEvent) {
+    held = @held_time else return
+    camera.scroll_to(camera.viewport.start + held - camera.viewport.time_at(event.x, event.width))
+  }
+
+  <div
+    class="lane"
+    on.pointerdown={
+      selection.select(none)
+      if event.button == 0 { @held_time = camera.viewport.time_at(event.x, event.width) }
     }
-    if trial.is_locked { <span class="lock"><Icon name={icons.lock}/></span> }
-  </button>
-}
-
-fn describe(trial: Trial) -> Text {
-  name = studio.design.step_name(trial.condition, :picture)
-  "{name} at {ticks.label(trial.start)}{if trial.is_locked { ", locked" } else { "" }}"
+    on.pointermove={scroll(event)}
+    on.pointerup={@held_time = none}
+    on.pointercancel={@held_time = none}
+    on.dblclick={selection.add_at(condition, camera.viewport.time_at(event.x, event.width))}
+  ></div>
 }

@@ -1,0 +1,100 @@
+// The trial that's selected, and what the researcher does to trials on the tracks.
+import widgets/toasts
+import ../rules/design { Design }
+import ../rules/edits { Refusal }
+import ../rules/moves
+import ../rules/run { Run }
+import ../rules/trial { ConditionId, Trial, TrialId }
+import ./camera
+import ./studio
+import ./suggestion
+
+var selected_id: TrialId? = none
+
+// Where the selected trial has been dragged to. The design doesn't change until it's dropped.
+var dragged_to: Int? = none
+
+pub live position = if @selected_id is some(id) and not suggestion.is_showing {
+  studio.design.run.position_of(id)
+} else {
+  none
+}
+
+pub live selected: Trial? = @position.map(at => studio.design.run.trials[at])
+pub live preview: Run? = if @dragged_to is some(start) { placed_at(start) } else { none }
+
+pub fn is_selected(id: TrialId) -> Bool { @selected?.id == id }
+
+pub fn select(id: TrialId?) { (@selected_id, @dragged_to) = (id, none) }
+
+// Selects the trial that's this many places later, or the first in view if none is selected.
+pub fn select_along(places: Int) {
+  trials = studio.design.run.trials
+  first_in_view = trials.count(it => it.end() < camera.viewport.start)
+  next = trials.get(@position.map(at => at + places) else first_in_view) else return
+  select(next.id)
+  camera.bring_into_view(next.start)
+}
+
+// The tracks can't be edited while they show a suggestion. If they do, this says so.
+pub fn check_editable() -> Bool {
+  if suggestion.is_showing {
+    toasts.show("This is the suggestion. Use it or keep your own before you edit trials.")
+  }
+
+  not suggestion.is_showing
+}
+
+pub fn add_at(condition: ConditionId, start: Int) {
+  add_by(design => edits.add_trial_at(edit design, condition, start))
+}
+
+pub fn add(condition: ConditionId) { add_by(design => edits.add_trial(edit design, condition)) }
+
+fn add_by(insert: fn(edit Design) -> TrialId fails Refusal) {
+  if not check_editable() { return }
+  id = studio.change(insert) catch refusal { return studio.tell(refusal) }
+  select(id)
+  follow()
+}
+
+// Changes the selected trial, if there is one.
+pub fn change(make: fn(edit Design, Trial) fails Refusal) {
+  before = @selected else return
+  studio.attempt(design => make(edit design, before))
+  follow()
+}
+
+fn follow() {
+  if @selected is some(it)
+      and (it.end() < camera.viewport.start or it.start > camera.viewport.end()) {
+    camera.bring_into_view(it.start)
+  }
+}
+
+pub fn nudge(distance: Int) {
+  change((design, it) => edits.move_trial(edit design, it.id, it.start + distance))
+}
+
+pub fn toggle_lock() {
+  change((design, it) => edits.set_locked(edit design, [it.id], not it.is_locked))
+}
+
+pub fn remove() {
+  change((design, it) => edits.remove_trial(edit design, it.id))
+  if @selected is none { select(none) }
+}
+
+fn placed_at(start: Int) -> Run? { moves.place(studio.design.run, try @position, start) }
+
+// Where the trial wouldn't fit, it stays at the last place that it did.
+pub fn drag_to(start: Int) {
+  if placed_at(start) is not none { @dragged_to = start }
+}
+
+pub fn drop() {
+  start = @dragged_to.take() else return
+  change((design, it) => edits.move_trial(edit design, it.id, start))
+}
+
+pub fn cancel_drag() { @dragged_to = none }
