@@ -1,6 +1,7 @@
 import widgets/toasts
 import widgets/tooltips
 import ./views/comparisons { Comparisons }
+import ./views/inspector { Inspector }
 import ./views/score { Score }
 import ./views/stage { Stage }
 import ./views/timeline { Timeline }
@@ -10,7 +11,7 @@ view Page() {
   <div class="app">
     <TopBar/>
     <main>
-      <section class="console dark" aria-label="Timeline"><Stage/><Timeline/></section>
+      <section class="console dark" aria-label="Timeline"><Stage/><Timeline/><Inspector/></section>
       <div class="panels"><Score/><Comparisons/></div>
     </main>
     <toasts.ToastList/>

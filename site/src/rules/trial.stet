@@ -4,11 +4,13 @@ import ./ticks { Ticks }
 
 pub const most_conditions = 8
 pub const most_steps = 4
+pub const longest_step = 60 * ticks.per_second
+pub const longest_wait = 30 * ticks.per_second
 
 pub type ConditionId = Int where 0 <= it < most_conditions
 pub type TrialId = u32
-pub type Length = Int where 1 <= it <= 600, "must be from 0.1 to 60 seconds"
-pub type Wait = Int where 0 <= it <= 300, "must be from 0 to 30 seconds"
+pub type Length = Int where 1 <= it <= longest_step, "must be from 0.1 to 60 seconds"
+pub type Wait = Int where 0 <= it <= longest_wait, "must be from 0 to 30 seconds"
 
 pub table Kind | label: Str {
   cue          | "Cue"

@@ -32,3 +32,8 @@ pub fn search_briefly(tab: BrowserTab) {
   wait(55ms)
   tab.click("Stop")
 }
+
+pub fn enter(tab: BrowserTab, field: Str, text: Str) {
+  tab.type(field, text)
+  tab.press("enter")
+}

@@ -35,22 +35,23 @@ pub view Lanes() {
   // How far into the dragged trial it was taken hold of.
   var grip = 0
   live drag = dragging.drag<TrialId>(
-    on.lift: lift(),
+    on.lift: lift(value),
     on.follow: follow(),
     on.drop: selection.drop(),
     on.cancel: selection.cancel_drag(),
   )
 
+  // A press doesn't select, or it would take away a field whose text hasn't been entered yet.
   fn press(trial: Trial, event: PointerEvent) {
     if event.button != 0 or suggestion.is_showing { return }
-    selection.select(trial.id)
     @grip = (F64(trial.length()) * event.x / max(event.width, 1.0)).round()
       .to_int_clamped(0, trial.length())
     @drag.begin(trial.id, event.handle)
   }
 
-  fn lift() {
+  fn lift(id: TrialId) {
     suggestion.stop()
+    selection.select(id)
     if selection.selected?.is_locked == true { studio.tell(Refusal.locked) }
   }
 
@@ -105,12 +106,12 @@ view Lane(condition: ConditionId) {
   <div
     class="lane"
     on.pointerdown={
-      selection.select(none)
       if event.button == 0 { @held_time = camera.viewport.time_at(event.x, event.width) }
     }
     on.pointermove={scroll(event)}
     on.pointerup={@held_time = none}
     on.pointercancel={@held_time = none}
+    on.click={selection.select(none)}
     on.dblclick={selection.add_at(condition, camera.viewport.time_at(event.x, event.width))}
   ></div>
 }

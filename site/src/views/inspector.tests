@@ -1,0 +1,66 @@
+import test_tabs { css, open_tab }
+import ./driving { clips, enter, tracks }
+
+with test_tabs
+
+test "the selected trial's times are shown, and can be typed" {
+  tab = open_tab("/")
+  tab.click("Houses at 11.8 s")
+  fields = ["Starts at", "Cue length in step 1", "Wait before step 2", "Picture length in step 2"]
+  expect fields.map(field => tab.value(field)) == ["11.8", "0.5", "1.5", "1.5"]
+  expect tab.is_visible("Trial 2 of 25")
+
+  enter(tab, "Starts at", "13")
+  enter(tab, "Wait before step 2", "4")
+  enter(tab, "Picture length in step 2", "3")
+  expect fields.map(field => tab.value(field)) == ["13", "0.5", "4", "3"]
+  expect clips(tab)[1..3] == ["Houses at 13 s", "Faces at 20.5 s"]
+}
+
+test "a time that's out of range, or isn't one, changes nothing" {
+  tab = open_tab("/")
+  tab.click("Houses at 11.8 s")
+  enter(tab, "Starts at", "999")
+  expect tab.is_visible("That has to be from 0 s to 206.5 s.") and tab.value("Starts at") == "11.8"
+  for mistake in ["0", "-1", "soon", "", "1.25"] { enter(tab, "Cue length in step 1", mistake) }
+  expect tab.is_disabled("Undo")
+}
+
+test "a time that's left half entered goes to its own trial, and not to the next one clicked" {
+  tab = open_tab("/")
+  tab.click("Houses at 11.8 s")
+  tab.type("Starts at", "12")
+  tab.click("Faces at 4.1 s")
+  expect clips(tab)[..2] == ["Faces at 4.1 s", "Houses at 12 s"]
+}
+
+test "a trial can change its condition, or be deleted" {
+  tab = open_tab("/")
+  tab.click("Next trial")
+  tab.type("Condition", "Houses")
+  expect tracks(tab) == ["Faces 11", "Houses 13", "Rest 1"]
+  tab.click("Next trial")
+  tab.click("Delete")
+  expect clips(tab)[..2] == ["Houses at 4.1 s", "Faces at 19.4 s"]
+}
+
+test "a locked trial has to be unlocked before it's edited" {
+  tab = open_tab("/")
+  tab.click("Next trial")
+  tab.click("Lock")
+  expect tab.is_disabled("Starts at") and tab.is_disabled("Delete")
+  tab.click("Unlock")
+  expect tab.is_enabled("Starts at") and tab.is_enabled("Delete")
+}
+
+test "the whole run can be unlocked, and spaced evenly again" {
+  tab = open_tab("/")
+  even = clips(tab)[..12].list()
+  tab.click("Next trial")
+  enter(tab, "Starts at", "0")
+  tab.click(css(".lane:nth-child(3)"))
+  tab.click("Unlock all")
+  expect tab.count(css(".clip.locked")) == 0 and tab.is_disabled("Unlock all")
+  tab.click("Space evenly")
+  expect clips(tab)[..12] == even
+}
