@@ -1,17 +1,17 @@
 // The changes that the researcher makes to whole conditions, and to her comparisons of them. Each
 // either fails and changes nothing, or leaves the design coherent.
-import ./design { Condition, Design, kinds, most_comparisons }
+import ./design { Condition, Design, Subject, kinds, most_comparisons }
 import ./edits { Refusal, fitted }
 import ./run
 import ./scoring { Comparison }
 import ./trial { ConditionId, Steps, Trial }
 
-pub fn unused_id(design: Design) -> ConditionId? {
-  for id in 0..trial.most_conditions {
-    if design.condition(id) is none { return id }
-  }
-
-  none
+// A new condition with a subject that no other shows, or none if there's no room for another.
+pub fn draft(design: Design) -> Condition? {
+  ids = List.filled_by(trial.most_conditions, id => id)
+  id = try ids.first_where(it => design.condition(it) is none)
+  subject = try Subject.all.first_where(it => design.conditions.all(other => other.subject != it))
+  Condition { id, name: subject.label, subject, steps: [trial.Step { kind: :picture, length: 10 }] }
 }
 
 // Adds a condition, or replaces the one that has its id, and gives it this many trials.

@@ -9,8 +9,9 @@ fn condition_in(design: Design, id: ConditionId) -> Condition {
 
 test "a new condition gets just the trials that were asked for" {
   var design = design_of([picture(1, 0, 20)])
-  expect unused_id(design) == 2
-  save(edit design, Condition { ..condition_in(design, 0), id: 2, name: "Tools" }, 5)
+  tools = draft(design) else panic("there's room")
+  expect tools.id == 2 and tools.name == "Tools"
+  save(edit design, tools, 5)
   expect [0, 1, 2].map(id => design.run.count_of(id)) == [1, 0, 5]
 }
 

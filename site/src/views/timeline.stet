@@ -8,13 +8,14 @@ import ../state/shown
 import ../state/studio
 import ./colors { tone }
 import ./plot
+import ./track_names { TrackNames }
 import ./tracks
 import ./transport { Transport }
 
 pub view Timeline() {
   <div class="timeline">
     <div class="toolbar"><Transport/><plot.ModeSwitch/><Zoom/></div>
-    <div class="labels"><plot.Legend/><tracks.Names/></div>
+    <div class="labels"><plot.Legend/><TrackNames/></div>
     <div class="time" on.wheel={turn_wheel(event)}>
       <Scrubber><Ruler/><plot.Plot/></Scrubber>
       <tracks.Lanes/>

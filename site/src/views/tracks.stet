@@ -1,5 +1,4 @@
 // A track for each condition, on which trials are added, selected and dragged.
-import icons { Icon }
 import page
 import extra/sortable/dragging
 import ../rules/edits { Refusal }
@@ -10,26 +9,6 @@ import ../state/shown
 import ../state/studio
 import ../state/suggestion
 import ./clip { Clip }
-import ./colors { tone }
-
-pub view Names() {
-  <ul class="names">
-    for condition in studio.design.conditions {
-      <li style.--tone={tone(studio.design, condition.id)}>
-        <span class="name">{condition.name}</span>
-        <span class="count">"{shown.run.count_of(condition.id)}"</span>
-        <button
-          class="add ghost icon small"
-          aria-label="Add a trial to {condition.name}"
-          data-tip="Add a trial"
-          on.click={selection.add(condition.id)}
-        >
-          <Icon name={icons.plus}/>
-        </button>
-      </li>
-    }
-  </ul>
-}
 
 pub view Lanes() {
   // How far into the dragged trial it was taken hold of.
