@@ -42,3 +42,5 @@ main { display: grid; grid-template-columns: minmax(0, 1fr) 21.5rem; align-items
 
 .seconds { width: 5.25rem }
 .seconds input { min-width: 0; font-variant-numeric: tabular-nums }
+
+dialog footer .delete { margin-inline-end: auto }

@@ -2,7 +2,9 @@
 
 li { display: grid; grid-template-columns: minmax(0, 1fr) auto; align-items: center; gap: 0.25rem 0.5rem; margin: 0 }
 
-.question { font-size: 0.9rem; font-weight: 500; overflow-wrap: anywhere }
+.question { display: block; font-size: 0.9rem; font-weight: 500; text-align: start; white-space: normal; overflow-wrap: anywhere }
+.question :global(svg) { display: inline; width: 0.75rem; height: 0.75rem; margin-inline-start: 0.4rem; opacity: 0.5 }
+.question:hover { color: var(--primary-text) }
 .answer { font-variant-numeric: tabular-nums; white-space: nowrap }
 small { grid-column: 1 / -1; color: var(--muted-foreground); font-size: 0.78rem }
 

@@ -9,5 +9,3 @@ h3 { margin: 0; font-size: 0.875rem }
 .step-row select { width: 6.5rem }
 .step-row button { margin-inline-start: auto }
 .wait { display: flex; align-items: center; gap: 0.5rem }
-
-.delete { margin-inline-end: auto }

@@ -1,0 +1,1 @@
+.side-field { display: grid; gap: 0.35rem }

@@ -1,0 +1,51 @@
+import test_tabs { BrowserTab, css, open_tab, role }
+import ./driving { answers, score }
+
+with test_tabs
+
+fn choose(tab: BrowserTab, side: Str, signal: Str) {
+  tab.type(css("#{side}"), signal)
+  tab.click(role(:option, signal))
+}
+
+test "a new comparison is scored, and counts toward the overall score" {
+  tab = open_tab("/")
+  tab.click("Add a comparison")
+  choose(tab, "these", "Faces cue")
+  choose(tab, "those", "Houses cue")
+  tab.click("Save")
+
+  // The overall score is 3 / (1/18.139 + 1/18.771 + 1/2.079).
+  expect answers(tab)[2] == "Faces cue vs Houses cue: 2.08" and score(tab) == "5.09"
+}
+
+test "a signal that's on one side isn't offered for the other" {
+  tab = open_tab("/")
+  tab.click("Edit Faces vs Houses")
+  tab.type(css("#those"), "s")
+  expect tab.texts(css("dialog [role=option]")) == ["Faces cue", "Houses cue"]
+}
+
+test "a comparison can't be empty, or repeat another" {
+  tab = open_tab("/")
+  tab.click("Add a comparison")
+  tab.click("Save")
+  expect tab.is_visible("Choose at least one response to measure.")
+  choose(tab, "these", "Houses")
+  choose(tab, "these", "Faces")
+  tab.click("Save")
+  expect tab.is_visible("You already have that comparison.") and tab.is_disabled("Undo")
+}
+
+test "a comparison can be changed, and with none left there's no score" {
+  tab = open_tab("/")
+  tab.click("Edit Faces vs Houses")
+  choose(tab, "those", "Houses cue")
+  tab.click("Save")
+  for name in ["Faces vs Houses cue + Houses", "Faces + Houses vs baseline"] {
+    tab.click("Edit {name}")
+    tab.click("Delete comparison")
+  }
+
+  expect score(tab) == "No score" and tab.is_disabled("Untangle")
+}
