@@ -40,7 +40,7 @@ main { display: grid; grid-template-columns: minmax(0, 1fr) 21.5rem; align-items
 .panel > header { display: flex; align-items: center; justify-content: space-between; gap: 0.5rem; min-height: 1.9rem }
 .panel h2 { margin: 0; font-size: 0.9rem }
 
-.seconds { width: 5.25rem }
+.seconds { width: 4.75rem }
 .seconds input { min-width: 0; font-variant-numeric: tabular-nums }
 
 dialog footer .delete { margin-inline-end: auto }

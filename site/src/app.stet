@@ -3,6 +3,7 @@ import widgets/tooltips
 import ./views/comparisons { Comparisons }
 import ./views/inspector { Inspector }
 import ./views/score { Score }
+import ./views/settings { Settings }
 import ./views/stage { Stage }
 import ./views/timeline { Timeline }
 import ./views/top_bar { TopBar }
@@ -12,7 +13,7 @@ view Page() {
     <TopBar/>
     <main>
       <section class="console dark" aria-label="Timeline"><Stage/><Timeline/><Inspector/></section>
-      <div class="panels"><Score/><Comparisons/></div>
+      <div class="panels"><Score/><Comparisons/><Settings/></div>
     </main>
     <toasts.ToastList/>
     <tooltips.Tooltips/>

@@ -1,5 +1,5 @@
 // A condition as it stands in its form, where any field may be blank or wrong.
-import ./design { Condition, Name, Subject }
+import ./design { Condition, Subject, tidy_name }
 import ./run
 import ./ticks { Seconds }
 import ./trial { ConditionId, Kind, Length, Step, Steps, Wait }
@@ -36,8 +36,7 @@ pub fn ConditionForm.add_step(edit self, kind: Kind) {
 
 // Gives the condition and its number of trials, or fails with the first mistake.
 pub fn ConditionForm.read(self) -> (Condition, Size) fails Mistake {
-  name = Name.of(@name.words().list().join(" "))
-    else fail Mistake { message: "Give the condition a short name." }
+  name = tidy_name(@name) else fail Mistake { message: "Give the condition a short name." }
   some(count) = @count else fail bad_count()
   if not (0 <= count <= run.most_trials) { fail bad_count() }
   steps = Steps.of(List.filled_by(@steps.size, i => read_step(@steps[i], i)))

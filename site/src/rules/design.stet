@@ -14,6 +14,9 @@ pub type Name = Text
   where 1 <= it.size <= 4 * longest_name and it.bytes.all(byte => byte >= ' '),
     "must be a short name on one line"
 
+// Trims what was typed, and leaves one space between its words.
+pub fn tidy_name(typed: Str) -> Name? { Name.of(typed.words().list().join(" ")) }
+
 // What the page draws in place of a condition's real pictures.
 pub table Subject | label: Str {
   faces           | "Faces"

@@ -4,8 +4,10 @@ import ./ticks
 import ./trial { ConditionId, Event, Trial, TrialId }
 
 pub const most_trials = 400
+pub const shortest_run = 30 * ticks.per_second
 
-pub type RunLength = Int where 300 <= it <= ticks.most, "must be from 30 seconds to 30 minutes"
+pub type RunLength = Int
+  where shortest_run <= it <= ticks.most, "must be from 30 seconds to 30 minutes"
 
 pub type Run { pub readonly length: RunLength, pub readonly trials: List<Trial> }
   // No trial starts before the last one has ended, or ends after the scan.

@@ -12,7 +12,11 @@ pub const drift_period = 128 * ticks.per_second
 pub data Signal { condition: ConditionId, kind: Kind }
 pub Signal is Json
 
-pub type Interval = Int where 5 <= it <= 50, "must be from 0.5 to 5 seconds"
+pub const shortest_interval = 5
+pub const longest_interval = 50
+
+pub type Interval = Int
+  where shortest_interval <= it <= longest_interval, "must be from 0.5 to 5 seconds"
 
 // The scanner takes an image of the brain at the start of each interval.
 pub data Scanner { interval: Interval = 20, has_drift: Bool = true }

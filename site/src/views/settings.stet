@@ -1,0 +1,173 @@
+// The limits on the search, and the settings of the scan.
+import widgets/tabs
+import widgets/toasts
+import ../rules/design { longest_name, tidy_name }
+import ../rules/edits
+import ../rules/limits { Limits, Range, Streak }
+import ../rules/run { shortest_run }
+import ../rules/signals { longest_interval, shortest_interval }
+import ../rules/ticks
+import ../rules/trial { longest_wait }
+import ../rules/wording
+import ../state/shown
+import ../state/studio
+import ./seconds_field { SecondsField }
+
+table Page | label: Str {
+  limits   | "Search limits"
+  scan     | "Scan"
+}
+
+pub view Settings() {
+  var page = Page.limits
+
+  <section class="panel" aria-label="Settings">
+    <tabs.Tabs
+      id="settings"
+      aria-label="Settings"
+      items={Page.all}
+      selected={@page}
+      on.select={@page = value}
+    >
+      view label(tab) { {tab.label} }
+    </tabs.Tabs>
+    <tabs.Panel id="settings" class="fields">
+      match @page {
+        :limits => <LimitFields/>
+        :scan => <ScanFields/>
+      }
+    </tabs.Panel>
+  </section>
+}
+
+fn change_limits(make: fn(edit Limits)) { studio.attempt(design => make(edit design.limits)) }
+
+view LimitFields() {
+  live limits = studio.design.limits
+  live broken = @limits.broken_by(shown.run)
+
+  fn set_streak(typed: Int) {
+    streak =
+      Streak.of(typed) else return toasts.show("That has to be from 1 to 99.", kind: :warning)
+    change_limits(it => it.most_in_a_row = streak)
+  }
+
+  <div class="setting">
+    "Between trials"
+    <RangeFields what="gap" range={@limits.gaps} on.enter={change_limits(it => it.gaps = value)}/>
+  </div>
+  <div class="setting">
+    <label>
+      <input
+        type="checkbox"
+        aria-label="Vary the waits inside trials"
+        checked={@limits.varies_waits}
+        on.change={change_limits(it => it.varies_waits = checked)}
+      />
+      "Vary waits"
+    </label>
+    <fieldset disabled={not @limits.varies_waits}>
+      <RangeFields
+        what="wait"
+        range={@limits.waits}
+        on.enter={change_limits(it => it.waits = value)}
+      />
+    </fieldset>
+  </div>
+  <label class="setting">
+    "Most of a kind in a row"
+    <input
+      class="whole"
+      inputmode="numeric"
+      value={Int(@limits.most_in_a_row)}
+      on.change={set_streak(value)}
+    />
+  </label>
+  <label class="setting">
+    "Blank ending"
+    <SecondsField
+      aria-label="Blank ending"
+      time={@limits.ending}
+      least={0}
+      most={longest_wait}
+      on.enter={change_limits(it => it.ending = value)}
+    />
+  </label>
+  if not @broken.is_empty() {
+    <small class="broken warning" role="status">
+      "This arrangement is outside your limits on {wording.listed(@broken.map(it => Text(it.label)))}. Untangle moves toward them as far as it can without lowering your score."
+    </small>
+  }
+}
+
+// An end that's entered past the other takes that one along.
+view RangeFields(what: Str, range: Range, on.enter: Range) {
+  <span class="range">
+    <SecondsField
+      aria-label="Shortest {what}"
+      time={range.low}
+      least={0}
+      most={longest_wait}
+      on.enter={on.enter(Range { low: value, high: max(value, range.high) })}
+    />
+    "to"
+    <SecondsField
+      aria-label="Longest {what}"
+      time={range.high}
+      least={0}
+      most={longest_wait}
+      on.enter={on.enter(Range { low: min(value, range.low), high: value })}
+    />
+  </span>
+}
+
+view ScanFields() {
+  live scanner = studio.design.scanner
+  live length = studio.design.run.length
+
+  fn set_title(typed: Str) {
+    title =
+      tidy_name(typed) else return toasts.show("Give the experiment a short name.", kind: :warning)
+    studio.attempt(it => it.title = title)
+  }
+
+  <label class="setting">
+    "Name"
+    <input
+      class="title"
+      aria-label="Experiment's name"
+      maxlength={longest_name}
+      value={Text(studio.design.title)}
+      on.change={set_title(value)}
+    />
+  </label>
+  <label class="setting">
+    "Length of the scan"
+    <SecondsField
+      aria-label="Length of the scan"
+      time={@length}
+      least={shortest_run}
+      most={ticks.most}
+      on.enter={studio.attempt(it => edits.set_length(edit it, value))}
+    />
+  </label>
+  <label class="setting">
+    "Time per image (TR)"
+    <SecondsField
+      aria-label="Time per image"
+      time={@scanner.interval}
+      least={shortest_interval}
+      most={longest_interval}
+      on.enter={studio.attempt(it => it.scanner.interval = value)}
+    />
+  </label>
+  <label>
+    <input
+      type="checkbox"
+      checked={@scanner.has_drift}
+      on.change={studio.attempt(it => it.scanner.has_drift = checked)}
+    />
+    "Allow for drift slower than {ticks.label(signals.drift_period)}"
+  </label>
+  <small class="muted">"{@scanner.image_count(@length)} images in {ticks.clock(@length)}"</small>
+}
