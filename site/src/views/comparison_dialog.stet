@@ -43,7 +43,12 @@ pub view ComparisonDialog(existing: Comparison?, on.close) {
         signals={edit @these}
         unused={@unused}
       />
-      <Side id="those" label="Less the average response to" signals={edit @those} unused={@unused}/>
+      <Side
+        id="those"
+        label="Minus the average response to"
+        signals={edit @those}
+        unused={@unused}
+      />
       <small class="muted">
         "Leave the second empty to compare with the baseline, which is a blank screen or a rest."
       </small>

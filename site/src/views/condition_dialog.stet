@@ -49,6 +49,11 @@ pub view ConditionDialog(first: ConditionForm, on.close) {
         <label>"Trials" <input inputmode="numeric" value={edit @form.count}/></label>
       </div>
       <StepList form={edit @form}/>
+      if not @is_new {
+        <small class="muted">
+          "Trials keep their own times, apart from any that you change here."
+        </small>
+      }
       if @problem is some(message) { <p class="alert danger" role="alert">{message}</p> }
       <footer>
         if not @is_new {
@@ -107,14 +112,15 @@ view StepRow(edit step: StepForm, number: Int, is_alone: Bool, on.remove) {
     </select>
     "for"
     <span class="input seconds">
-      <input aria-label="Length of step {number}" inputmode="decimal" value={edit @step.length}/>"s"
+      <input aria-label="Length of step {number}" inputmode="decimal" value={edit @step.length}/>
+      <span>"s"</span>
     </span>
     if number > 1 {
       <span class="wait">
         "after a wait of"
         <span class="input seconds">
           <input aria-label="Wait for step {number}" inputmode="decimal" value={edit @step.wait}/>
-          "s"
+          <span>"s"</span>
         </span>
       </span>
     }

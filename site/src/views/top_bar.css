@@ -5,5 +5,6 @@ h1 { margin: 0; font-size: 1.15rem; line-height: 1.3 }
 hgroup p { margin: 0; color: var(--muted-foreground); font-size: 0.85rem }
 
 .commands { display: flex; flex-wrap: wrap; align-items: center; gap: 0.15rem }
+.export { margin-inline-start: 0.4rem }
 .example { display: grid; padding-block: 0.2rem; text-align: start }
 .alert { margin: 0 0 0.75rem }

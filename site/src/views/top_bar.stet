@@ -4,6 +4,7 @@ import uploads
 import widgets/menus
 import ../rules/examples { Example }
 import ../state/files
+import ../state/sheets
 import ../state/studio
 
 pub view TopBar() {
@@ -50,6 +51,9 @@ pub view TopBar() {
         on.click={files.save()}
       >
         <Icon name={icons.save}/>
+      </button>
+      <button class="export" on.click={sheets.open(:start_times)}>
+        <Icon name={icons.download}/>"Export times"
       </button>
     </div>
   </header>

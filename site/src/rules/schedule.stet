@@ -1,0 +1,56 @@
+// A run's start times, in the formats that presentation and analysis programs read.
+import csv
+import fields
+import ./design { Design }
+import ./run { Run }
+import ./signals { Signal }
+import ./ticks { Seconds }
+
+// One step of one trial. Trials are numbered from 1, in the order that they're shown.
+pub data Row { onset: Seconds, duration: Seconds, trial_type: Text, condition: Text, trial: Int }
+pub Row is fields.Fields
+
+pub fn rows(design: Design, run: Run) -> List<Row> {
+  var all = List<Row>()
+  for i, trial in run.trials {
+    for event in trial.events() {
+      all.push(Row {
+        onset: Seconds.units(event.start),
+        duration: Seconds.units(event.length),
+        trial_type: design.step_name(event.condition, event.kind),
+        condition: design.step_name(event.condition, :picture),
+        trial: i + 1,
+      })
+    }
+  }
+
+  all
+}
+
+// The events file of BIDS, which is the usual layout for sharing brain scans.
+pub fn bids(design: Design, run: Run) -> Text {
+  written(csv.Writer.for_programs('\t', line_ending: :lf), rows(design, run))
+}
+
+pub fn spreadsheet(design: Design, run: Run) -> Text {
+  written(csv.Writer.for_people(','), rows(design, run))
+}
+
+fn written(take writer: csv.Writer, all: [Row]) -> Text {
+  var out = writer
+  out.write_row(["onset", "duration", "trial_type", "condition", "trial"])
+  for row in all {
+    out.write_row(["{row.onset}", "{row.duration}", row.trial_type, row.condition, "{row.trial}"])
+  }
+
+  out.take_text()
+}
+
+// FSL takes a file for each signal, with a start, a length and a height on each line.
+pub fn fsl(run: Run, signal: Signal) -> Text {
+  own = run.events().filter(event => signals.signal_of(event) == signal)
+
+  // This line is how FSL is told that a signal never occurs.
+  if own.is_empty() { return "0\t0\t0\n" }
+  own.map(event => "{ticks.decimal(event.start)}\t{ticks.decimal(event.length)}\t1\n").join("")
+}

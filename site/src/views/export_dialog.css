@@ -1,0 +1,7 @@
+dialog { width: min(36rem, 100vw - 2rem); max-width: none }
+
+.export { display: grid; grid-template-columns: minmax(0, 1fr); gap: 0.75rem }
+header { display: flex; align-items: center; justify-content: space-between; gap: 1rem }
+h2, p { margin: 0 }
+.summary { color: var(--muted-foreground); font-size: 0.875rem }
+footer { display: flex; flex-wrap: wrap; justify-content: end; gap: 0.5rem }

@@ -1,0 +1,71 @@
+import test_tabs { BrowserTab, css, open_tab, wait }
+import ./driving { clips, open_example, score, search_briefly }
+
+with test_tabs
+
+fn last_download(tab: BrowserTab) -> Text { tab.downloads().last()?.text() else "" }
+
+test "the table and each kind of file have the design's times" {
+  tab = open_tab("/")
+  tab.click("Export times")
+  expect tab.has_text(
+    css(".summary"),
+    "Your arrangement has 25 trials in 3:30, and a score of 18.4.",
+  )
+  expect tab.texts(css("dialog td[data-label], dialog td[role=cell]"))[..8]
+    == ["1", "Faces cue", "4.1", "0.5", "1", "Faces", "6.1", "1.5"]
+
+  tab.click("BIDS events.tsv")
+  lines = last_download(tab).lines().map(line => Text(line))
+  expect lines.size == 50 and lines[25] == "96.0\t10.0\tRest\tRest\t13"
+  tab.click("CSV")
+  expect last_download(tab).contains("196.3")
+  tab.click("FSL")
+  tab.click("Houses cue.txt")
+  expect last_download(tab).starts_with("11.8\t0.5\t1\n27.1\t0.5\t1\n")
+  expect tab.downloads().map(it => it.name) == [
+    "Faces_and_houses_events.tsv", "Faces_and_houses_events.csv", "Faces_and_houses_Houses_cue.txt",
+  ]
+}
+
+test "after a search, the export is the best arrangement found, unless she picks her own" {
+  tab = open_tab("/")
+  search_briefly(tab)
+  suggested = clips(tab)
+  tab.click("Export times")
+  expect tab.has_text(
+    css(".summary"),
+    "The suggested arrangement has 25 trials in 3:30, and a score of {score(tab)}.",
+  )
+  tab.click("BIDS events.tsv")
+  cues = last_download(tab)
+    .lines()
+    .filter(line => line.contains(" cue"))
+    .map(line => line.split('\t').list())
+  expect cues.size == 24
+  for cells in cues {
+    expect suggested.has("{cells[3]} at {cells[0].strip_suffix(".0") else cells[0]} s")
+  }
+
+  tab.click(css("dialog button", text: "Mine"))
+  tab.click("BIDS events.tsv")
+  expect last_download(tab).lines()[1].starts_with("4.1\t")
+}
+
+test "opening the export stops a search, so that its times hold still" {
+  tab = open_tab("/")
+  tab.click("Untangle")
+  wait(25ms)
+  tab.click("Export times")
+  before = tab.texts(css("dialog td"))
+  wait(1s)
+  expect tab.texts(css("dialog td")) == before
+}
+
+test "a tangled design is exported with a warning" {
+  tab = open_tab("/")
+  open_example(tab, "Cues glued to pictures")
+  tab.click("Export times")
+  expect tab.is_visible("With these times, not every comparison can be estimated.")
+  expect tab.has_text(css(".summary"), "and no score.")
+}
