@@ -1,8 +1,10 @@
 import widgets/toasts
 import widgets/tooltips
+import ./state/commands
 import ./state/sheets
 import ./views/comparisons { Comparisons }
 import ./views/export_dialog { ExportDialog }
+import ./views/help_dialog { HelpDialog }
 import ./views/inspector { Inspector }
 import ./views/score { Score }
 import ./views/settings { Settings }
@@ -11,13 +13,14 @@ import ./views/timeline { Timeline }
 import ./views/top_bar { TopBar }
 
 view Page() {
-  <div class="app">
+  <div class="app" on.keydown={commands.press(event)}>
     <TopBar/>
     <main>
       <section class="console dark" aria-label="Timeline"><Stage/><Timeline/><Inspector/></section>
       <div class="panels"><Score/><Comparisons/><Settings/></div>
     </main>
     if sheets.current == :start_times { <ExportDialog on.close={sheets.close()}/> }
+    if sheets.current == :help { <HelpDialog on.close={sheets.close()}/> }
     <toasts.ToastList/>
     <tooltips.Tooltips/>
   </div>

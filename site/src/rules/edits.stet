@@ -26,7 +26,7 @@ pub fn fitted(length: RunLength, take trials: List<Trial>) -> Run {
 }
 
 pub fn set_length(edit design: Design, length: RunLength) {
-  design.run = fitted(length, design.run.trials)
+  design.run = fitted(length, copy design.run.trials)
 }
 
 // Adds a trial as near to `start` as it fits, and returns its id.

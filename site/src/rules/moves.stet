@@ -122,7 +122,7 @@ pub fn place(run: Run, position: Int, start: Int) -> Run? {
   require 0 <= position < run.trials.size
   claim if result is some(placed) { is_rearrangement(run, placed) }
 
-  var trials = run.trials, at = position
+  var trials = copy run.trials, at = position
   start_at(edit trials, at, min(start, run.length - trials[at].length()))
   while at > 0 and middle(trials[at]) < middle(trials[at - 1]) {
     trade(edit trials, at - 1, at)
@@ -168,7 +168,7 @@ fn push_earlier(edit trials: [Trial], count: Int, deadline: Int) {
 pub fn space_evenly(run: Run, ending: Ticks) -> Run? {
   claim if result is some(spaced) { is_rearrangement(run, spaced) }
 
-  var trials = run.trials, first = 0, from = 0
+  var trials = copy run.trials, first = 0, from = 0
   for i, trial in run.trials {
     if not trial.is_locked { continue }
     spread(edit trials, first, i, from, trial.start)

@@ -1,7 +1,7 @@
 // Which of the dialogs about the whole page is open.
 import ./suggestion
 
-pub type Sheet = start_times
+pub type Sheet = start_times | help
 
 pub var current: Sheet? = none
 

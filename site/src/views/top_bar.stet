@@ -52,6 +52,14 @@ pub view TopBar() {
       >
         <Icon name={icons.save}/>
       </button>
+      <button
+        class="ghost icon"
+        aria-label="How it works"
+        data-tip="How it works"
+        on.click={sheets.open(:help)}
+      >
+        <Icon name={icons.circle_help}/>
+      </button>
       <button class="export" on.click={sheets.open(:start_times)}>
         <Icon name={icons.download}/>"Export times"
       </button>

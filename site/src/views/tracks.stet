@@ -84,6 +84,7 @@ view Lane(condition: ConditionId) {
 
   <div
     class="lane"
+    role="presentation"
     on.pointerdown={
       if event.button == 0 { @held_time = camera.viewport.time_at(event.x, event.width) }
     }

@@ -1,0 +1,37 @@
+import test_tabs { css, open_tab, role }
+import ./views/driving { clips, tracks }
+
+with test_tabs
+
+test "a trial can be selected, moved, locked and deleted with the keys" {
+  tab = open_tab("/")
+  for key in ["]", "]", "]", "[", ">", ".", ".", ",", "l"] { tab.press(key) }
+  expect clips(tab)[1] == "Houses at 12.9 s, locked"
+  for key in ["l", "delete"] { tab.press(key) }
+  expect tracks(tab)[1] == "Houses 11"
+  tab.press("control+z")
+  expect tracks(tab)[1] == "Houses 12"
+}
+
+test "the keys are left to a field that's being typed in" {
+  tab = open_tab("/")
+  tab.click("Houses at 11.8 s")
+  tab.press_in("Starts at", "delete")
+  expect tracks(tab)[1] == "Houses 12"
+}
+
+test "the space bar plays, unless it's pressing a button" {
+  tab = open_tab("/")
+  tab.press("space")
+  expect tab.is_visible("Pause")
+  tab.press_in("By condition", "space")
+  expect tab.is_visible("Pause") and tab.count(css(".curve")) == 4
+}
+
+test "the help opens and closes" {
+  tab = open_tab("/")
+  tab.press("?")
+  expect tab.has_text(role(:dialog), "Lock or unlock the trial")
+  tab.click("Close")
+  expect not tab.is_visible(role(:dialog))
+}

@@ -1,0 +1,58 @@
+// Explains the idea, the score and its assumptions, and lists the keys.
+import widgets/dialog
+import widgets/shortcuts
+import ../rules/pile
+import ../rules/scoring
+import ../rules/trial { Event }
+import ../state/commands
+
+pub view HelpDialog(on.close) {
+  <dialog.Dialog aria-label="How it works" on.close={on.close()}>
+    <div class="help">
+      <header>
+        <h2>"How it works"</h2>
+        <button autofocus={true} on.click={on.close()}>"Close"</button>
+      </header>
+      <OneResponse/>
+      <p>
+        "A scanner measures blood flow, which peaks about five seconds after a picture, and then dips before it settles. "
+        "The responses to nearby trials add up. If the trials come at a steady beat, the sum hardly moves, and says little about any one of them. "
+        "Uneven gaps and a mixed order give each condition a pattern of its own."
+      </p>
+      <h3>"The score"</h3>
+      <p>
+        "The analysis fits one response to each condition's pictures and one to its cues, by least squares. "
+        "A comparison's score is one over the variance of its estimate, and the overall score is their harmonic mean. "
+        "If overlap multiplies a variance by more than {scoring.most_inflation.to_fixed(0)}, the comparison is called tangled, and gets no score."
+      </p>
+      <h3>"Untangling"</h3>
+      <p>
+        "The search swaps unlocked trials, and varies their gaps and waits. "
+        "It keeps the number of trials in each condition, the order within each trial, and the length of the scan. "
+        "The overall score never falls, though one comparison may give a little so that another gains more."
+      </p>
+      <h3>"What it assumes"</h3>
+      <p>
+        "Every response has SPM's canonical shape, responses simply add, and the noise in one image is independent of that in the next. "
+        "Real brains and scanners differ, so use the score to compare timings, and not as a power analysis. "
+        "The drawings give every response the same strength."
+      </p>
+      <h3>"Keys"</h3>
+      <shortcuts.Sheet commands={commands.all}/>
+    </div>
+  </dialog.Dialog>
+}
+
+view OneResponse() {
+  live picture = Event { trial: 0, condition: 0, kind: :picture, start: 0, length: 10 }
+  live points = pile.times_across(0, 280, 2)
+    .map(time => "{time},{(-55.0 * pile.level(@picture, time)).to_fixed(1)}")
+
+  <svg viewBox="-8 -62 296 86" role="img" aria-label="The response to one second of picture">
+    <path class="response" d="M{@points.join(" ")}V0Z"/>
+    <rect class="shown" x="0" y="8" width="10" height="5" rx="1"/>
+    <text x="0" y="21">"One second of picture"</text>
+    <text x="72" y="-52">"Peak at 5.5 s"</text>
+    <text x="140" y="15">"Dip at 16 s"</text>
+  </svg>
+}
