@@ -43,4 +43,16 @@ main { display: grid; grid-template-columns: minmax(0, 1fr) 21.5rem; align-items
 .seconds { width: 4.75rem }
 .seconds input { min-width: 0; font-variant-numeric: tabular-nums }
 
+dialog.roomy { width: min(38rem, 100vw - 1.5rem); max-width: none }
 dialog footer .delete { margin-inline-end: auto }
+
+/* On a narrower window the score goes under the timeline, where it's still in sight. */
+@media (max-width: 68rem) {
+  main { grid-template-columns: minmax(0, 1fr) }
+  .panels { grid-template-columns: repeat(auto-fit, minmax(min(19rem, 100%), 1fr)) }
+}
+
+@media (max-width: 40rem) {
+  :root { --gutter: 6.25rem; --plot-height: 9rem }
+  .app { padding-inline: 0.6rem }
+}

@@ -35,3 +35,18 @@ test "the help opens and closes" {
   tab.click("Close")
   expect not tab.is_visible(role(:dialog))
 }
+
+test "the page and its dialogs fit a phone" {
+  tab = open_tab("/")
+  tab.resize(360, 740)
+  tab.click("Next trial")
+  expect not tab.overflows_horizontally(css("html"))
+  for opener in ["Edit Faces", "Edit Faces vs Houses", "Export", "How it works"] {
+    tab.click(opener)
+    box = tab.bounding_box(css("dialog"))
+    expect box.x >= 0.0
+      and box.x + box.width <= 360.0
+      and not tab.overflows_horizontally(css("dialog"))
+    tab.press("escape")
+  }
+}

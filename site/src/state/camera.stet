@@ -3,7 +3,9 @@ import ../rules/viewport { Viewport }
 import ./studio
 
 var start = 0
-var span = 700
+
+// A phone has room for less time.
+var span = if Window.matches_media("(max-width: 40rem)") { 300 } else { 700 }
 
 pub live viewport = Viewport(@start, @span, studio.design.run.length)
 pub live can_zoom_in = @viewport.span > viewport.narrowest

@@ -1,5 +1,3 @@
-dialog { width: min(38rem, 100vw - 2rem); max-width: none }
-
 .basics { display: grid; grid-template-columns: minmax(0, 2fr) minmax(0, 1.4fr) minmax(0, 0.8fr); gap: 0.75rem }
 
 .steps { display: grid; gap: 0.5rem }

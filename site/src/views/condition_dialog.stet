@@ -31,7 +31,7 @@ pub view ConditionDialog(first: ConditionForm, on.close) {
     on.close()
   }
 
-  <dialog.Dialog aria-label="Condition" on.close={on.close()}>
+  <dialog.Dialog class="roomy" aria-label="Condition" on.close={on.close()}>
     <form on.submit={save()}>
       <h2>
         if @is_new { "New condition" } else { "Edit {first.name}" }

@@ -1,5 +1,3 @@
-dialog { width: min(36rem, 100vw - 2rem); max-width: none }
-
 .export { display: grid; grid-template-columns: minmax(0, 1fr); gap: 0.75rem }
 header { display: flex; align-items: center; justify-content: space-between; gap: 1rem }
 h2, p { margin: 0 }

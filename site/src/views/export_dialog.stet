@@ -13,7 +13,7 @@ import ../state/suggestion
 import ./untangler
 
 pub view ExportDialog(on.close) {
-  <dialog.Dialog aria-label="Start times" on.close={on.close()}>
+  <dialog.Dialog class="roomy" aria-label="Start times" on.close={on.close()}>
     <div class="export">
       <header>
         <h2>"Start times"</h2>
@@ -54,10 +54,10 @@ fn download(ending: Str, text: Str) {
 
 view Times() {
   live columns = [
-    data_table.column("trial", "Trial", numeric: true),
+    data_table.column("trial", "Trial", width: 64, numeric: true),
     data_table.column("trial_type", "Shows"),
-    data_table.column("onset", "Starts at", numeric: true),
-    data_table.column("duration", "Lasts", numeric: true),
+    data_table.column("onset", "Starts at", width: 88, numeric: true),
+    data_table.column("duration", "Lasts", width: 72, numeric: true),
   ]
   live rows = schedule.rows(studio.design, shown.run)
   live table = data_table.table(@rows, row => "{row.onset}", @columns, is_paged: false)

@@ -7,7 +7,7 @@ fn last_download(tab: BrowserTab) -> Text { tab.downloads().last()?.text() else 
 
 test "the table and each kind of file have the design's times" {
   tab = open_tab("/")
-  tab.click("Export times")
+  tab.click("Export")
   expect tab.has_text(
     css(".summary"),
     "Your arrangement has 25 trials in 3:30, and a score of 18.4.",
@@ -32,7 +32,7 @@ test "after a search, the export is the best arrangement found, unless she picks
   tab = open_tab("/")
   search_briefly(tab)
   suggested = clips(tab)
-  tab.click("Export times")
+  tab.click("Export")
   expect tab.has_text(
     css(".summary"),
     "The suggested arrangement has 25 trials in 3:30, and a score of {score(tab)}.",
@@ -56,7 +56,7 @@ test "opening the export stops a search, so that its times hold still" {
   tab = open_tab("/")
   tab.click("Untangle")
   wait(25ms)
-  tab.click("Export times")
+  tab.click("Export")
   before = tab.texts(css("dialog td"))
   wait(1s)
   expect tab.texts(css("dialog td")) == before
@@ -65,7 +65,7 @@ test "opening the export stops a search, so that its times hold still" {
 test "a tangled design is exported with a warning" {
   tab = open_tab("/")
   open_example(tab, "Cues glued to pictures")
-  tab.click("Export times")
+  tab.click("Export")
   expect tab.is_visible("With these times, not every comparison can be estimated.")
   expect tab.has_text(css(".summary"), "and no score.")
 }

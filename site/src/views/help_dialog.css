@@ -1,5 +1,3 @@
-dialog { width: min(40rem, 100vw - 2rem); max-width: none }
-
 .help { display: grid; gap: 0.5rem; font-size: 0.9rem }
 header { display: flex; align-items: center; justify-content: space-between }
 h2, p { margin: 0 }

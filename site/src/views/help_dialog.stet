@@ -7,7 +7,7 @@ import ../rules/trial { Event }
 import ../state/commands
 
 pub view HelpDialog(on.close) {
-  <dialog.Dialog aria-label="How it works" on.close={on.close()}>
+  <dialog.Dialog class="roomy" aria-label="How it works" on.close={on.close()}>
     <div class="help">
       <header>
         <h2>"How it works"</h2>

@@ -23,3 +23,8 @@
 .key-total { border-top: 2px solid white }
 .key-total.dashed { border-top-style: dashed }
 .key-image { height: 6px; background: radial-gradient(circle, white 3px, transparent 3.5px) }
+
+@media (max-width: 40rem) {
+  .legend, .legend .title { font-size: 0.68rem }
+  .legend i { width: 0.6rem }
+}

@@ -17,8 +17,8 @@ table Mode | label: Str {
 var mode = Mode.piled
 
 // The scale fits the whole scan, so that it holds still while the timeline scrolls.
-live top = 108.0 * max(1.0, pile.reach(shown.events, shown.run.length, 1.0))
-live bottom = 108.0 * max(0.1, pile.reach(shown.events, shown.run.length, -1.0))
+live top = 108.0 * max(0.25, pile.reach(shown.events, shown.run.length, 1.0))
+live bottom = 108.0 * max(0.03, pile.reach(shown.events, shown.run.length, -1.0))
 
 live times = pile.times_across(
   camera.viewport.start,

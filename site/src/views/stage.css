@@ -66,3 +66,11 @@ figcaption strong { color: var(--foreground); font-variant-numeric: tabular-nums
 .bar { border-radius: 3px; background: var(--well) }
 .bar i { display: block; height: 0.55rem; border-radius: 3px; background: var(--tone) }
 .bar .below { opacity: 0.45 }
+
+@media (max-width: 48rem) {
+  .stage { grid-template-columns: minmax(0, 1.2fr) minmax(0, 1fr); gap: 0.6rem 0.75rem; padding-inline: 0.6rem }
+  .screen, .brain svg { height: 6.25rem }
+  .picture { width: 4rem; height: 4rem }
+  figcaption { font-size: 0.72rem }
+  .echoes { display: none }
+}

@@ -90,7 +90,7 @@ view Echoes() {
   <figure class="echoes">
     <figcaption>"Mostly made of"</figcaption>
     if @echoes.is_empty() {
-      <p class="muted">"Nothing yet. A response takes seconds to rise."</p>
+      <p class="muted">"Nothing. No response is under way."</p>
     }
     <ol>
       for event in @echoes key event.start {

@@ -65,3 +65,9 @@
   stroke-width: 1.5;
   vector-effect: non-scaling-stroke;
 }
+
+@media (max-width: 40rem) {
+  .timeline { padding-inline: 0.6rem }
+  .toolbar { column-gap: 0.4rem }
+  .caption { font-size: 0.7rem }
+}

@@ -61,7 +61,7 @@ pub view TopBar() {
         <Icon name={icons.circle_help}/>
       </button>
       <button class="export" on.click={sheets.open(:start_times)}>
-        <Icon name={icons.download}/>"Export times"
+        <Icon name={icons.download}/>"Export"
       </button>
     </div>
   </header>

@@ -1,3 +1,3 @@
 .play { width: 5.75rem }
 .clock { min-width: 3.2rem; font-weight: 600; font-variant-numeric: tabular-nums }
-input { flex: 1 1 5rem; width: auto; min-width: 0 }
+input { flex: 1 1 7rem; width: auto; min-width: 0 }
