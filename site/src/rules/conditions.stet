@@ -68,18 +68,12 @@ pub fn remove(edit design: Design, id: ConditionId) {
 
 // A comparison goes with any of its signals, since what was left would ask a different question.
 fn drop_broken_comparisons(edit design: Design) {
-  signals = design.signals()
-  design.comparisons.retain(it => (it.these + it.those).all(signal => signals.has(signal)))
+  design.comparisons = design.comparisons.filter(it => design.can_compare(it))
 }
 
 // Adds a comparison, or puts it in the place of `replaced`.
 pub fn save_comparison(edit design: Design, comparison: Comparison, replaced: Comparison?) {
-  require not comparison.these.is_empty()
-
-  if not (comparison.these + comparison.those).all(it => design.signals().has(it)) {
-    fail Refusal.gone
-  }
-
+  if not design.can_compare(comparison) { fail Refusal.gone }
   if design.comparisons.has(comparison) and replaced != comparison { fail Refusal.already_compared }
   if replaced is some(before) {
     design.comparisons[design.comparisons.find(before) else fail Refusal.gone] = comparison

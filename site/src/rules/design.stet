@@ -81,7 +81,6 @@ pub fn Design.comparison_name(self, comparison: Comparison) -> Text {
 
 // Whether its parts agree with each other. Every edit keeps this, and a file has to pass it.
 pub fn Design.is_coherent(self) -> Bool {
-  signals = @signals()
   Set.of(@conditions.map(it => it.id)).size == @conditions.size
     and Set.of(@run.trials.map(it => it.id)).size == @run.trials.size
     and @run.trials.all(
@@ -89,9 +88,15 @@ pub fn Design.is_coherent(self) -> Bool {
     )
     and @has_distinct_names()
     and @comparisons.size <= most_comparisons
-    and @comparisons.all(
-      it => not it.these.is_empty() and (it.these + it.those).all(signal => signals.has(signal))
-    )
+    and @comparisons.all(it => @can_compare(it))
+}
+
+// A comparison has something to measure, and names only this design's signals, each of them once.
+pub fn Design.can_compare(self, comparison: Comparison) -> Bool {
+  (known, named) = (@signals(), comparison.these + comparison.those)
+  not comparison.these.is_empty()
+    and Set.of(named).size == named.size
+    and named.all(it => known.has(it))
 }
 
 // Two things with the same name would be taken for one in an export.

@@ -22,6 +22,9 @@ test "a file whose parts disagree is refused" {
     (`{"id":2,"condition":1`, `{"id":2,"condition":7`),
     (`"those":[{"condition":1`, `"those":[{"condition":7`),
     (`"these":[{"condition":0,"kind":"picture"}]`, `"these":[]`),
+    (`"those":[{"condition":1`, `"those":[{"condition":0`),
+    (`"name":"Houses"`, `"name":"Faces"`),
+    (`"name":"Houses"`, `"name":"Hou\tses"`),
     (`"interval":20`, `"interval":0`),
   )
 

@@ -59,7 +59,7 @@ spec fn shows_the_same(a: Trial, b: Trial) -> Bool {
 }
 
 // Every move sets its starts through this, which leaves a locked trial where it is.
-pub fn start_at(edit trials: [Trial], position: Int, start: Int) {
+fn start_at(edit trials: [Trial], position: Int, start: Int) {
   require 0 <= position < trials.size
   claim trials.map(essence) == (old trials).map(essence)
 
