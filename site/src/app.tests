@@ -50,3 +50,10 @@ test "the page and its dialogs fit a phone" {
     tab.press("escape")
   }
 }
+
+test "no clicks or keys make the page panic" {
+  set_time_limit(120s)
+  tab = open_tab("/")
+  tab.set_frame_rate(2)
+  tab.run_random_steps(120)
+}

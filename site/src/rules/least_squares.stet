@@ -1,9 +1,9 @@
 // The linear algebra of a least-squares fit. A column has one number for each brain image.
 import math
 
-// This is added to each column's square. It's too small to change a real answer, and it turns one
-// that's infinite, because some columns are copies or sums of others, into one that's merely huge.
-const ridge = 1e-11
+// If the columns before it leave less than this of a column, it's a copy or a sum of them. What
+// would then be a division by zero is one by this, so an infinite variance is merely huge.
+const least_remainder = 1e-10
 
 pub fn dot(a: [F64], b: [F64]) -> F64 {
   require a.size == b.size
@@ -19,43 +19,56 @@ pub fn cosine(size: Size, half_cycles: Int) -> List<F64> {
   List.filled_by(size, i => scale * (math.pi * F64(half_cycles) * (F64(i) + 0.5) / F64(size)).cos())
 }
 
-// Takes from a column all that another, of length 1, can explain.
-pub fn remove_part(edit column: [F64], along: [F64]) {
+// Takes from a column all that another, of length 1, can explain, and returns how much that was.
+pub fn remove_part(edit column: [F64], along: [F64]) -> ignorable F64 {
   share = dot(column, along)
   for i in 0..column.size { column[i] -= share * along[i] }
+  share
 }
 
 // The normal equations of some columns X, as the lower triangle L for which L Lᵀ is XᵀX.
 pub type Equations { rows: List<List<F64>> }
 
-// No column may be much longer than 1, or its rounding would outweigh the ridge.
+// The columns should have a length of about 1. This takes them apart by Gram and Schmidt's method,
+// since forming XᵀX would lose half the digits of columns that are nearly alike.
 pub fn Equations.new(columns: [List<F64>]) -> Equations {
-  var rows = List<List<F64>>()
-  for i, column in columns {
-    var row = List<F64>()
-    for j in 0..i {
-      row.push((dot(column, columns[j]) - dot(row, rows[j][..j])) / rows[j][j])
-    }
-
-    row.push((max(dot(column, column) - dot(row, row), 0.0) + ridge).sqrt())
+  var rows = List<List<F64>>(), directions = List<List<F64>>()
+  for column in columns {
+    var remainder = copy column, row = List<F64>()
+    for direction in directions { row.push(remove_part(edit remainder, direction)) }
+    length = dot(remainder, remainder).sqrt()
+    scale = if length < least_remainder { 0.0 } else { 1.0 / length }
+    directions.push(remainder.map(part => scale * part))
+    row.push(max(length, least_remainder))
     rows.push(row)
   }
 
   Equations { rows }
 }
 
-// Gives (XᵀX)⁻¹ w. Its dot product with w is the variance of that weighted sum of the estimates,
-// where the noise has a variance of 1.
-pub fn Equations.solve(self, weights: [F64]) -> List<F64> {
-  require weights.size == @rows.size
+// The variance of this weighted sum of the estimates, where the noise has a variance of 1.
+pub fn Equations.variance(self, weights: [F64]) -> F64 {
+  half = @solve_lower(weights)
+  dot(half, half)
+}
 
-  var x = List<F64>()
-  for i, row in @rows { x.push((weights[i] - dot(row[..i], x)) / row[i]) }
+// Gives (XᵀX)⁻¹ w.
+pub fn Equations.solve(self, weights: [F64]) -> List<F64> {
+  var x = @solve_lower(weights)
   for i, row in reverse @rows {
     x[i] /= row[i]
     for j in 0..i { x[j] -= row[j] * x[i] }
   }
 
+  x
+}
+
+// Gives L⁻¹ w.
+fn Equations.solve_lower(self, weights: [F64]) -> List<F64> {
+  require weights.size == @rows.size
+
+  var x = List<F64>()
+  for i, row in @rows { x.push((weights[i] - dot(row[..i], x)) / row[i]) }
   x
 }
 
@@ -68,7 +81,7 @@ test "two columns that partly overlap" {
 test "copies can't be told apart, but their sum and the other columns can still be estimated" {
   equations = Equations([[0.6, 0.8, 0.0], [0.6, 0.8, 0.0], [0.0, 0.0, 1.0]])
   variances = [[1.0, -1.0, 0.0], [1.0, 1.0, 0.0], [0.0, 0.0, 1.0]].map(weights => {
-    dot(weights, equations.solve(weights))
+    equations.variance(weights)
   })
 
   expect variances[0] > 1e10

@@ -35,3 +35,19 @@ pub fn design_of(trials: List<Trial>) -> Design {
     comparisons: [],
   }
 }
+
+pub type Gap = Int where 0 <= it <= 80
+
+// A cued trial for a test to generate, which comes this long after the one before it.
+pub data Sketch { is_house: Bool, gap: Gap, wait: Gap, is_locked: Bool }
+
+pub fn drawn(sketches: [Sketch], ending: Int) -> Run {
+  var trials = List<Trial>(), time = 0
+  for i, sketch in sketches.first_items(10) {
+    next = cued(u32(i), if sketch.is_house { 1 } else { 0 }, time + sketch.gap, sketch.wait)
+    trials.push(Trial { ..next, is_locked: sketch.is_locked })
+    time = next.end()
+  }
+
+  run_of(max(300, time + ending), trials)
+}

@@ -94,11 +94,10 @@ fn Fit.judge(self, comparison: Comparison) -> Verdict {
   weights = List.filled_by(@signals.size, i => comparison.weight_of(@signals[i]) / @sizes[i])
   variance_without_overlap = dot(weights, weights)
   if variance_without_overlap == 0.0 { return :empty }
-  solution = @equations.solve(weights)
-  variance = dot(weights, solution)
+  variance = @equations.variance(weights)
   inflation = variance / variance_without_overlap
   if inflation <= most_inflation { return :scored(1.0 / variance) }
-  :tangled(@culprits(solution), inflation)
+  :tangled(@culprits(@equations.solve(weights)), inflation)
 }
 
 // When the variance is inflated, the solution points along the mix of signals that nearly cancels.

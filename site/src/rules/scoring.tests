@@ -1,4 +1,5 @@
-import ./samples { cued, picture, run_of }
+import ./pile
+import ./samples { Sketch, cued, drawn, picture, run_of }
 import ./trial { Step, Trial }
 
 const a = Signal { condition: 0, kind: :picture }
@@ -81,4 +82,54 @@ test "there's no score for a comparison of a thing with itself, or for no compar
   run = run_of(1500, mixed())
   expect assess(run, Scanner {}, [Comparison { these: [a], those: [a] }]).verdicts == [:empty]
   expect assess(run, Scanner {}, []).overall() is none
+}
+
+// The plain model. What's known of a signal is just the part of its column that no other can
+// explain, and the square of that part's length is its score.
+fn unexplained_square(run: Run, scanner: Scanner, wanted: Signal) -> F64 {
+  images = scanner.image_count(run.length)
+  sampled = List.filled_by(4, i => {
+    own = run.events().filter(event => signals.signal_of(event) == [a, a_cue, b, b_cue][i])
+    List.filled_by(images, image => pile.total(own, image * scanner.interval))
+  })
+
+  position = [a, a_cue, b, b_cue].find(wanted) else panic("it's one of the four")
+  var columns = [List.filled(images, 1.0)] + scanner.drifts(run.length) + sampled
+  columns.push(columns.remove(columns.size - 4 + position))
+  for i in 0..columns.size - 1 {
+    along = copy columns[i]
+    square = along.sum(x => x * x)
+    if square < 1e-18 { continue }
+    for edit later in columns[i + 1..] {
+      share = List.filled_by(images, k => later[k] * along[k]).sum() / square
+      for k in 0..images { later[k] -= share * along[k] }
+    }
+  }
+
+  columns[columns.size - 1].sum(x => x * x)
+}
+
+test "a score is what the plain model gives, and a tangle is where that leaves little" (
+  sketches: List<Sketch>,
+  scanner: Scanner,
+) {
+  run = drawn(sketches, 200)
+  wanted = each(a, a_cue, b)
+  model = unexplained_square(run, scanner, wanted)
+  match assess(run, scanner, [Comparison { these: [wanted] }]).verdicts[0] {
+    :scored(score) => expect score.is_near(model, 1e-6 * model)
+    :tangled(_, _) => {
+      column = scanner.sample(run.events(), run.length).get(wanted) else panic("it was seen")
+      mean = column.sum() / F64(column.size)
+      expect model < 0.1001 * column.sum(x => (x - mean) * (x - mean))
+    }
+    else => expect model < 1e-3
+  }
+}
+
+test "a score isn't overstated when two other signals are nearly the same" {
+  run = run_of(342, [cued(1, 0, 63, 49), cued(2, 1, 127, 0)])
+  scanner = Scanner { interval: 42, has_drift: false }
+  score = assess(run, scanner, [Comparison { these: [a_cue] }]).overall() else panic("it has one")
+  expect score.is_near(unexplained_square(run, scanner, a_cue), 1e-9)
 }

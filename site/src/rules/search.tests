@@ -1,7 +1,6 @@
 import ./examples { Example }
 import ./limits { Limits, Range }
-import ./samples { cued, locked, picture, run_of }
-import ./trial { Trial }
+import ./samples { Sketch, drawn, locked, run_of }
 
 fn searched(design: Design, count: Int) -> Search { Search(design, 1).advanced(count) }
 
@@ -38,25 +37,11 @@ test "there's nothing to suggest if every trial is locked, or there are none" {
   }
 }
 
-type Gap = Int where 0 <= it <= 80
-data Sketch { is_house: Bool, gap: Gap, wait: Gap, is_locked: Bool }
-
-fn drawn(sketches: [Sketch]) -> Run {
-  var trials = List<Trial>(), time = 0
-  for i, sketch in sketches.first_items(10) {
-    trial = cued(u32(i), if sketch.is_house { 1 } else { 0 }, time + sketch.gap, sketch.wait)
-    trials.push(Trial { ..trial, is_locked: sketch.is_locked })
-    time = trial.end()
-  }
-
-  run_of(max(300, time + 40), trials)
-}
-
 test "whatever the design, a suggestion keeps its trials and scores no worse" (
   sketches: List<Sketch>,
   seed: u8,
 ) {
-  design = Design { ..Example.faces_and_houses.design(), run: drawn(sketches) }
+  design = Design { ..Example.faces_and_houses.design(), run: drawn(sketches, 40) }
   suggested = Search(design, seed).advanced(30).suggestion()
   expect suggested.is_coherent() and suggested.run.length == design.run.length
   expect suggested.run.trials.size == design.run.trials.size
