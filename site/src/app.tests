@@ -11,6 +11,9 @@ test "a trial can be selected, moved, locked and deleted with the keys" {
   expect tracks(tab)[1] == "Houses 11"
   tab.press("control+z")
   expect tracks(tab)[1] == "Houses 12"
+  tab.press("]")
+  tab.press("escape")
+  expect tab.is_visible("Space evenly")
 }
 
 test "the keys are left to a field that's being typed in" {

@@ -17,6 +17,7 @@ pub table Action | keys: Keys    | label: Str {
   much_later     | ">"           | "Move the trial 1 s later"
   lock           | "l"           | "Lock or unlock the trial"
   remove         | "delete"      | "Delete the trial"
+  deselect       | "escape"      | "Select nothing"
   undo           | "mod+z"       | "Undo"
   redo           | "mod+shift+z" | "Redo"
   help           | "?"           | "Show this help"
@@ -52,6 +53,7 @@ fn run(action: Action) {
     :much_later => selection.nudge(ticks.per_second)
     :lock => selection.toggle_lock()
     :remove => selection.remove()
+    :deselect => selection.select(none)
     :undo => studio.undo()
     :redo => studio.redo()
     :help => sheets.open(:help)

@@ -51,7 +51,7 @@ pub view ConditionDialog(first: ConditionForm, on.close) {
       <StepList form={edit @form}/>
       if not @is_new {
         <small class="muted">
-          "Trials keep their own times, apart from any that you change here."
+          "If the steps stay the same, each trial keeps any time that you don't change here."
         </small>
       }
       if @problem is some(message) { <p class="alert danger" role="alert">{message}</p> }

@@ -3,3 +3,7 @@ header { display: flex; align-items: center; justify-content: space-between; gap
 h2, p { margin: 0 }
 .summary { color: var(--muted-foreground); font-size: 0.875rem }
 footer { display: flex; flex-wrap: wrap; justify-content: end; gap: 0.5rem }
+
+@media (max-width: 40rem) {
+  .export :global(table) { min-width: 0 !important; font-size: 0.85rem }
+}

@@ -54,10 +54,10 @@ fn download(ending: Str, text: Str) {
 
 view Times() {
   live columns = [
-    data_table.column("trial", "Trial", width: 64, numeric: true),
-    data_table.column("trial_type", "Shows"),
-    data_table.column("onset", "Starts at", width: 88, numeric: true),
-    data_table.column("duration", "Lasts", width: 72, numeric: true),
+    data_table.column("trial", "Trial", sortable: false, width: 52, numeric: true),
+    data_table.column("trial_type", "Shows", sortable: false),
+    data_table.column("onset", "Starts", sortable: false, width: 68, numeric: true),
+    data_table.column("duration", "Lasts", sortable: false, width: 60, numeric: true),
   ]
   live rows = schedule.rows(studio.design, shown.run)
   live table = data_table.table(@rows, row => "{row.onset}", @columns, is_paged: false)

@@ -29,7 +29,7 @@ pub view HelpDialog(on.close) {
       <p>
         "The search swaps unlocked trials, and varies their gaps and waits. "
         "It keeps the number of trials in each condition, the order within each trial, and the length of the scan. "
-        "The overall score never falls, though one comparison may give a little so that another gains more."
+        "The overall score never falls, though one comparison may lose some precision so that another gains more."
       </p>
       <h3>"What it assumes"</h3>
       <p>

@@ -27,4 +27,5 @@
 @media (max-width: 40rem) {
   .legend, .legend .title { font-size: 0.68rem }
   .legend i { width: 0.6rem }
+  .segmented button { padding-inline: 0.4rem; font-size: 0.78rem }
 }

@@ -45,5 +45,9 @@ fn meaning(report: Report) -> Text {
     return "Your comparison can't be estimated, so any number would mislead."
   }
 
+  if missing == count {
+    return "None of your comparisons can be estimated, so any number would mislead."
+  }
+
   "{missing} of your {count} comparisons can't be estimated, so any number would mislead."
 }

@@ -95,7 +95,7 @@ view LimitFields() {
   </label>
   if not @broken.is_empty() {
     <small class="broken warning" role="status">
-      "This arrangement is outside your limits on {wording.listed(@broken.map(it => Text(it.label)))}. Untangle moves toward them as far as it can without lowering your score."
+      "This arrangement is outside your limits on {wording.listed(@broken.map(it => Text(it.label)))}. Untangle tries to meet them, but never at the cost of your score."
     </small>
   }
 }

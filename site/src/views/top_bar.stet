@@ -60,8 +60,8 @@ pub view TopBar() {
       >
         <Icon name={icons.circle_help}/>
       </button>
-      <button class="export" on.click={sheets.open(:start_times)}>
-        <Icon name={icons.download}/>"Export"
+      <button class="export" aria-label="Export" on.click={sheets.open(:start_times)}>
+        <Icon name={icons.download}/><span class="wide-only">"Export"</span>
       </button>
     </div>
   </header>
