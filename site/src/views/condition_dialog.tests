@@ -71,3 +71,15 @@ test "deleting the last condition leaves a page that still works" {
   tab.click("Save")
   expect tracks(tab) == ["Faces 8"]
 }
+
+test "steps that are put in another order are shown in that order" {
+  tab = open_tab("/")
+  tab.click("Edit Faces")
+  tab.press_in("Move Cue", "space")
+  for key in ["down", "space"] { tab.press(key) }
+  tab.click("Save")
+  tab.type("Playhead", "41")
+  expect tab.texts(css(".stage strong"))[0] == "Faces"
+  tab.type("Playhead", "71")
+  expect tab.texts(css(".stage strong"))[0] == "Faces cue"
+}

@@ -35,3 +35,19 @@ test "a click on the overview goes to that part of the scan" {
   tab.pointer_up()
   expect tab.texts(css(".ruler span")) == ["2:20", "2:30", "2:40", "2:50", "3:00", "3:10", "3:20"]
 }
+
+test "the overview has every trial at its time, and a frame round what's in view" {
+  tab = open_tab("/")
+  rest = css(".overview rect:nth-of-type(13)")
+  expect tab.count(css(".overview rect:not(.window)")) == 25
+  expect tab.attribute(rest, "x") == "960" and tab.attribute(rest, "width") == "100"
+  tab.type("Playhead", "1000")
+  expect tab.attribute(css(".window"), "x") == "930"
+    and tab.attribute(css(".window"), "width") == "700"
+}
+
+test "a sideways turn of the wheel scrolls the timeline" {
+  tab = open_tab("/")
+  tab.scroll_by(css(".scrubber"), tab.bounding_box(css(".scrubber")).width / 2.0, 0.0)
+  expect tab.texts(css(".ruler span"))[0] == "0:40"
+}

@@ -1,4 +1,4 @@
-import test_tabs { BrowserTab, css, open_tab }
+import test_tabs { BrowserTab, css, open_blank_tab, open_tab, wait }
 import ./driving { clips, score, search_briefly, tracks }
 
 with test_tabs
@@ -77,4 +77,17 @@ test "a suggestion's trials can't be edited" {
   tab.click("Add a trial to Faces")
   expect tab.has_text(css(".toast"), "This is the suggestion.")
   expect tracks(tab)[0] == "Faces 12" and tab.is_visible("Use the suggestion")
+}
+
+test "a finger that rests on a trial lifts it, and an interrupted touch puts it back" {
+  tab = open_blank_tab()
+  tab.add_touch_screen()
+  tab.visit("/")
+  second = tab.bounding_box(css(".lanes")).width / 70.0
+  tab.finger_down(css(".lanes"), 6.1 * second, 20.0)
+  wait(1s)
+  tab.finger_move(css(".lanes"), 9.1 * second, 20.0)
+  expect clips(tab)[0] == "Faces at 7.1 s"
+  tab.cancel_touch()
+  expect clips(tab)[0] == "Faces at 4.1 s" and tab.is_disabled("Undo")
 }
