@@ -1,5 +1,5 @@
 // Looks for a better arrangement by simulated annealing. A walk takes one random move at a time,
-// and goes downhill now and then so as not to get stuck. The best run that it has passed is kept.
+// and accepts a worse run now and then so as not to get stuck. The best that it has passed is kept.
 import random { Rng }
 import ./design { Design }
 import ./moves { is_rearrangement }

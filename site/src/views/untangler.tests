@@ -41,7 +41,7 @@ test "keeping her own design changes nothing" {
   expect clips(tab) == own and score(tab) == "18.4" and tab.is_disabled("Undo")
 }
 
-test "searching more goes on from the best so far" {
+test "searching more doesn't lose the best so far" {
   tab = open_tab("/")
   search_briefly(tab)
   first = number(tab)
