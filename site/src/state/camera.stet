@@ -1,4 +1,5 @@
 // Which part of the scan the timeline shows.
+import extra/gestures { Motion }
 import ../rules/viewport { Viewport }
 import ./studio
 
@@ -23,4 +24,10 @@ pub fn zoom(factor: F64, anchor: Int) {
 
 pub fn bring_into_view(time: Int) {
   if not @viewport.has(time) { @start = time - @viewport.span / 10 }
+}
+
+// Moves and zooms with a gesture on a timeline that's `width` pixels wide.
+pub fn follow(motion: Motion, width: F64) {
+  @start = @viewport.time_at(-motion.dx, width)
+  zoom(motion.scale, @viewport.time_at(motion.x, width))
 }

@@ -1,6 +1,7 @@
 // The ruler, the responses and the tracks, which share one stretch of time, and the overview that
 // picks it.
 import icons { Icon }
+import extra/gestures
 import ../rules/ticks
 import ../state/camera
 import ../state/playback
@@ -28,18 +29,10 @@ pub view Timeline() {
 
 // A sideways turn scrolls, and a pinch or a turn with Ctrl zooms. Any other is left to the page.
 fn turn_wheel(event: PointerEvent) {
-  if event.ctrl or event.meta {
-    camera.zoom(
-      (-event.dy.clamp(-40.0, 40.0) / 150.0).exp(),
-      camera.viewport.time_at(event.x, event.width),
-    )
-  } else if event.dx.abs() > event.dy.abs() {
-    camera.scroll_to(camera.viewport.time_at(event.dx, event.width))
-  } else {
-    return
-  }
-
+  motion = gestures.wheel(event)
+  if motion.scale == 1.0 and motion.dx.abs() <= motion.dy.abs() { return }
   event.prevent_default()
+  camera.follow(motion, event.width)
 }
 
 view Zoom() {

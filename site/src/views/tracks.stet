@@ -1,8 +1,9 @@
 // A track for each condition, on which trials are added, selected and dragged.
 import page
+import extra/gestures
 import extra/sortable/dragging
 import ../rules/edits { Refusal }
-import ../rules/trial { ConditionId, Trial, TrialId }
+import ../rules/trial { Trial, TrialId }
 import ../state/camera
 import ../state/selection
 import ../state/shown
@@ -52,7 +53,7 @@ pub view Lanes() {
   }
 
   <div class="lanes" on.touchmove={if @drag.is_lifted { event.prevent_default() }}>
-    for condition in studio.design.conditions { <Lane condition={condition.id}/> }
+    <Background/>
     // The strip is as long as the whole scan, so scrolling moves it and not each clip.
     <div
       class="strip"
@@ -73,25 +74,27 @@ pub view Lanes() {
   </div>
 }
 
-// The empty part of a track. A drag scrolls it, and a double click adds a trial.
-view Lane(condition: ConditionId) {
-  var held_time: Int? = none
+// The empty part of the tracks, which is dragged to scroll, pinched to zoom, and double-clicked to
+// add a trial.
+view Background() {
+  var pointers = gestures.Pointers.new()
 
-  fn scroll(event: PointerEvent) {
-    held = @held_time else return
-    camera.scroll_to(camera.viewport.start + held - camera.viewport.time_at(event.x, event.width))
+  fn add_trial(event: PointerEvent) {
+    conditions = studio.design.conditions
+    lane = (F64(conditions.size) * event.y / max(event.height, 1.0)).floor().to_int_clamped()
+    condition = conditions.get(lane) else return
+    selection.add_at(condition.id, camera.viewport.time_at(event.x, event.width))
   }
 
   <div
-    class="lane"
+    class="background"
     role="presentation"
-    on.pointerdown={
-      if event.button == 0 { @held_time = camera.viewport.time_at(event.x, event.width) }
-    }
-    on.pointermove={scroll(event)}
-    on.pointerup={@held_time = none}
-    on.pointercancel={@held_time = none}
-    on.click={selection.select(none)}
-    on.dblclick={selection.add_at(condition, camera.viewport.time_at(event.x, event.width))}
-  ></div>
+    on.pointerdown={if event.button == 0 { @pointers.press(event) }}
+    on.pointermove={if @pointers.move(event) is some(motion) { camera.follow(motion, event.width) }}
+    on.pointerup={if @pointers.lift(event) { selection.select(none) }}
+    on.pointercancel={@pointers.cancel(event)}
+    on.dblclick={add_trial(event)}
+  >
+    for condition in studio.design.conditions { <div class="lane"></div> }
+  </div>
 }

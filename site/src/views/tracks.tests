@@ -91,3 +91,13 @@ test "a finger that rests on a trial lifts it, and an interrupted touch puts it 
   tab.cancel_touch()
   expect clips(tab)[0] == "Faces at 4.1 s" and tab.is_disabled("Undo")
 }
+
+test "a pinch on the tracks zooms in" {
+  tab = open_blank_tab()
+  tab.add_touch_screen()
+  tab.visit("/")
+  tab.finger_down(css(".lanes"), 200.0, 100.0)
+  tab.finger_down(css(".lanes"), 300.0, 100.0, finger: 2)
+  for x in [330.0, 400.0, 500.0] { tab.finger_move(css(".lanes"), x, 100.0, finger: 2) }
+  expect tab.attribute(css(".window"), "width")?.to_int() is some(span) and span < 350
+}
