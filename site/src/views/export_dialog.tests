@@ -1,3 +1,4 @@
+import csv
 import test_tabs { BrowserTab, css, open_tab, wait }
 import ./driving { clips, open_example, score, search_briefly }
 
@@ -68,4 +69,24 @@ test "a tangled design is exported with a warning" {
   tab.click("Export")
   expect tab.is_visible("With these times, not every comparison can be estimated.")
   expect tab.has_text(css(".summary"), "and no score.")
+}
+
+test "the table and the other files have the suggestion's times too" {
+  tab = open_tab("/")
+  search_briefly(tab)
+  tab.click("Export")
+  tab.click("BIDS events.tsv")
+  rows = csv.rows(last_download(tab), '\t')
+  cells = tab.texts(css("dialog td[data-label], dialog td[role=cell]"))
+  for i in 0..4 {
+    row = rows[i + 1]
+    expect cells[4 * i..4 * i + 4] == [row[4], row[2], row[0], row[1]]
+  }
+
+  tab.click("CSV")
+  expect csv.rows(last_download(tab), ',') == rows
+  tab.click("FSL")
+  tab.click("Faces.txt")
+  expect last_download(tab)
+    == rows.filter(row => row[2] == "Faces").map(row => "{row[0]}\t1.5\t1\n").join("")
 }

@@ -63,3 +63,12 @@ test "a drag across the responses moves the playhead, until it's let go" {
   expect tab.texts(css(".clock")) == ["0:35.0"]
   expect tab.bounding_box(css(".playhead")).x.is_near(area.x + area.width / 2.0, 2.0)
 }
+
+test "a picture is one of its condition's subject" {
+  tab = open_tab("/")
+  face = tab.attribute(css(".screen path:last-of-type"), "d")
+  tab.click("Edit Faces")
+  tab.type("Pictures", "Food")
+  tab.click("Save")
+  expect face is not none and tab.attribute(css(".screen path:last-of-type"), "d") != face
+}

@@ -75,3 +75,22 @@ test "there's nothing to untangle without trials" {
   open_example(tab, "New experiment")
   expect tab.is_disabled("Untangle") and tab.is_visible("Add some trials first.")
 }
+
+test "a suggestion is drawn just as it will be once it's taken" {
+  tab = open_tab("/")
+  own = tab.attribute(css(".total"), "d")
+  search_briefly(tab)
+  (line, stage) = (tab.attribute(css(".total"), "d"), tab.texts(css(".stage")))
+  tab.click("Use the suggestion")
+  expect line != own
+    and tab.attribute(css(".total"), "d") == line
+    and tab.texts(css(".stage")) == stage
+}
+
+test "a mark on each bar shows the score of her own design" {
+  tab = open_tab("/")
+  search_briefly(tab)
+  (bar, mark) = (tab.bounding_boxes(css(".meter i"))[0], tab.bounding_boxes(css(".meter b"))[0])
+  suggested = tab.texts(css(".answer strong"))[0].to_float() else panic("it has a score")
+  expect ((mark.x + 1.0 - bar.x) / bar.width).is_near(18.139 / suggested, 0.01)
+}
