@@ -4,6 +4,11 @@ import ./run { Run }
 import ./ticks { Ticks }
 import ./trial { Step, Trial, Wait }
 
+// All of a trial but its start, and for a locked trial that too.
+pub spec fn unplaced(trial: Trial) -> Trial {
+  if trial.is_locked { trial } else { Trial { ..trial, start: 0 } }
+}
+
 // All of a trial that rearranging has to keep. That's everything but its start and its waits, and
 // for a locked trial it's those too.
 pub spec fn essence(trial: Trial) -> Trial {
@@ -11,12 +16,29 @@ pub spec fn essence(trial: Trial) -> Trial {
   Trial { ..trial, start: 0, steps: trial.steps.map(step => Step { ..step, wait: 0 }) }
 }
 
-pub spec fn has_same_trials(before: [Trial], after: [Trial]) -> Bool {
-  is_permutation(after.map(essence), before.map(essence))
+pub spec fn is_rearrangement(before: Run, after: Run) -> Bool {
+  after.length == before.length
+    and is_permutation(after.trials.map(essence), before.trials.map(essence))
 }
 
-pub spec fn is_rearrangement(before: Run, after: Run) -> Bool {
-  after.length == before.length and has_same_trials(before.trials, after.trials)
+// The stricter kind of rearrangement, in which every trial keeps its waits too.
+pub spec fn moves_whole_trials(before: Run, after: Run) -> Bool {
+  after.length == before.length
+    and is_permutation(after.trials.map(unplaced), before.trials.map(unplaced))
+}
+
+// What moving whole trials means for the researcher.
+pub proof fn moving_whole_trials_keeps(before: Run, after: Run) {
+  claim if moves_whole_trials(before, after) { is_rearrangement(before, after) }
+  claim if moves_whole_trials(before, after) {
+    every was in before.trials {
+      any now in after.trials { identical(now, Trial { ..was, start: now.start }) }
+    }
+  }
+
+  permutation_map(after.trials.map(unplaced), before.trials.map(unplaced), essence)
+  prove before.trials.map(unplaced).map(essence) == before.trials.map(essence)
+  prove after.trials.map(unplaced).map(essence) == after.trials.map(essence)
 }
 
 // What a rearrangement means for the researcher, in the words of the brief.
@@ -61,24 +83,24 @@ spec fn shows_the_same(a: Trial, b: Trial) -> Bool {
 // Every move sets its starts through this, which leaves a locked trial where it is.
 fn start_at(edit trials: [Trial], position: Int, start: Int) {
   require 0 <= position < trials.size
-  claim trials.map(essence) == (old trials).map(essence)
+  claim trials.map(unplaced) == (old trials).map(unplaced)
 
   if not trials[position].is_locked { trials[position].start = start.clamp(0, ticks.most) }
 }
 
 fn trade(edit trials: [Trial], first: Int, second: Int) {
   require 0 <= first < second < trials.size
-  claim has_same_trials(old trials, trials)
+  claim is_permutation(trials.map(unplaced), (old trials).map(unplaced))
 
   trials.swap(first, second)
-  proof permutation_map(trials, old trials, essence)
+  proof permutation_map(trials, old trials, unplaced)
 }
 
 // Slides the unlocked trials from `first` to `last` together, which takes time from the gap on one
 // side of them and gives it to the gap on the other.
 pub fn slide(run: Run, first: Int, last: Int, distance: Int) -> Run? {
   require 0 <= first <= last < run.trials.size
-  claim if result is some(slid) { is_rearrangement(run, slid) }
+  claim if result is some(slid) { moves_whole_trials(run, slid) }
 
   var trials = run.trials
   for i in first..=last { start_at(edit trials, i, run.trials[i].start + distance) }
@@ -88,7 +110,7 @@ pub fn slide(run: Run, first: Int, last: Int, distance: Int) -> Run? {
 // Two trials trade places. If their lengths differ, those between them move to keep their gaps.
 pub fn swap(run: Run, first: Int, second: Int) -> Run? {
   require 0 <= first < second < run.trials.size
-  claim if result is some(swapped) { is_rearrangement(run, swapped) }
+  claim if result is some(swapped) { moves_whole_trials(run, swapped) }
 
   difference = run.trials[second].length() - run.trials[first].length()
   var trials = run.trials
@@ -109,10 +131,12 @@ pub fn set_wait(run: Run, position: Int, step: Int, wait: Wait, keeps_end: Bool)
   if before.is_locked { return none }
   var trials = run.trials
   trials[position].steps[step].wait = wait
+  spec waited = trials
   if keeps_end {
     start_at(edit trials, position, before.start + before.steps[step].wait - wait)
   }
 
+  prove trials.map(essence) == waited.map(essence)
   Run.of(run.length, trials)
 }
 
@@ -120,7 +144,7 @@ pub fn set_wait(run: Run, position: Int, step: Int, wait: Wait, keeps_end: Bool)
 // aside any that it would cover.
 pub fn place(run: Run, position: Int, start: Int) -> Run? {
   require 0 <= position < run.trials.size
-  claim if result is some(placed) { is_rearrangement(run, placed) }
+  claim if result is some(placed) { moves_whole_trials(run, placed) }
 
   var trials = copy run.trials, at = position
   start_at(edit trials, at, min(start, run.length - trials[at].length()))
@@ -143,7 +167,7 @@ fn middle(trial: Trial) -> Int { trial.start + trial.length() / 2 }
 
 // Moves unlocked trials as little as it can, so that none covers another or ends after `length`.
 pub fn make_fit(edit trials: [Trial], length: Int) {
-  claim trials.map(essence) == (old trials).map(essence)
+  claim trials.map(unplaced) == (old trials).map(unplaced)
 
   for i in 1..trials.size {
     start_at(edit trials, i, max(trials[i].start, trials[i - 1].end()))
@@ -155,7 +179,7 @@ pub fn make_fit(edit trials: [Trial], length: Int) {
 // Has the first `count` trials end in turn by `deadline`, as far as their locks allow.
 fn push_earlier(edit trials: [Trial], count: Int, deadline: Int) {
   require 0 <= count <= trials.size
-  claim trials.map(essence) == (old trials).map(essence)
+  claim trials.map(unplaced) == (old trials).map(unplaced)
 
   for i in reverse 0..count {
     next_start: Int = if i + 1 == count { deadline } else { trials[i + 1].start }
@@ -166,7 +190,7 @@ fn push_earlier(edit trials: [Trial], count: Int, deadline: Int) {
 // Keeps the order, and shares out the blank time equally between one locked trial and the next.
 // The last `ending` of the scan is left blank if there's room.
 pub fn space_evenly(run: Run, ending: Ticks) -> Run? {
-  claim if result is some(spaced) { is_rearrangement(run, spaced) }
+  claim if result is some(spaced) { moves_whole_trials(run, spaced) }
 
   var trials = copy run.trials, first = 0, from = 0
   for i, trial in run.trials {
@@ -182,7 +206,7 @@ pub fn space_evenly(run: Run, ending: Ticks) -> Run? {
 // Spreads the trials at `first..end` over the time `from..to`, with a gap before and after each.
 fn spread(edit trials: [Trial], first: Int, end: Int, from: Int, to: Int) {
   require 0 <= first <= end <= trials.size
-  claim trials.map(essence) == (old trials).map(essence)
+  claim trials.map(unplaced) == (old trials).map(unplaced)
 
   blank = max(0, to - from - trials[first..end].sum(trial => trial.length()))
   var busy = 0

@@ -1,12 +1,17 @@
 // Picks the search's next move at random.
 import random { Rng }
 import ./limits { Limits }
-import ./moves { is_rearrangement }
+import ./moves { is_rearrangement, moves_whole_trials }
 import ./run { Run }
 
 // Gives none if the move that was picked can't be made.
 pub fn propose(run: Run, limits: Limits, edit rng: Rng) -> Run? {
   claim if result is some(next) { is_rearrangement(run, next) }
+  claim if result is some(next) and not limits.varies_waits { moves_whole_trials(run, next) }
+
+  prove every next: Run {
+    if moves_whole_trials(run, next) { is_rearrangement(run, next) }
+  } by { moves.moving_whole_trials_keeps(run, next) }
 
   if run.trials.is_empty() { return none }
   (one, other) = (rng.below(run.trials.size), rng.below(run.trials.size))

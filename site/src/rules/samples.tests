@@ -1,8 +1,11 @@
-// Small trials and runs for the tests of the rules.
+// Trials, runs and designs for the tests of the rules.
+import random { Rng }
 import ./design { Condition, Design }
 import ./run { Run, RunLength }
+import ./scoring { Comparison }
+import ./signals { Scanner, Signal }
 import ./ticks { Ticks }
-import ./trial { ConditionId, Length, Step, Trial, TrialId, Wait }
+import ./trial { ConditionId, Kind, Length, Step, Steps, Trial, TrialId, Wait }
 
 pub fn picture(id: TrialId, condition: ConditionId, start: Ticks, length: Length = 10) -> Trial {
   Trial { id, condition, start, steps: [Step { kind: :picture, length }] }
@@ -50,4 +53,75 @@ pub fn drawn(sketches: [Sketch], ending: Int) -> Run {
   }
 
   run_of(max(300, time + ending), trials)
+}
+
+// A design such as a researcher might make. It has up to four conditions of up to four steps, up to
+// 30 trials with times of their own, and comparisons with up to three signals on a side.
+pub fn random_design(seed: Int) -> Design {
+  var rng = random.new(seed)
+  ids = rng.sample(List.filled_by(trial.most_conditions, id => id), rng.between(1, 4))
+  var conditions = List<Condition>()
+  for id in ids {
+    var kinds = List<Kind>()
+    for _ in 0..rng.between(1, trial.most_steps) { kinds.push(Kind.all[rng.below(Kind.all.size)]) }
+    steps = random_steps(kinds, edit rng)
+    conditions.push(Condition { id, name: "Kind {id}", subject: :food, steps })
+  }
+
+  Design {
+    title: "Random",
+    conditions,
+    run: random_run(conditions, edit rng),
+    comparisons: random_comparisons(conditions.flat_map(it => it.signals()), edit rng),
+    scanner: Scanner { interval: rng.between(5, 50), has_drift: rng.chance(0.5) },
+  }
+}
+
+fn random_steps(kinds: [Kind], edit rng: Rng) -> Steps {
+  var steps = List<Step>()
+  for i, kind in kinds {
+    wait = if i == 0 { 0 } else { rng.below(30) }
+    steps.push(Step { kind, length: rng.between(1, 30), wait })
+  }
+
+  steps
+}
+
+// The ids fall as time goes on, so that an id isn't mistaken for a position.
+fn random_run(conditions: [Condition], edit rng: Rng) -> Run {
+  var trials = List<Trial>(), time = 0
+  longest_gap = rng.between(0, 100)
+  for id in reverse 0..rng.between(1, 30) {
+    owner = conditions[rng.below(conditions.size)]
+    next = Trial {
+      id: u32(id),
+      condition: owner.id,
+      start: time + rng.between(0, longest_gap),
+      steps: random_steps(design.kinds(owner.steps), edit rng),
+      is_locked: rng.chance(0.15),
+    }
+
+    time = next.end()
+    trials.push(next)
+  }
+
+  run_of(max(300, time + rng.below(200)), trials)
+}
+
+fn random_comparisons(signals: [Signal], edit rng: Rng) -> List<Comparison> {
+  var comparisons = List<Comparison>()
+  if signals.is_empty() { return comparisons }
+  for _ in 0..rng.between(1, 3) {
+    var shuffled = signals.list()
+    rng.shuffle(edit shuffled)
+    these = shuffled.first_items(rng.between(1, 1 + min(2, signals.size / 2)))
+    those = shuffled[these.size..].first_items(rng.between(0, 3))
+    comparisons.push(Comparison { these: these.list(), those: those.list() })
+  }
+
+  comparisons
+}
+
+test "a random design is one that the page would accept" (seed: u32) {
+  expect random_design(seed).is_coherent()
 }

@@ -2,7 +2,7 @@
 // and accepts a worse run now and then so as not to get stuck. The best that it has passed is kept.
 import random { Rng }
 import ./design { Design }
-import ./moves { is_rearrangement }
+import ./moves { is_rearrangement, moves_whole_trials }
 import ./proposals
 import ./run { Run }
 import ./scoring { Report }
@@ -25,6 +25,9 @@ pub type Search {
   // Both runs have the design's own trials, locks and length.
   claim is_rearrangement(@design.run, @best)
   claim is_rearrangement(@design.run, @walker.run)
+  // They have its waits too, unless she lets those vary.
+  claim @design.limits.varies_waits or moves_whole_trials(@design.run, @best)
+  claim @design.limits.varies_waits or moves_whole_trials(@design.run, @walker.run)
   // The reports are those of the design and of the best run, which never scores worse.
   claim identical(@baseline, @design.assess(@design.run))
   claim identical(@report, @design.assess(@best))
@@ -50,6 +53,7 @@ pub fn Search.new(design: Design, seed: Int) -> Search {
 pub fn Search.suggestion(self) -> Design {
   claim identical(result, Design { ..@design, run: result.run })
   claim is_rearrangement(@design.run, result.run)
+  claim if not @design.limits.varies_waits { moves_whole_trials(@design.run, result.run) }
 
   // Taking the suggestion never lowers the overall score, or takes away a comparison's score.
   claim if @design.assess(@design.run) returns before {

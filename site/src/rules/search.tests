@@ -1,6 +1,7 @@
 import ./examples { Example }
 import ./limits { Limits, Range }
-import ./samples { Sketch, drawn, locked, run_of }
+import ./samples { Sketch, drawn, locked, random_design, run_of }
+import ./trial { Steps }
 
 fn searched(design: Design, count: Int) -> Search { Search(design, 1).advanced(count) }
 
@@ -21,6 +22,29 @@ test "waits stay as they are if they may not vary, even if that leaves a tangle"
   search = searched(design, 1000)
   expect search.best.trials.all(trial => trial.steps[1].wait == 0)
   expect search.report.overall() is none
+}
+
+fn steps_by_id(run: Run) -> List<Steps> { run.trials.sorted_by(it => it.id).map(it => it.steps) }
+
+test "no trial's waits change if they may not vary, however many steps it has" (seed: u32) {
+  design = Design { ..random_design(seed), limits: Limits { varies_waits: false } }
+  search = Search(design, seed).advanced(60)
+  expect steps_by_id(search.best) == steps_by_id(design.run)
+  expect steps_by_id(search.walker.run) == steps_by_id(design.run)
+}
+
+test "every wait of a long trial is varied if it may be" {
+  steps: Steps = List.filled_by(4, i => trial.Step { kind: :picture, length: 5, wait: i * 10 })
+  run = run_of(300, [trial.Trial { id: 1, condition: 0, start: 100, steps }])
+  var rng = random.new(1), varied = Set<Int>()
+  for _ in 0..100 {
+    next = proposals.propose(run, Limits {}, edit rng) else continue
+    for i, step in next.trials[0].steps {
+      if step != steps[i] { varied.add(i) }
+    }
+  }
+
+  expect varied.keys().sorted() == [1, 2, 3]
 }
 
 test "a design that's outside its limits is brought within them" {
