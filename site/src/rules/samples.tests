@@ -56,7 +56,7 @@ pub fn drawn(sketches: [Sketch], ending: Int) -> Run {
 }
 
 // A design such as a researcher might make. It has up to four conditions of up to four steps, up to
-// 30 trials with times of their own, and comparisons with up to three signals on a side.
+// 30 trials, which may have times of their own, and comparisons with up to three signals on a side.
 pub fn random_design(seed: Int) -> Design {
   var rng = random.new(seed)
   ids = rng.sample(List.filled_by(trial.most_conditions, id => id), rng.between(1, 4))
@@ -78,10 +78,12 @@ pub fn random_design(seed: Int) -> Design {
 }
 
 fn random_steps(kinds: [Kind], edit rng: Rng) -> Steps {
+  // Steps that come in quick succession are the ones that get tangled.
+  longest = if rng.chance(0.5) { 8 } else { 30 }
   var steps = List<Step>()
   for i, kind in kinds {
-    wait = if i == 0 { 0 } else { rng.below(30) }
-    steps.push(Step { kind, length: rng.between(1, 30), wait })
+    wait = if i == 0 { 0 } else { rng.below(longest) }
+    steps.push(Step { kind, length: rng.between(1, longest), wait })
   }
 
   steps
@@ -90,14 +92,14 @@ fn random_steps(kinds: [Kind], edit rng: Rng) -> Steps {
 // The ids fall as time goes on, so that an id isn't mistaken for a position.
 fn random_run(conditions: [Condition], edit rng: Rng) -> Run {
   var trials = List<Trial>(), time = 0
-  longest_gap = rng.between(0, 100)
+  (longest_gap, is_jittered) = (rng.between(0, 100), rng.chance(0.5))
   for id in reverse 0..rng.between(1, 30) {
     owner = conditions[rng.below(conditions.size)]
     next = Trial {
       id: u32(id),
       condition: owner.id,
       start: time + rng.between(0, longest_gap),
-      steps: random_steps(design.kinds(owner.steps), edit rng),
+      steps: if is_jittered { random_steps(design.kinds(owner.steps), edit rng) } else { owner.steps },
       is_locked: rng.chance(0.15),
     }
 

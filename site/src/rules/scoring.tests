@@ -1,5 +1,7 @@
+import ./design { Design }
+import ./model { Answer }
 import ./pile
-import ./samples { Sketch, cued, drawn, picture, run_of }
+import ./samples { Sketch, cued, design_of, drawn, picture, random_design, run_of }
 import ./trial { Step, Trial }
 
 const a = Signal { condition: 0, kind: :picture }
@@ -132,4 +134,63 @@ test "a score isn't overstated when two other signals are nearly the same" {
   scanner = Scanner { interval: 42, has_drift: false }
   score = assess(run, scanner, [Comparison { these: [a_cue] }]).overall() else panic("it has one")
   expect score.is_near(unexplained_square(run, scanner, a_cue), 1e-9)
+}
+
+fn modeled(design: Design) -> List<Answer> {
+  design.comparisons.map(it => model.answer(design, model.showings(design), it))
+}
+
+fn expect_as_modeled(design: Design) {
+  (report, answers) = (design.assess(design.run), modeled(design))
+  for i, answer in answers { expect model.agrees(report.verdicts[i], answer) }
+
+  variances = answers.filter_map(it => if it is :score(score) { 1.0 / score } else { none })
+  if variances.is_empty() or variances.size < answers.size {
+    expect report.overall() is none
+  } else {
+    mean = variances.sum() / F64(variances.size)
+    expect report.overall() is some(overall) and (overall * mean).is_near(1.0, 1e-6)
+  }
+}
+
+test "differences and averages get the model's verdicts and scores, and so does the whole" (
+  seed: u32,
+) {
+  expect_as_modeled(random_design(seed))
+}
+
+// Generated seeds could all give one kind of answer, so this counts the kinds that it has tried.
+test "the model agrees on many differences of each kind" {
+  var differences = List<(Comparison, Answer)>()
+  for seed in 0..400 {
+    design = random_design(seed)
+    expect_as_modeled(design)
+    for i, answer in modeled(design) {
+      comparison = design.comparisons[i]
+      if not comparison.those.is_empty() { differences.push((comparison, answer)) }
+    }
+  }
+
+  scored = differences.filter(it => it.1 is :score(_)).map(it => it.0)
+  expect scored.count(it => it.these.size == 1 and it.those.size == 1) >= 20
+  expect scored.count(it => it.these.size != it.those.size) >= 20
+  expect differences.count(it => it.1 == :tangled) >= 20
+  expect differences.count(it => it.1 == :no_data) >= 5
+}
+
+test "the model agrees on differences in small and crowded designs" (
+  sketches: List<Sketch>,
+  scanner: Scanner,
+  ending: samples.Gap,
+) {
+  var design = Design { ..design_of([]), run: drawn(sketches, ending), scanner }
+  design.conditions[0].steps = design.conditions[1].steps
+  design.comparisons = [
+    a_with_b,
+    Comparison { these: [a], those: [a_cue] },
+    Comparison { these: [a, b], those: [b_cue] },
+    Comparison { these: [a, a_cue], those: [b, b_cue] },
+  ]
+
+  expect_as_modeled(design)
 }

@@ -1,0 +1,140 @@
+// A slow, plain model of the score, written from README.md. It calls none of the code that it
+// checks, and has its own copy of each number, so that a slip in either shows as a difference.
+import math
+import ./design { Design }
+import ./scoring { Comparison, Verdict }
+import ./trial { ConditionId, Kind }
+
+// One thing on the volunteer's screen, in the trial with this number. Times are tenths of a second.
+pub data Showing { name: Text, is_rest: Bool, onset: Int, duration: Int, trial: Int }
+
+pub type Answer = no_data | tangled | score(F64)
+
+pub fn name_of(design: Design, id: ConditionId, kind: Kind) -> Text {
+  owner = design.conditions.first_where(it => it.id == id) else panic("the design is coherent")
+  match kind {
+    :picture => owner.name
+    :cue => "{owner.name} cue"
+    :rest => if owner.steps.all(it => it.kind == :rest) { owner.name } else { "{owner.name} rest" }
+  }
+}
+
+pub fn showings(design: Design) -> List<Showing> {
+  var all = List<Showing>()
+  for i, trial in design.run.trials {
+    for j, step in trial.steps {
+      all.push(Showing {
+        name: name_of(design, trial.condition, step.kind),
+        is_rest: step.kind == :rest,
+        onset: trial.start + trial.steps[..j].sum(it => it.wait + it.length) + step.wait,
+        duration: step.length,
+        trial: i + 1,
+      })
+    }
+  }
+
+  all
+}
+
+// SPM's response to an instant, this many seconds later. The divisors are 5! and 15!.
+fn impulse(seconds: F64) -> F64 {
+  (-seconds).exp() * (seconds.pow(5.0) / 120.0 - seconds.pow(15.0) / 1_307_674_368_000.0 / 6.0)
+}
+
+// Its area over each tenth of its 32 seconds, by Simpson's rule.
+const slivers: List<F64> = List.filled_by(320, tenth => {
+  List.filled_by(20, part => {
+    from = F64(tenth) / 10.0 + F64(part) / 200.0
+    (impulse(from) + 4.0 * impulse(from + 0.0025) + impulse(from + 0.005)) / 1200.0
+  }).sum()
+})
+
+// The response to one second peaks 5.5 s after its start.
+const peak: F64 = slivers[45..55].sum()
+
+fn response_to(showing: Showing, time: Int) -> F64 {
+  since = time - showing.onset
+  slivers[(since - showing.duration).clamp(0, 320)..since.clamp(0, 320)].sum() / peak
+}
+
+fn product(a: [F64], b: [F64]) -> F64 { List.filled_by(a.size, i => a[i] * b[i]).sum() }
+
+fn less(a: [F64], times: F64, b: [F64]) -> List<F64> {
+  List.filled_by(a.size, i => a[i] - times * b[i])
+}
+
+fn square_about_mean(column: [F64]) -> F64 {
+  mean = column.sum() / F64(column.size)
+  column.sum(level => (level - mean) * (level - mean))
+}
+
+// The sum of squares of the part of a column that the others can't explain.
+fn unexplained_square(column: [F64], others: [List<F64>]) -> F64 {
+  var columns = others.list() + [column.list()]
+  for i in 0..others.size {
+    along = copy columns[i]
+    square = product(along, along)
+    if square < 1e-22 { continue }
+    for edit later in columns[i + 1..] { later = less(later, product(later, along) / square, along) }
+  }
+
+  product(columns[others.size], columns[others.size])
+}
+
+// The constant, and each cosine whose period is at least 128 seconds.
+fn slow_columns(design: Design, images: Size) -> List<List<F64>> {
+  var columns: List<List<F64>> = [List.filled(images, 1.0)]
+  while design.scanner.has_drift and 2 * images * design.scanner.interval >= 1280 * columns.size {
+    turn = math.pi * F64(columns.size) / F64(2 * images)
+    columns.push(List.filled_by(images, image => (turn * F64(2 * image + 1)).cos()))
+  }
+
+  columns
+}
+
+// What a comparison should get if the design's scan showed these things.
+pub fn answer(design: Design, shown: [Showing], comparison: Comparison) -> Answer {
+  var times = List<Int>()
+  for time in 0..design.run.length by design.scanner.interval { times.push(time) }
+
+  var columns = Map<Text, List<F64>>(), weights = Map<Text, F64>()
+  for name in Set.of(shown.filter(it => not it.is_rest).map(it => it.name)) {
+    own = shown.filter(it => it.name == name)
+    column = times.map(time => own.sum(it => response_to(it, time)))
+    if square_about_mean(column) >= 0.001 { columns[name] = column }
+  }
+
+  for (side, sign) in [(comparison.these, 1.0), (comparison.those, -1.0)] {
+    for it in side { weights[name_of(design, it.condition, it.kind)] = sign / F64(side.size) }
+  }
+
+  var variance_without_overlap = 0.0
+  for name, weight in weights {
+    column = columns.get(name) else return :no_data
+    variance_without_overlap += weight * weight / square_about_mean(column)
+  }
+
+  score = precision(columns, weights, slow_columns(design, times.size))
+  if 10.0 * score * variance_without_overlap < 1.0 { :tangled } else { :score(score) }
+}
+
+// This rewrites the fit so that the comparison is the coefficient of one column. All that's known
+// of it is then the part of that column which no other explains, and no matrix has to be inverted.
+fn precision(columns: Map<Text, List<F64>>, weights: Map<Text, F64>, slow: [List<F64>]) -> F64 {
+  first = weights.keys()[0]
+  own = columns[first].map(level => level / weights[first])
+  var others = slow.list()
+  for name, column in columns {
+    if name != first { others.push(less(column, weights.get(name) else 0.0, own)) }
+  }
+
+  unexplained_square(own, others)
+}
+
+pub fn agrees(verdict: Verdict, expected: Answer) -> Bool {
+  match expected {
+    :no_data => verdict is :unseen(_)
+    :tangled => verdict is :tangled(_, _)
+    :score(score) => verdict is :scored(found) and found.is_near(score, 1e-6 * score)
+  }
+}
