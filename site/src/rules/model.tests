@@ -43,10 +43,12 @@ fn impulse(seconds: F64) -> F64 {
 
 // Its area over each tenth of its 32 seconds, by Simpson's rule.
 const slivers: List<F64> = List.filled_by(320, tenth => {
-  List.filled_by(20, part => {
-    from = F64(tenth) / 10.0 + F64(part) / 200.0
-    (impulse(from) + 4.0 * impulse(from + 0.0025) + impulse(from + 0.005)) / 1200.0
-  }).sum()
+  List
+    .filled_by(20, part => {
+      from = F64(tenth) / 10.0 + F64(part) / 200.0
+      (impulse(from) + 4.0 * impulse(from + 0.0025) + impulse(from + 0.005)) / 1200.0
+    })
+    .sum()
 })
 
 // The response to one second peaks 5.5 s after its start.
@@ -69,13 +71,15 @@ fn square_about_mean(column: [F64]) -> F64 {
 }
 
 // The sum of squares of the part of a column that the others can't explain.
-fn unexplained_square(column: [F64], others: [List<F64>]) -> F64 {
+fn unexplained_square(column: [F64], others: [List<F64>], copy_limit: F64) -> F64 {
   var columns = others.list() + [column.list()]
   for i in 0..others.size {
     along = copy columns[i]
     square = product(along, along)
-    if square < 1e-22 { continue }
-    for edit later in columns[i + 1..] { later = less(later, product(later, along) / square, along) }
+    if square.sqrt() < copy_limit { continue }
+    for edit later in columns[i + 1..] {
+      later = less(later, product(later, along) / square, along)
+    }
   }
 
   product(columns[others.size], columns[others.size])
@@ -92,8 +96,9 @@ fn slow_columns(design: Design, images: Size) -> List<List<F64>> {
   columns
 }
 
-// What a comparison should get if the design's scan showed these things.
-pub fn answer(design: Design, shown: [Showing], comparison: Comparison) -> Answer {
+// What a comparison should get if the design's scan showed these things. A column counts as a copy
+// of others if they leave less than `copy_limit` of it.
+pub fn answer(design: Design, shown: [Showing], comparison: Comparison, copy_limit: F64 = 1e-11) -> Answer {
   var times = List<Int>()
   for time in 0..design.run.length by design.scanner.interval { times.push(time) }
 
@@ -105,7 +110,9 @@ pub fn answer(design: Design, shown: [Showing], comparison: Comparison) -> Answe
   }
 
   for (side, sign) in [(comparison.these, 1.0), (comparison.those, -1.0)] {
-    for it in side { weights[name_of(design, it.condition, it.kind)] = sign / F64(side.size) }
+    for it in side {
+      weights[name_of(design, it.condition, it.kind)] = sign / F64(side.size)
+    }
   }
 
   var variance_without_overlap = 0.0
@@ -114,13 +121,13 @@ pub fn answer(design: Design, shown: [Showing], comparison: Comparison) -> Answe
     variance_without_overlap += weight * weight / square_about_mean(column)
   }
 
-  score = precision(columns, weights, slow_columns(design, times.size))
+  score = precision(columns, weights, slow_columns(design, times.size), copy_limit)
   if 10.0 * score * variance_without_overlap < 1.0 { :tangled } else { :score(score) }
 }
 
 // This rewrites the fit so that the comparison is the coefficient of one column. All that's known
 // of it is then the part of that column which no other explains, and no matrix has to be inverted.
-fn precision(columns: Map<Text, List<F64>>, weights: Map<Text, F64>, slow: [List<F64>]) -> F64 {
+fn precision(columns: Map<Text, List<F64>>, weights: Map<Text, F64>, slow: [List<F64>], copy_limit: F64) -> F64 {
   first = weights.keys()[0]
   own = columns[first].map(level => level / weights[first])
   var others = slow.list()
@@ -128,7 +135,7 @@ fn precision(columns: Map<Text, List<F64>>, weights: Map<Text, F64>, slow: [List
     if name != first { others.push(less(column, weights.get(name) else 0.0, own)) }
   }
 
-  unexplained_square(own, others)
+  unexplained_square(own, others, copy_limit)
 }
 
 pub fn agrees(verdict: Verdict, expected: Answer) -> Bool {

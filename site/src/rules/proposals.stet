@@ -11,7 +11,9 @@ pub fn propose(run: Run, limits: Limits, edit rng: Rng) -> Run? {
 
   prove every next: Run {
     if moves_whole_trials(run, next) { is_rearrangement(run, next) }
-  } by { moves.moving_whole_trials_keeps(run, next) }
+  } by {
+    moves.moving_whole_trials_keeps(run, next)
+  }
 
   if run.trials.is_empty() { return none }
   (one, other) = (rng.below(run.trials.size), rng.below(run.trials.size))

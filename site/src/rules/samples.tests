@@ -99,7 +99,11 @@ fn random_run(conditions: [Condition], edit rng: Rng) -> Run {
       id: u32(id),
       condition: owner.id,
       start: time + rng.between(0, longest_gap),
-      steps: if is_jittered { random_steps(design.kinds(owner.steps), edit rng) } else { owner.steps },
+      steps: if is_jittered {
+        random_steps(design.kinds(owner.steps), edit rng)
+      } else {
+        owner.steps
+      },
       is_locked: rng.chance(0.15),
     }
 

@@ -48,6 +48,22 @@ pub fn Report.overall(self) -> Score? {
 pub fn assess(run: Run, scanner: Scanner, comparisons: [Comparison]) -> Report {
   claim result.verdicts.size == comparisons.size
 
+  // A comparison that rests on a signal which the images haven't caught has "No data".
+  claim every i, comparison in comparisons {
+    every signal in comparison.these + comparison.those {
+      if is_on_one_side(signal, comparison) and not is_caught(signal, run, scanner) {
+        result.verdicts[i] is :unseen(_)
+      }
+    }
+  }
+
+  // And a signal is blamed only if it's one of the comparison's, and really wasn't caught.
+  claim every i, comparison in comparisons {
+    if result.verdicts[i] is :unseen(signal) {
+      (comparison.these + comparison.those).has(signal) and not is_caught(signal, run, scanner)
+    }
+  }
+
   fit = Fit(run, scanner)
   verdicts = comparisons.map(comparison => fit.judge(comparison))
   scores = verdicts.filter_map(verdict => verdict.score())
@@ -55,7 +71,26 @@ pub fn assess(run: Run, scanner: Scanner, comparisons: [Comparison]) -> Report {
   Report { verdicts, combined: if scores.is_empty() { 0.0 } else { F64(scores.size) / variance } }
 }
 
+spec fn is_on_one_side(signal: Signal, comparison: Comparison) -> Bool {
+  comparison.these.has(signal) != comparison.those.has(signal)
+}
+
+// This has its own copy of the limit, so that `faintest` can't be changed unnoticed.
+spec fn is_caught(signal: Signal, run: Run, scanner: Scanner) -> Bool {
+  levels = scanner.sample(run.events(), run.length).get(signal) else return false
+  column = without_part(levels, cosine(scanner.image_count(run.length), 0))
+  dot(column, column) >= 0.001
+}
+
+fn without_part(levels: [F64], along: [F64]) -> List<F64> {
+  var column = levels.list()
+  remove_part(edit column, along)
+  column
+}
+
 fn Comparison.weight_of(self, signal: Signal) -> F64 {
+  claim if is_on_one_side(signal, self) { result != 0.0 }
+
   share_of(signal, @these) - share_of(signal, @those)
 }
 
@@ -68,14 +103,17 @@ fn share_of(signal: Signal, side: [Signal]) -> F64 {
 type Fit { signals: List<Signal>, sizes: List<F64>, equations: Equations }
 
 fn Fit.new(run: Run, scanner: Scanner) -> Fit {
+  claim every signal: Signal {
+    result.signals.has(signal) == is_caught(signal, run, scanner)
+  }
+
   baseline = cosine(scanner.image_count(run.length), 0)
   drifts = scanner.drifts(run.length)
   var seen = List<Signal>(), sizes = List<F64>(), columns = List<List<F64>>()
   for signal, levels in scanner.sample(run.events(), run.length) {
-    var column = copy levels
-    remove_part(edit column, baseline)
+    var column = without_part(levels, baseline)
     square = dot(column, column)
-    if square < faintest { continue }
+    if not (square >= faintest) { continue }
     size = square.sqrt()
     for drift in drifts { remove_part(edit column, drift) }
     seen.push(signal)
@@ -87,6 +125,13 @@ fn Fit.new(run: Run, scanner: Scanner) -> Fit {
 }
 
 fn Fit.judge(self, comparison: Comparison) -> Verdict {
+  spec named = comparison.these + comparison.those
+  claim every signal in named {
+    if is_on_one_side(signal, comparison) and not @signals.has(signal) { result is :unseen(_) }
+  }
+
+  claim if result is :unseen(signal) { named.has(signal) and not @signals.has(signal) }
+
   for signal in comparison.these + comparison.those {
     if comparison.weight_of(signal) != 0.0 and not @signals.has(signal) { return :unseen(signal) }
   }

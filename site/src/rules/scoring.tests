@@ -1,4 +1,5 @@
-import ./design { Design }
+import random
+import ./design { Condition, Design }
 import ./model { Answer }
 import ./pile
 import ./samples { Sketch, cued, design_of, drawn, picture, random_design, run_of }
@@ -80,6 +81,57 @@ test "a signal with no trials, or none before the last image, is unseen" {
   expect assess(Run.empty(300), Scanner {}, [a_alone]).verdicts == [:unseen(a)]
 }
 
+fn verdict_in_half_a_minute(trials: List<Trial>, comparison: Comparison) -> Verdict {
+  assess(run_of(300, trials), Scanner {}, [comparison]).verdicts[0]
+}
+
+// The last image is at 28 s. By a separate calculation, the sums of squares for these three starts
+// are 0.00111055, 0.00060835 and 6e-9.
+test "a picture that comes too late for the last image has no data, and not a tiny score" {
+  score = verdict_in_half_a_minute([picture(1, 0, 264)], a_alone).score()
+  expect score is some(it) and it.is_near(0.00111055, 1e-8)
+  expect verdict_in_half_a_minute([picture(1, 0, each(265, 275))], a_alone) == :unseen(a)
+}
+
+test "a signal that's too faint takes away the score from either side of a difference" {
+  trials: List<Trial> = [picture(1, 0, 20), picture(2, 1, 265)]
+  comparison = each(a_with_b, Comparison { these: [b], those: [a] })
+  expect verdict_in_half_a_minute(trials, comparison) == :unseen(b)
+}
+
+test "a signal that's too faint is left out of the fit of the others" {
+  alone = verdict_in_half_a_minute([picture(1, 0, 200)], a_alone)
+  expect verdict_in_half_a_minute([picture(1, 0, 200), picture(2, 1, 265)], a_alone) == alone
+  expect verdict_in_half_a_minute([picture(1, 0, 200), picture(2, 1, 264)], a_alone) != alone
+}
+
+// No data is said to mean that the scan ended too soon, so it mustn't be said of an early picture.
+test "a lone picture has a score from 0.001 up, or else it's in the scan's last ten seconds" {
+  for interval in signals.shortest_interval..=signals.longest_interval {
+    for length in [1, 10, 50] {
+      for start in 0..=300 - length {
+        run = run_of(300, [picture(1, 0, start, length)])
+        match assess(run, Scanner { interval }, [a_alone]).verdicts[0] {
+          :scored(score) => expect score >= 0.001
+          :unseen(_) => expect start > 200
+          else => panic("one signal has nothing to be tangled with")
+        }
+      }
+    }
+  }
+}
+
+// By a separate calculation, overlap multiplies these four variances by 12.6, 9.99, 10.5 and 9.04.
+test "a comparison is tangled once overlap multiplies its variance by more than 10" {
+  expect verdict_in_half_a_minute([cued(1, 0, 50, 0)], a_alone) is :tangled(_, _)
+  expect is_about(verdict_in_half_a_minute([cued(1, 0, 50, 1)], a_alone).score(), 0.161793)
+
+  close = verdict_in_half_a_minute([picture(1, 0, 50), picture(2, 1, 62)], a_with_b)
+  expect close is :tangled(found, inflation) and found == [a, b] and inflation.is_near(10.503, 1e-3)
+  apart = verdict_in_half_a_minute([picture(1, 0, 50), picture(2, 1, 63)], a_with_b)
+  expect is_about(apart.score(), 0.089191)
+}
+
 test "there's no score for a comparison of a thing with itself, or for no comparisons" {
   run = run_of(1500, mixed())
   expect assess(run, Scanner {}, [Comparison { these: [a], those: [a] }]).verdicts == [:empty]
@@ -142,7 +194,12 @@ fn modeled(design: Design) -> List<Answer> {
 
 fn expect_as_modeled(design: Design) {
   (report, answers) = (design.assess(design.run), modeled(design))
-  for i, answer in answers { expect model.agrees(report.verdicts[i], answer) }
+  for i, verdict in report.verdicts {
+    expect model.agrees(verdict, answers[i])
+    if verdict is :tangled(blamed, _) {
+      expect not blamed.is_empty() and blamed.all(it => design.signals().has(it))
+    }
+  }
 
   variances = answers.filter_map(it => if it is :score(score) { 1.0 / score } else { none })
   if variances.is_empty() or variances.size < answers.size {
@@ -193,4 +250,46 @@ test "the model agrees on differences in small and crowded designs" (
   ]
 
   expect_as_modeled(design)
+}
+
+// Eight cued conditions with one trial each, in half a minute.
+fn packed(seed: Int, scanner: Scanner) -> Design {
+  var rng = random.new(seed), design = Design { ..design_of([]), scanner, conditions: [] }
+  var trials = List<Trial>()
+  for id in 0..trial.most_conditions {
+    trials.push(cued(u32(id), id, 37 * id + rng.below(10), rng.below(13)))
+    design.conditions.push(Condition { id, name: "{id}", subject: :food, steps: trials[id].steps })
+  }
+
+  design.run = run_of(300, trials)
+  design.comparisons = [a_alone, a_with_b, Comparison { these: design.signals()[..12].list() }]
+  design
+}
+
+// With about as many signals as images, one can be a mix of the others to within rounding. Floats
+// can't tell whether it's a copy, so the model tries both ways, and only a bound holds if they
+// differ.
+fn expect_within_model(design: Design) {
+  for i, verdict in design.assess(design.run).verdicts {
+    [strict, lenient] = [1e-15, 1e-7].map(copy_limit => {
+      model.answer(design, model.showings(design), design.comparisons[i], copy_limit: copy_limit)
+    }) else panic("there are two")
+
+    if strict == lenient {
+      expect model.agrees(verdict, strict)
+    } else if verdict is :scored(score) {
+      expect lenient is :score(most) and score <= 1.000001 * most
+    }
+  }
+}
+
+test "the model agrees when there are as many signals as images, or more" (
+  seed: u32,
+  scanner: Scanner,
+) {
+  expect_within_model(packed(seed, scanner))
+}
+
+test "a signal that's within 3e-13 of a mix of the others counts as a copy of them" {
+  expect_within_model(packed(929425500, Scanner { interval: 17, has_drift: false }))
 }

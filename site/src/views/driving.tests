@@ -1,5 +1,13 @@
 // Steps and questions that the page tests share.
+import json
 import test_tabs { BrowserTab, css, wait }
+import ../rules/design { Design }
+
+// Reloads the page with this as its saved design.
+pub fn load(tab: BrowserTab, design: Design) {
+  tab.store(:local, "design", json.encode(design))
+  tab.reload()
+}
 
 pub fn open_example(tab: BrowserTab, title: Str) {
   tab.click("Examples")

@@ -1,5 +1,8 @@
 import test_tabs { css, open_tab }
-import ./driving { answers, open_example, score }
+import ../rules/design { Design }
+import ../rules/examples { Example }
+import ../rules/samples { picture, run_of }
+import ./driving { answers, load, open_example, score }
 
 with test_tabs
 
@@ -26,6 +29,13 @@ test "a design with no trials has no score" {
   open_example(tab, "New experiment")
   expect score(tab) == "No score" and answers(tab) == ["Faces vs baseline: No data"]
   expect tab.is_visible("Faces has no trials yet.")
+}
+
+test "a picture that's all but missed by the last image has no score" {
+  tab = open_tab("/")
+  load(tab, Design { ..Example.blank.design(), run: run_of(300, [picture(1, 0, 275)]) })
+  expect score(tab) == "No score" and answers(tab) == ["Faces vs baseline: No data"]
+  expect tab.is_visible("The scan ends before any response to Faces is caught.")
 }
 
 test "one comparison with no data takes away the overall score, but not the others' scores" {
