@@ -98,7 +98,12 @@ fn slow_columns(design: Design, images: Size) -> List<List<F64>> {
 
 // What a comparison should get if the design's scan showed these things. A column counts as a copy
 // of others if they leave less than `copy_limit` of it.
-pub fn answer(design: Design, shown: [Showing], comparison: Comparison, copy_limit: F64 = 1e-11) -> Answer {
+pub fn answer(
+  design: Design,
+  shown: [Showing],
+  comparison: Comparison,
+  copy_limit: F64 = 1e-11,
+) -> Answer {
   var times = List<Int>()
   for time in 0..design.run.length by design.scanner.interval { times.push(time) }
 
@@ -127,7 +132,12 @@ pub fn answer(design: Design, shown: [Showing], comparison: Comparison, copy_lim
 
 // This rewrites the fit so that the comparison is the coefficient of one column. All that's known
 // of it is then the part of that column which no other explains, and no matrix has to be inverted.
-fn precision(columns: Map<Text, List<F64>>, weights: Map<Text, F64>, slow: [List<F64>], copy_limit: F64) -> F64 {
+fn precision(
+  columns: Map<Text, List<F64>>,
+  weights: Map<Text, F64>,
+  slow: [List<F64>],
+  copy_limit: F64,
+) -> F64 {
   first = weights.keys()[0]
   own = columns[first].map(level => level / weights[first])
   var others = slow.list()

@@ -5,15 +5,25 @@ import ./design { Design }
 import ./run { Run }
 import ./signals { Signal }
 import ./ticks { Seconds }
+import ./trial { Event }
 
 // One step of one trial. Trials are numbered from 1, in the order that they're shown.
 pub data Row { onset: Seconds, duration: Seconds, trial_type: Text, condition: Text, trial: Int }
 pub Row is fields.Fields
 
 pub fn rows(design: Design, run: Run) -> List<Row> {
+  // There's a row for each of the events that a score is worked out from, and for nothing else.
+  claim describes(result, run.events(), design)
+
   var all = List<Row>()
   for i, trial in run.trials {
-    for event in trial.events() {
+    invariant describes(all, run.trials[..i].flat_map(it => it.events()), design)
+
+    spec earlier = run.trials[..i].flat_map(it => it.events())
+    events = trial.events()
+    for j, event in events {
+      invariant describes(all, earlier + events[..j], design)
+
       all.push(Row {
         onset: Seconds.units(event.start),
         duration: Seconds.units(event.length),
@@ -25,6 +35,14 @@ pub fn rows(design: Design, run: Run) -> List<Row> {
   }
 
   all
+}
+
+spec fn describes(all: [Row], events: [Event], design: Design) -> Bool {
+  all.size == events.size and every i, event in events {
+    all[i].onset.units == event.start
+      and all[i].duration.units == event.length
+      and all[i].trial_type == design.step_name(event.condition, event.kind)
+  }
 }
 
 // The events file of BIDS, which is the usual layout for sharing brain scans.

@@ -1,4 +1,7 @@
-import ./samples { cued, design_of, picture }
+import ./design { Name }
+import ./model { Showing }
+import ./samples { cued, design_of, picture, random_design, run_of }
+import ./search { Search }
 
 fn sample() -> Design {
   design_of([picture(8, 0, 5), cued(3, 1, 100, 23), picture(1, 0, 200, 25)])
@@ -25,4 +28,106 @@ test "an FSL file has only its own signal" {
   expect fsl(sample().run, Signal { condition: 0, kind: :picture }) == "0.5\t1.0\t1\n20.0\t2.5\t1\n"
   expect fsl(sample().run, Signal { condition: 1, kind: :cue }) == "10.0\t0.5\t1\n"
   expect fsl(sample().run, Signal { condition: 2, kind: :cue }) == "0\t0\t0\n"
+}
+
+// Reads a time such as "12.5" without the code that wrote it.
+fn tenths(written: Str) -> Int {
+  (whole, some(tenth)) = written.cut('.') else panic("a time has a point")
+  if tenth.size != 1 { panic("a time has one decimal") }
+  10 * (whole.parse_digits(10) else panic("not a number"))
+    + (tenth.parse_digits(10) else panic("not a digit"))
+}
+
+// What an analysis would learn from the design's FSL files.
+pub fn read_fsl(name: Str, file: Str) -> List<Showing> {
+  if file == "0\t0\t0\n" { return [] }
+  file.lines().map(line => {
+    [onset, duration, "1"] = line.split('\t').list() else panic("a line has two times and a 1")
+    Showing { name, is_rest: false, onset: tenths(onset), duration: tenths(duration), trial: 0 }
+  })
+}
+
+// What it would learn from a table. Whatever isn't one of the design's signals is a rest.
+pub fn read_table(design: Design, cells: [List<Text>]) -> List<Showing> {
+  expect cells[0] == ["onset", "duration", "trial_type", "condition", "trial"]
+  signal_names = design.signals().map(it => model.name_of(design, it.condition, it.kind))
+  cells[1..].map(row => Showing {
+    name: row[2],
+    is_rest: not signal_names.has(row[2]),
+    onset: tenths(row[0]),
+    duration: tenths(row[1]),
+    trial: row[4].to_int() else panic("a trial has a number"),
+  })
+}
+
+// `design` has the names and the settings, and `run` is the arrangement that's scored and exported.
+fn expect_faithful_files(design: Design, run: Run) {
+  expected = model.showings(Design { ..design, run })
+  cells = csv.rows(bids(design, run), '\t')
+  from_bids = read_table(design, cells)
+  expect from_bids == expected
+  expect cells[1..].map(row => row[3]) == expected.map(it => {
+    design.condition(run.trials[it.trial - 1].condition)?.name else "none"
+  })
+
+  sheet = csv.rows(spreadsheet(design, run), ',')
+  expect sheet.map(row => row.map(cell => csv.unescape_formula(cell))) == cells
+
+  var from_fsl = List<Showing>()
+  for signal in design.signals() {
+    from_fsl.append(
+      read_fsl(model.name_of(design, signal.condition, signal.kind), fsl(run, signal))
+    )
+  }
+
+  expect from_fsl.sorted_by(it => it.onset)
+    == expected.filter(it => not it.is_rest).map(it => Showing { ..it, trial: 0 })
+
+  for i, verdict in design.assess(run).verdicts {
+    for read in [from_bids, from_fsl] {
+      expect model.agrees(verdict, model.answer(design, read, design.comparisons[i]))
+    }
+  }
+}
+
+test "each file reads back as the arrangement, and scores as it did" (seed: u32) {
+  design = random_design(seed)
+  expect_faithful_files(design, design.run)
+}
+
+test "the files of a suggestion have its times, and not the design's own" (seed: u32) {
+  design = random_design(seed)
+  expect_faithful_files(design, Search(design, seed).advanced(20).best)
+}
+
+fn expect_faithful_with_name(seed: Int, name: Name) {
+  var design = random_design(seed)
+  design.conditions[0].name = name
+  if design.is_coherent() { expect_faithful_files(design, design.run) }
+}
+
+test "any name that a design can have reads back from its files" (seed: u8, name: Name) {
+  expect_faithful_with_name(seed, name)
+}
+
+test "so do names that a reader could take for something else" {
+  name = each(`"Old"`, `a "b`, "=1+1", "'=1", "-", "a,b;c", "1.5", " a ", "Häuser", "a\u{2028}b")
+  expect_faithful_with_name(each(0..5), name)
+}
+
+test "the files hold the largest design, up to its last tenth of a second" {
+  trials = List.filled_by(run.most_trials, i => cued(u32(i), 1, 45 * i, 30))
+  design = Design { ..design_of([]), run: run_of(18_000, trials) }
+  expect_faithful_files(design, design.run)
+  expect bids(design, design.run).ends_with("1799.0\t1.0\tCued\tCued\t400\n")
+}
+
+test "the files of a design with no trials have no times" {
+  expect_faithful_files(design_of([]), Run.empty(300))
+}
+
+test "a spreadsheet won't run a name as a formula" {
+  var design = sample()
+  design.conditions[0].name = "=1+1"
+  expect csv.rows(spreadsheet(design, design.run), ',')[1][2] == "'=1+1"
 }

@@ -53,6 +53,7 @@ pub fn Trial.events(self) -> List<Event> {
     event.kind == @steps[i].kind and event.length == @steps[i].length
   }
 
+  claim every event in result { event.trial == @id and event.condition == @condition }
   claim every i in 1..result.size { result[i].start == result[i - 1].end() + @steps[i].wait }
   claim result[0].start == @start and result[result.size - 1].end() == @end()
 

@@ -1,6 +1,11 @@
 import csv
 import test_tabs { BrowserTab, css, open_tab, wait }
-import ./driving { clips, open_example, score, search_briefly }
+import ../rules/design { Design }
+import ../rules/model { Showing }
+import ../rules/samples { random_design }
+import ../rules/schedule { read_fsl, read_table }
+import ../rules/wording
+import ./driving { clips, load, open_example, score, search_briefly }
 
 with test_tabs
 
@@ -89,4 +94,46 @@ test "the table and the other files have the suggestion's times too" {
   tab.click("Faces.txt")
   expect last_download(tab)
     == rows.filter(row => row[2] == "Faces").map(row => "{row[0]}\t1.5\t1\n").join("")
+}
+
+// What the page should say of each comparison, if the scan showed these things.
+fn headlines(design: Design, shown: [Showing]) -> List<Text> {
+  design.comparisons.map(comparison => match model.answer(design, shown, comparison) {
+    :score(it) => wording.figure(it)
+    :tangled => "Tangled"
+    :no_data => "No data"
+  })
+}
+
+// Downloads every file, checks it against the scores on the page, and returns what it holds.
+fn export_and_rescore(tab: BrowserTab, design: Design) -> List<Showing> {
+  on_page = tab.texts(css(".answer strong, .answer.badge"))
+  tab.click("BIDS events.tsv")
+  from_bids = read_table(design, csv.rows(last_download(tab), '\t'))
+  expect headlines(design, from_bids) == on_page
+  tab.click("CSV")
+  expect read_table(design, csv.rows(last_download(tab), ',')) == from_bids
+
+  var from_fsl = List<Showing>()
+  for name in design.signals().map(it => model.name_of(design, it.condition, it.kind)) {
+    tab.click("FSL")
+    tab.click("{name}.txt")
+    expect tab.downloads().last()?.name == "Random {name}.txt".replace(" ", "_")
+    from_fsl.append(read_fsl(name, last_download(tab)))
+  }
+
+  expect headlines(design, from_fsl) == on_page
+  from_bids
+}
+
+// Chromium drops a tab's eleventh download in a burst, so each arrangement gets a tab of its own.
+test "the files that are downloaded get the scores that the page shows, whichever it's showing" {
+  set_time_limit(120s)
+  (design, wants_own) = (random_design(each(0, 6, 8)), each(false, true))
+  tab = open_tab("/")
+  load(tab, design)
+  search_briefly(tab)
+  tab.click("Export")
+  if wants_own { tab.click(css("dialog button", text: "Mine")) }
+  expect (export_and_rescore(tab, design) == model.showings(design)) == wants_own
 }
