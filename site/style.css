@@ -40,7 +40,9 @@ main { display: grid; grid-template-columns: minmax(0, 1fr) 21.5rem; align-items
 .panel > header { display: flex; align-items: center; justify-content: space-between; gap: 0.5rem; min-height: 1.9rem }
 .panel h2 { margin: 0; font-size: 0.9rem }
 
+/* These have room for "60.0" and for "1800.0". */
 .seconds { width: 4.75rem }
+.seconds.long { width: 6.25rem }
 .seconds input { min-width: 0; font-variant-numeric: tabular-nums }
 
 dialog.roomy { width: min(38rem, 100vw - 1.5rem); max-width: none }

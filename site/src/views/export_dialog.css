@@ -6,4 +6,5 @@ footer { display: flex; flex-wrap: wrap; justify-content: end; gap: 0.5rem }
 
 @media (max-width: 40rem) {
   .export :global(table) { min-width: 0 !important; font-size: 0.85rem }
+  .export :global(:is(th, td):nth-child(2)) { padding-inline: 0.4rem 0 !important }
 }

@@ -56,7 +56,7 @@ view Times() {
   live columns = [
     data_table.column("trial", "Trial", sortable: false, width: 52, numeric: true),
     data_table.column("trial_type", "Shows", sortable: false),
-    data_table.column("onset", "Starts", sortable: false, width: 68, numeric: true),
+    data_table.column("onset", "Starts", sortable: false, width: 80, numeric: true),
     data_table.column("duration", "Lasts", sortable: false, width: 60, numeric: true),
   ]
   live rows = schedule.rows(studio.design, shown.run)

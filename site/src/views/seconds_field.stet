@@ -10,7 +10,7 @@ pub view SecondsField(time: Int, least: Int, most: Int, on.enter: Int, ...input)
     toasts.show("That has to be from {ticks.label(least)} to {ticks.label(most)}.", kind: :warning)
   }
 
-  <span class="input seconds">
+  <span class="input seconds" class.long={most >= 100 * ticks.per_second}>
     <input inputmode="decimal" value={@seconds} on.change={enter(value)} .../>
     <span aria-hidden="true">"s"</span>
   </span>
