@@ -34,14 +34,46 @@ pub table Limit | label: Str {
 
 fn Range.distance_to(self, time: Int) -> Int { max(0, max(@low - time, time - @high)) }
 
-// How far a run is outside all the limits, which is 0 if it keeps them.
-pub fn Limits.strain(self, run: Run) -> Int { Limit.all.sum(limit => @strain_on(limit, run)) }
+// What it means to keep the limits, said without measuring anything.
+pub spec fn keeps_limits(run: Run, limits: Limits) -> Bool {
+  Limit.all.all(limit => keeps(run, limits, limit))
+}
+
+spec fn keeps(run: Run, limits: Limits, limit: Limit) -> Bool {
+  trials = run.trials
+  match limit {
+    :gaps => every i in 1..trials.size {
+      limits.gaps.low <= trials[i].start - trials[i - 1].end() <= limits.gaps.high
+    }
+    :waits => not limits.varies_waits or every trial in trials {
+      every i in 1..trial.steps.size {
+        limits.waits.low <= trial.steps[i].wait <= limits.waits.high
+      }
+    }
+    :most_in_a_row => {
+      streaks = trials.chunks_by(trial => trial.condition)
+      streaks.size <= 1 or every streak in streaks { streak.size <= limits.most_in_a_row }
+    }
+    :ending => every trial in trials { trial.end() + limits.ending <= run.length }
+  }
+}
+
+// How far a run is outside all the limits.
+pub fn Limits.strain(self, run: Run) -> Int {
+  claim result >= 0 and (result == 0) == keeps_limits(run, self)
+
+  Limit.all.sum(limit => @strain_on(limit, run))
+}
 
 pub fn Limits.broken_by(self, run: Run) -> List<Limit> {
+  claim every limit: Limit { result.has(limit) == not keeps(run, self, limit) }
+
   Limit.all.filter(limit => @strain_on(limit, run) > 0)
 }
 
 fn Limits.strain_on(self, limit: Limit, run: Run) -> Int {
+  claim result >= 0 and (result == 0) == keeps(run, self, limit)
+
   match limit {
     :gaps => @strain_on_gaps(run.trials)
     :waits => if @varies_waits { run.trials.sum(trial => @strain_on_waits(trial)) } else { 0 }

@@ -2,6 +2,7 @@
 // and accepts a worse run now and then so as not to get stuck. The best that it has passed is kept.
 import random { Rng }
 import ./design { Design }
+import ./limits { keeps_limits }
 import ./moves { is_rearrangement, moves_whole_trials }
 import ./proposals
 import ./run { Run }
@@ -34,6 +35,7 @@ pub type Search {
   claim is_no_worse(@report, @baseline)
   // The best run is never further outside the limits than the design is.
   claim @design.limits.strain(@best) <= @design.limits.strain(@design.run)
+  claim if keeps_limits(@design.run, @design.limits) { keeps_limits(@best, @design.limits) }
   claim @walker.strain == @design.limits.strain(@walker.run)
 
 pub fn Search.new(design: Design, seed: Int) -> Search {
@@ -54,6 +56,7 @@ pub fn Search.suggestion(self) -> Design {
   claim identical(result, Design { ..@design, run: result.run })
   claim is_rearrangement(@design.run, result.run)
   claim if not @design.limits.varies_waits { moves_whole_trials(@design.run, result.run) }
+  claim if keeps_limits(@design.run, @design.limits) { keeps_limits(result.run, @design.limits) }
 
   // Taking the suggestion never lowers the overall score, or takes away a comparison's score.
   claim if @design.assess(@design.run) returns before {
