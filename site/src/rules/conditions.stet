@@ -16,6 +16,8 @@ pub fn draft(design: Design) -> Condition? {
 
 // Adds a condition, or replaces the one that has its id, and gives it this many trials.
 pub fn save(edit design: Design, condition: Condition, count: Size) {
+  claim if fails { identical(design, old design) }
+
   if count > run.most_trials { fail Refusal.too_many_trials }
   var next = design
   var trials = without_extras(design.run.trials, condition.id, count)
@@ -61,6 +63,8 @@ fn restepped(own: Steps, before: Steps, after: Steps) -> Steps {
 }
 
 pub fn remove(edit design: Design, id: ConditionId) {
+  claim if fails { identical(design, old design) }
+
   design.run = fitted(design.run.length, design.run.trials.filter(it => it.condition != id))
   design.conditions.retain(it => it.id != id)
   drop_broken_comparisons(edit design)
@@ -73,6 +77,8 @@ fn drop_broken_comparisons(edit design: Design) {
 
 // Adds a comparison, or puts it in the place of `replaced`.
 pub fn save_comparison(edit design: Design, comparison: Comparison, replaced: Comparison?) {
+  claim if fails { identical(design, old design) }
+
   if not design.can_compare(comparison) { fail Refusal.gone }
   if design.comparisons.has(comparison) and replaced != comparison { fail Refusal.already_compared }
   if replaced is some(before) {

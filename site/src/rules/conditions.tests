@@ -1,3 +1,5 @@
+import json
+import ./design { read }
 import ./examples { Example }
 import ./samples { cued, design_of, locked, picture, starts }
 import ./signals { Signal }
@@ -66,6 +68,10 @@ type Change =
   | recondition(FewTrial, FewId)
   | compare(FewId, trial.Kind)
   | space
+  | unlock(FewTrial)
+  | delete(FewTrial)
+  | retime(FewTrial, wait: samples.Gap, length: samples.Gap)
+  | resize(Time)
 
 fn apply(edit design: Design, change: Change) {
   match change {
@@ -81,6 +87,13 @@ fn apply(edit design: Design, change: Change) {
     :compare(condition, kind) =>
       save_comparison(edit design, Comparison { these: [Signal { condition, kind }] }, none)
     :space => edits.space_evenly(edit design)
+    :unlock(id) => edits.set_locked(edit design, [id], false)
+    :delete(id) => edits.remove_trial(edit design, id)
+    :retime(id, wait, length) => {
+      last = design.run.trials[design.run.position_of(id) else return].steps.size - 1
+      edits.retime_step(edit design, id, last, if last == 0 { 0 } else { wait }, 1 + length)
+    }
+    :resize(extra) => edits.set_length(edit design, 320 + extra)
   }
 }
 
@@ -96,5 +109,49 @@ test "any changes leave the design coherent and its locks in place, and a refusa
     for was in before.run.trials.filter(it => it.is_locked) {
       expect design.run.trials.all(now => now.id != was.id or now.start == was.start)
     }
+  }
+}
+
+test "whatever changes were made, the design that's saved opens as it was" (
+  seed: u32,
+  changes: List<Change>,
+) {
+  var design = samples.random_design(seed)
+  for change in changes {
+    apply(edit design, change) catch _ {}
+  }
+
+  expect read(json.encode(design)) == design
+}
+
+test "saving a condition gives it just that many trials, and leaves the others theirs" (
+  seed: u32,
+  id: ConditionId,
+  steps: Steps,
+  count: FewTrial,
+) {
+  before = samples.random_design(seed)
+  var design = copy before
+  short: Steps = steps.map(it => Step { ..it, length: 1 + it.length % 20, wait: it.wait % 20 })
+  save(edit design, Condition { id, name: "New", subject: :food, steps: short }, count) catch _ {
+    return
+  }
+
+  expect design.run.count_of(id) == count and design.run.length == before.run.length
+  [were, are] = [before, design].map(each_one => {
+    others = each_one.run.trials.filter(it => it.condition != id)
+    others.map(it => if it.is_locked { it } else { Trial { ..it, start: 0 } })
+  }) else panic("there are two")
+
+  expect are == were
+}
+
+test "locking or unlocking changes nothing else" (seed: u32, ids: List<FewTrial>, is_locked: Bool) {
+  before = samples.random_design(seed)
+  var design = copy before
+  edits.set_locked(edit design, ids.map(it => u32(it)), is_locked)
+  for i, was in before.run.trials {
+    expect design.run.trials[i]
+      == if ids.any(it => it == was.id) { Trial { ..was, is_locked } } else { was }
   }
 }

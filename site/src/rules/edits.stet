@@ -1,7 +1,7 @@
 // The changes that the researcher makes to single trials and to the scan's length. Each either
 // fails and changes nothing, or makes room by pushing unlocked trials aside.
 import ./design { Design, kinds }
-import ./moves
+import ./moves { moves_whole_trials, unplaced }
 import ./run { Run, RunLength }
 import ./ticks
 import ./trial { ConditionId, Steps, Trial, TrialId }
@@ -17,8 +17,21 @@ pub table Refusal      | message: Str {
   gone                 | "That's no longer in the design."
 }
 
+// Every locked trial is still there, with its own condition, start and steps.
+pub spec fn keeps_locks(before: [Trial], after: [Trial]) -> Bool {
+  every trial in before {
+    if trial.is_locked { after.has(trial) }
+  }
+}
+
 // Makes a run of these trials in this order, moving unlocked ones if they'd overlap.
 pub fn fitted(length: RunLength, take trials: List<Trial>) -> Run {
+  claim if succeeds {
+    result.length == length and result.trials.map(unplaced) == trials.map(unplaced)
+  }
+
+  claim if succeeds { keeps_locks(trials, result.trials) }
+
   if trials.size > run.most_trials { fail Refusal.too_many_trials }
   var pushed = trials
   moves.make_fit(edit pushed, length)
@@ -26,17 +39,26 @@ pub fn fitted(length: RunLength, take trials: List<Trial>) -> Run {
 }
 
 pub fn set_length(edit design: Design, length: RunLength) {
+  claim if fails { identical(design, old design) }
+  claim keeps_locks(old design.run.trials, design.run.trials)
+
   design.run = fitted(length, copy design.run.trials)
 }
 
 // Adds a trial as near to `start` as it fits, and returns its id.
 pub fn add_trial_at(edit design: Design, condition: ConditionId, start: Int) -> TrialId {
+  claim if fails { identical(design, old design) }
+  claim keeps_locks(old design.run.trials, design.run.trials)
+
   position = design.run.trials.count(it => it.start + it.length() / 2 < start)
   insert_trial(edit design, condition, position, start)
 }
 
 // Adds a trial in the middle of the widest gap that can be made to take it, and returns its id.
 pub fn add_trial(edit design: Design, condition: ConditionId) -> TrialId {
+  claim if fails { identical(design, old design) }
+  claim keeps_locks(old design.run.trials, design.run.trials)
+
   length = trial.length_of(steps_of(design, condition))
   last_end = design.run.length - design.limits.ending
   gaps = List.filled_by(design.run.trials.size + 1, position => {
@@ -56,6 +78,9 @@ pub fn add_trial(edit design: Design, condition: ConditionId) -> TrialId {
 }
 
 fn insert_trial(edit design: Design, condition: ConditionId, position: Int, start: Int) -> TrialId {
+  claim if fails { identical(design, old design) }
+  claim keeps_locks(old design.run.trials, design.run.trials)
+
   id = unused_id(design.run)
   var trials = design.run.trials
   trials.insert(position, Trial {
@@ -81,12 +106,19 @@ fn steps_of(design: Design, condition: ConditionId) -> Steps {
 }
 
 pub fn remove_trial(edit design: Design, id: TrialId) {
+  claim if fails { identical(design, old design) }
+  claim keeps_locks(old design.run.trials, design.run.trials)
+
   var trials = design.run.trials
   trials.remove(unlocked_position(design.run, id))
   design.run = fitted(design.run.length, trials)
 }
 
 pub fn move_trial(edit design: Design, id: TrialId, start: Int) {
+  claim if fails { identical(design, old design) }
+  claim keeps_locks(old design.run.trials, design.run.trials)
+  claim moves_whole_trials(old design.run, design.run)
+
   design.run =
     moves.place(design.run, unlocked_position(design.run, id), start) else fail Refusal.no_room
 }
@@ -99,6 +131,9 @@ pub fn retime_step(
   wait: trial.Wait,
   length: trial.Length,
 ) {
+  claim if fails { identical(design, old design) }
+  claim keeps_locks(old design.run.trials, design.run.trials)
+
   var trials = design.run.trials
   edit step = trials[unlocked_position(design.run, id)].steps[index]
   (step.wait, step.length) = (wait, length)
@@ -107,6 +142,9 @@ pub fn retime_step(
 
 // The trial keeps its own times if the new condition has the same kinds of step.
 pub fn set_condition(edit design: Design, id: TrialId, condition: ConditionId) {
+  claim if fails { identical(design, old design) }
+  claim keeps_locks(old design.run.trials, design.run.trials)
+
   steps = steps_of(design, condition)
   var trials = design.run.trials
   edit changed = trials[unlocked_position(design.run, id)]
@@ -116,11 +154,17 @@ pub fn set_condition(edit design: Design, id: TrialId, condition: ConditionId) {
 }
 
 pub fn set_locked(edit design: Design, ids: [TrialId], is_locked: Bool) {
+  claim if fails { identical(design, old design) }
+
   trials = design.run.trials.map(it => if ids.has(it.id) { Trial { ..it, is_locked } } else { it })
   design.run = fitted(design.run.length, trials)
 }
 
 pub fn space_evenly(edit design: Design) {
+  claim if fails { identical(design, old design) }
+  claim keeps_locks(old design.run.trials, design.run.trials)
+  claim moves_whole_trials(old design.run, design.run)
+
   design.run = moves.space_evenly(design.run, design.limits.ending) else fail Refusal.no_room
 }
 

@@ -70,6 +70,21 @@ test "a search ends if the design changes under it, and Undo doesn't bring it ba
   expect tab.is_visible("Untangle") and score(tab) == "18.4"
 }
 
+test "another tab's edit ends a search or a suggestion here, so that taking it can't undo the edit" {
+  (tab, other) = (open_tab("/"), open_tab("/"))
+  tab.click("Untangle")
+  wait(25ms)
+  if each(false, true) {
+    tab.click("Stop")
+    expect tab.is_visible("Use the suggestion")
+  }
+
+  other.click("Add a trial to Faces")
+  wait(1s)
+  expect tab.is_visible("Untangle") and not tab.is_visible("Use the suggestion")
+  expect tracks(tab)[0] == "Faces 13" and clips(tab) == clips(other)
+}
+
 test "there's nothing to untangle without trials" {
   tab = open_tab("/")
   open_example(tab, "New experiment")
