@@ -50,11 +50,9 @@ pub proof fn rearranging_keeps(before: Run, after: Run) {
     after.count_of(condition) == before.count_of(condition)
   } by {
     essences_count_alike(before.trials, condition)
-    essences_count_alike(after.trials, condition)
+    essences_count_alike(after.trials, condition)  // An essence has its trial's condition.
     (was, now) = (before.trials.map(essence), after.trials.map(essence))
     permutation_filter(now, was, it => it.condition == condition)
-    prove now.filter(it => it.condition == condition).size
-      == was.filter(it => it.condition == condition).size
   }
 
   claim every kept in before.trials {
@@ -93,7 +91,6 @@ fn trade(edit trials: [Trial], first: Int, second: Int) {
   claim is_permutation(trials.map(unplaced), (old trials).map(unplaced))
 
   trials.swap(first, second)
-  proof permutation_map(trials, old trials, unplaced)
 }
 
 // Slides the unlocked trials from `first` to `last` together, which takes time from the gap on one
@@ -132,6 +129,11 @@ pub fn set_wait(run: Run, position: Int, step: Int, wait: Wait, keeps_end: Bool)
   var trials = run.trials
   trials[position].steps[step].wait = wait
   spec waited = trials
+
+  // Neither the new wait nor a new start changes an essence.
+  prove waited[position].steps.map(it => Step { ..it, wait: 0 })
+    == before.steps.map(it => Step { ..it, wait: 0 })
+  prove waited.map(essence) == run.trials.map(essence)
   if keeps_end {
     start_at(edit trials, position, before.start + before.steps[step].wait - wait)
   }
