@@ -32,44 +32,75 @@ optional cosines for drift slower than 128 seconds. A comparison *c* scores 1 / 
 overall score is the harmonic mean of those. Noise is taken to be independent from one image to the
 next, so the score is for comparing timings, and isn't a power analysis.
 
+A comparison gets a reason in place of a score in two cases:
+
+- **No data:** the images haven't caught one of its signals. A signal is caught if its sum of
+  squares about its mean is at least 0.001, where the response to one second peaks at 1. Below that,
+  its standard error would be over 30 times the noise, and it's left out of the fit of the others.
+- **Tangled:** overlap with other signals or with drift multiplies its variance by more than 10.
+  That's the usual limit on variance inflation. Past it, an estimate rests on fine details of the
+  response's shape, though least squares would still give a number.
+
+A signal that matches a mix of the others to within 1e-10 of its size counts as a copy of them,
+since floats can't tell it from one. Exact arithmetic could then give another comparison a lower
+score. That has been seen only in a scan with about as many signals as images.
+
 ## The rules that it keeps
 
 **Proved,** for every design and every search, of the calls that return:
 
 - **Rearranging keeps the trials.** A suggestion has the same number of trials in each condition,
   the same steps in each trial, in the same order and of the same lengths, and the same total
-  length. A locked trial keeps its start and its waits. The moves behind a drag and Space evenly
-  keep all of that too.
-- **Trials never overlap,** or run past the end of the scan. Every arrangement is checked for this
-  as it's made, and the proof is that none can skip the check.
+  length. A locked trial keeps its start and its waits.
+- **With "Vary waits" off, a suggestion keeps every wait.** Only the trials' starts can change.
+  That's always so for a drag and for Space evenly.
+- **A suggestion keeps your limits if your design does.** If yours doesn't, the suggestion is no
+  further outside them in total. The measure of how far is only tested.
 - **A suggestion never scores worse.** If your design has an overall score, the suggestion's is at
   least as high, and no comparison that had a score loses it. The search checks this of each
   arrangement that it keeps. That the scores themselves are right is only tested.
+- **Trials never overlap,** or run past the end of the scan. Every arrangement is checked for this
+  as it's made, and the proof is that none can skip the check.
+- **A lock holds.** Adding, moving, retiming or deleting a trial, giving it another condition, and
+  changing the scan's length leave every locked trial as it was. An edit that's refused changes
+  nothing.
+- **A comparison has no score if one of its signals wasn't caught,** and a signal is blamed for that
+  only if it's under the limit of 0.001. Working out a signal's sum of squares is only tested.
 - **There's no overall score unless every comparison has one.**
+- **The rows behind the table, the BIDS file and the CSV are the run's steps,** one for one, with
+  their starts and lengths. Naming them, writing them as text, and the FSL files are only tested.
+
+These proofs are about the functions in `site/src/rules/`. That the page calls them with the right
+design is only tested, and so is that they return.
 
 **Only tested:**
 
-- The scores. They're compared with a separate calculation in exact fractions, and with a plain
-  model on generated designs.
-- That a comparison which can't be separated gets a reason in place of a score, and which signals
-  the reason names.
+- The scores, and which comparisons are tangled. Differences, averages and the overall score are
+  compared on generated designs with a model that shares none of their code (`model.tests`), and on
+  fixed ones with separate calculations. Some of those stand just on either side of each limit.
+- Which signals the reason for a tangle names.
+- That the exported files hold exactly the arrangement that was scored. Each kind is read back for
+  generated designs and names, and scored again by the model. So are the page's own downloads, for
+  three designs and their suggestions.
 - That the search finds anything better. It's a random search, so it may miss the best.
-- That a suggestion keeps your limits if your design does. It's proved to be no further outside
-  them in total than your design is, but measuring how far is only tested.
-- Every other edit, saving, the exported files, and all that the page draws. That includes showing
-  and applying a suggestion only for the design that it was made from.
+- That an edit does what was asked, that saving a condition spares the others' locked trials, and
+  that a design opens again after any edits.
+- That a suggestion is shown and applied only for the design that it was made from, even if another
+  tab changes it.
+- That no number is cut off in a field or in the table of start times. The widest are tried in four
+  windows, from 360 to 1440 pixels wide, in Chromium with the fonts that it finds.
+- All else that the page draws.
 
 ## Where the brief was silent
 
-- A comparison is **tangled** if overlap with other signals or with drift multiplies its variance
-  by more than 10. That's the usual limit on variance inflation. Past it, an estimate rests on fine
-  details of the response's shape, though least squares would still give a number.
+- The limits for "No data" and "Tangled", above, are this page's reading of "cannot be separated".
 - "Never worse" is about the overall score. One comparison may lose precision so that another
   gains more, and the page shows each one before and after.
 - The search may vary the waits inside a trial, unless you turn that off. Nothing else can separate
   a cue from its own picture.
 - The limits bind the search, and not your own edits. If you're outside them, the search tries to
-  get within them first, but never suggests a score below yours.
+  get within them first, but never suggests a score below yours. The limit on trials in a row
+  doesn't apply if every trial has the same condition.
 - A lock stops a trial from being moved or edited by itself. Changing or deleting its condition
   still applies to it.
 - Any change to the design discards a suggestion that hasn't been taken.
