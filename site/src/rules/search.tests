@@ -54,6 +54,25 @@ test "a design that's outside its limits is brought within them" {
   expect limits.strain(searched(design, 4000).best) == 0
 }
 
+test "longer waits aren't paid for out of the gaps or the ending that she asked for" {
+  limits = Limits { gaps: Range { low: 40, high: 120 }, waits: Range { low: 30, high: 60 } }
+  design = Design { ..Example.faces_and_houses.design(), limits }
+  expect limits.broken_by(design.run) == [:waits]
+  best = searched(design, 2000).best
+  expect limits.broken_by(best) == [:waits] and limits.strain(best) < limits.strain(design.run)
+}
+
+test "asking for longer gaps than there's room for doesn't give her shorter ones" {
+  limits = Limits { gaps: Range { low: 100, high: 120 }, waits: Range { low: 0, high: 60 } }
+  design = Design { ..Example.glued_cues.design(), limits }
+  [own, suggested] = [design.run, searched(design, 2000).best].map(run => {
+    gaps = List.filled_by(23, i => run.trials[i + 1].start - run.trials[i].end())
+    gaps.sorted()[0]
+  }) else panic("there are two")
+
+  expect own < 100 and suggested >= own
+}
+
 test "there's nothing to suggest if every trial is locked, or there are none" {
   example = Example.faces_and_houses.design()
   for run in [run_of(2100, example.run.trials.map(locked)), Run.empty(2100)] {
