@@ -58,6 +58,36 @@ spec fn keeps(run: Run, limits: Limits, limit: Limit) -> Bool {
   }
 }
 
+// Wherever `run` is past a limit, her own run is at least as far past it somewhere.
+pub spec fn goes_no_further(run: Run, own: Run, limits: Limits) -> Bool {
+  is_covered(gaps_in(run), gaps_in(own), limits.gaps.low, limits.gaps.high)
+    and is_covered(waits_in(run), waits_in(own), limits.waits.low, limits.waits.high)
+    and is_covered(streaks_in(run), streaks_in(own), 0, limits.most_in_a_row)
+    and is_covered(endings_in(run), endings_in(own), limits.ending, ticks.most)
+}
+
+spec fn is_covered(values: [Int], own: [Int], low: Int, high: Int) -> Bool {
+  every value in values {
+    (value >= low or any hers in own { hers <= value })
+      and (value <= high or any hers in own { hers >= value })
+  }
+}
+
+fn gaps_in(run: Run) -> List<Int> {
+  List.filled_by(max(0, run.trials.size - 1), i => run.trials[i + 1].start - run.trials[i].end())
+}
+
+fn waits_in(run: Run) -> List<Int> {
+  run.trials.flat_map(trial => trial.steps[1..].map(step => Int(step.wait)))
+}
+
+fn streaks_in(run: Run) -> List<Int> {
+  run.trials.chunks_by(trial => trial.condition).map(streak => Int(streak.size))
+}
+
+// The time that's left in the scan after each trial.
+fn endings_in(run: Run) -> List<Int> { run.trials.map(trial => run.length - trial.end()) }
+
 // How far a run is outside all the limits.
 pub fn Limits.strain(self, run: Run) -> Int {
   claim result >= 0 and (result == 0) == keeps_limits(run, self)

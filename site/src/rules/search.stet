@@ -2,7 +2,7 @@
 // and accepts a worse run now and then so as not to get stuck. The best that it has passed is kept.
 import random { Rng }
 import ./design { Design }
-import ./limits { keeps_limits }
+import ./limits { goes_no_further, keeps_limits }
 import ./moves { is_rearrangement, moves_whole_trials }
 import ./proposals
 import ./run { Run }
@@ -33,7 +33,8 @@ pub type Search {
   claim identical(@baseline, @design.assess(@design.run))
   claim identical(@report, @design.assess(@best))
   claim is_no_worse(@report, @baseline)
-  // The best run is never further outside the limits than the design is.
+  // The best run is never further outside the limits than the design is, at its worst or in total.
+  claim goes_no_further(@best, @design.run, @design.limits)
   claim @design.limits.strain(@best) <= @design.limits.strain(@design.run)
   claim if keeps_limits(@design.run, @design.limits) { keeps_limits(@best, @design.limits) }
   claim @walker.strain == @design.limits.strain(@walker.run)
@@ -57,6 +58,7 @@ pub fn Search.suggestion(self) -> Design {
   claim is_rearrangement(@design.run, result.run)
   claim if not @design.limits.varies_waits { moves_whole_trials(@design.run, result.run) }
   claim if keeps_limits(@design.run, @design.limits) { keeps_limits(result.run, @design.limits) }
+  claim goes_no_further(result.run, @design.run, @design.limits)
 
   // Taking the suggestion never lowers the overall score, or takes away a comparison's score.
   claim if @design.assess(@design.run) returns before {

@@ -73,6 +73,12 @@ test "asking for longer gaps than there's room for doesn't give her shorter ones
   expect own < 100 and suggested >= own
 }
 
+test "a suggestion breaks no limit that the design keeps" (seed: u32, limits: Limits) {
+  design = Design { ..random_design(seed), limits }
+  broken = limits.broken_by(Search(design, seed).advanced(100).best)
+  expect broken.all(limit => limits.broken_by(design.run).has(limit))
+}
+
 test "there's nothing to suggest if every trial is locked, or there are none" {
   example = Example.faces_and_houses.design()
   for run in [run_of(2100, example.run.trials.map(locked)), Run.empty(2100)] {
