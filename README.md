@@ -54,8 +54,9 @@ score. That has been seen only in a scan with about as many signals as images.
   length. A locked trial keeps its start and its waits.
 - **With "Vary waits" off, a suggestion keeps every wait.** Only the trials' starts can change.
   That's always so for a drag and for Space evenly.
-- **A suggestion keeps your limits if your design does.** If yours doesn't, the suggestion is no
-  further outside them in total. The measure of how far is only tested.
+- **A suggestion keeps your limits if your design does.** If yours doesn't, no gap, wait, streak or
+  ending in the suggestion is further past a limit than the worst of your own, and it's no further
+  outside them in total. Listing those times, and adding up that total, are only tested.
 - **A suggestion never scores worse.** If your design has an overall score, the suggestion's is at
   least as high, and no comparison that had a score loses it. The search checks this of each
   arrangement that it keeps. That the scores themselves are right is only tested.

@@ -73,6 +73,23 @@ spec fn is_covered(values: [Int], own: [Int], low: Int, high: Int) -> Bool {
   }
 }
 
+// Each limit gives way just enough to let her own run through, and binds any other from there.
+pub fn Limits.allows(self, run: Run, own: Run) -> Bool {
+  claim result == goes_no_further(run, own, self)
+
+  are_within(gaps_in(run), gaps_in(own), @gaps.low, @gaps.high)
+    and are_within(waits_in(run), waits_in(own), @waits.low, @waits.high)
+    and are_within(streaks_in(run), streaks_in(own), 0, @most_in_a_row)
+    and are_within(endings_in(run), endings_in(own), @ending, ticks.most)
+}
+
+fn are_within(values: [Int], own: [Int], low: Int, high: Int) -> Bool {
+  claim result == is_covered(values, own, low, high)
+
+  (least, most) = (min(low, own.min() else low), max(high, own.max() else high))
+  values.all(value => least <= value <= most)
+}
+
 fn gaps_in(run: Run) -> List<Int> {
   List.filled_by(max(0, run.trials.size - 1), i => run.trials[i + 1].start - run.trials[i].end())
 }

@@ -35,3 +35,18 @@ test "the last trial has to leave the ending blank" {
   run = run_of(300, [picture(1, 0, 194)])
   expect tight.strain(run) == 4 and tight.broken_by(run) == [:ending]
 }
+
+test "a run's gaps, waits, streaks and endings are all listed" {
+  run = run_of(300, [cued(1, 0, 10, 20), cued(2, 0, 50, 3), picture(3, 1, 100)])
+  expect gaps_in(run) == [5, 32] and waits_in(run) == [20, 3]
+  expect streaks_in(run) == [2, 1] and endings_in(run) == [255, 232, 190]
+}
+
+test "a gap of her own that's too long lets through one as long, but none that's too short" {
+  own = run_of(300, [picture(1, 0, 0), picture(2, 1, 60)])
+  allowed = [9, 10, 50, 51].map(gap => {
+    tight.allows(run_of(300, [picture(1, 0, 0), picture(2, 1, 10 + gap)]), own)
+  })
+
+  expect allowed == [false, true, true, false]
+}

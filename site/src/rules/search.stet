@@ -93,7 +93,7 @@ fn Search.try_move(edit self) {
   @tried += 1
   run = proposals.propose(@walker.run, @design.limits, edit @rng) else return
   strain = @design.limits.strain(run)
-  if strain > @walker.strain { return }
+  if strain > @walker.strain or not @design.limits.allows(run, @design.run) { return }
   report = @design.assess(run)
   cost = cost_of(report)
   if strain == @walker.strain and cost > @walker.cost - heat * (1.0 - @rng.float()).ln() { return }
