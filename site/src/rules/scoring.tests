@@ -105,6 +105,13 @@ test "a signal that's too faint is left out of the fit of the others" {
   expect verdict_in_half_a_minute([picture(1, 0, 200), picture(2, 1, 264)], a_alone) != alone
 }
 
+// Only the last image, at 28 s, comes after them, and one number can't be split in two.
+test "two signals in one image are tangled, even if one is too faint to be scored itself" {
+  trials: List<Trial> = [picture(1, 0, 261, 4), picture(2, 1, 265)]
+  expect verdict_in_half_a_minute(trials, Comparison { these: [b] }) == :unseen(b)
+  expect verdict_in_half_a_minute(trials, a_alone) is :tangled(found, _) and found == [a, b]
+}
+
 // No data is said to mean that the scan ended too soon, so it mustn't be said of an early picture.
 test "a lone picture has a score from 0.001 up, or else it's in the scan's last ten seconds" {
   for interval in signals.shortest_interval..=signals.longest_interval {
