@@ -110,8 +110,7 @@ pub fn answer(
   var columns = Map<Text, List<F64>>(), weights = Map<Text, F64>()
   for name in Set.of(shown.filter(it => not it.is_rest).map(it => it.name)) {
     own = shown.filter(it => it.name == name)
-    column = times.map(time => own.sum(it => response_to(it, time)))
-    if square_about_mean(column) >= 0.001 { columns[name] = column }
+    columns[name] = times.map(time => own.sum(it => response_to(it, time)))
   }
 
   for (side, sign) in [(comparison.these, 1.0), (comparison.those, -1.0)] {
@@ -123,6 +122,7 @@ pub fn answer(
   var variance_without_overlap = 0.0
   for name, weight in weights {
     column = columns.get(name) else return :no_data
+    if square_about_mean(column) < 0.001 { return :no_data }
     variance_without_overlap += weight * weight / square_about_mean(column)
   }
 

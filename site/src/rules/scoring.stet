@@ -77,9 +77,13 @@ spec fn is_on_one_side(signal: Signal, comparison: Comparison) -> Bool {
 
 // This has its own copy of the limit, so that `faintest` can't be changed unnoticed.
 spec fn is_caught(signal: Signal, run: Run, scanner: Scanner) -> Bool {
-  levels = scanner.sample(run.events(), run.length).get(signal) else return false
+  sum_of_squares(signal, run, scanner) >= 0.001
+}
+
+spec fn sum_of_squares(signal: Signal, run: Run, scanner: Scanner) -> F64 {
+  levels = scanner.sample(run.events(), run.length).get(signal) else return 0.0
   column = without_part(levels, cosine(scanner.image_count(run.length), 0))
-  dot(column, column) >= 0.001
+  dot(column, column)
 }
 
 fn without_part(levels: [F64], along: [F64]) -> List<F64> {
@@ -105,6 +109,11 @@ type Fit { signals: List<Signal>, sizes: List<F64>, equations: Equations }
 fn Fit.new(run: Run, scanner: Scanner) -> Fit {
   claim every signal: Signal {
     result.signals.has(signal) == is_caught(signal, run, scanner)
+  }
+
+  // Leaving out a signal, however faint, would credit the others with its part of the images.
+  claim every signal: Signal {
+    if sum_of_squares(signal, run, scanner) > 0.0 { result.signals.has(signal) }
   }
 
   baseline = cosine(scanner.image_count(run.length), 0)

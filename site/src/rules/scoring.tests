@@ -259,6 +259,23 @@ test "the model agrees on differences in small and crowded designs" (
   expect_as_modeled(design)
 }
 
+// Generated designs seldom have a signal this faint.
+test "the model agrees wherever a condition's only trial comes in the last five seconds" (
+  scanner: Scanner,
+  lead: samples.Gap,
+) {
+  for start in 250..=290 {
+    design = design_of([picture(1, 0, start - 10 - lead), picture(2, 2, start)])
+    late = Condition { ..design.conditions[0], id: 2, name: "Late" }
+    expect_as_modeled(Design {
+      ..design,
+      conditions: design.conditions + [late],
+      comparisons: [a_alone],
+      scanner,
+    })
+  }
+}
+
 // Eight cued conditions with one trial each, in half a minute.
 fn packed(seed: Int, scanner: Scanner) -> Design {
   var rng = random.new(seed), design = Design { ..design_of([]), scanner, conditions: [] }
