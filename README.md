@@ -36,7 +36,7 @@ A comparison gets a reason in place of a score in two cases:
 
 - **No data:** the images haven't caught one of its signals. A signal is caught if its sum of
   squares about its mean is at least 0.001, where the response to one second peaks at 1. Below that,
-  its standard error would be over 30 times the noise, and it's left out of the fit of the others.
+  its standard error would be over 30 times the noise. It's still fitted, so it can tangle another.
 - **Tangled:** overlap with other signals or with drift multiplies its variance by more than 10.
   That's the usual limit on variance inflation. Past it, an estimate rests on fine details of the
   response's shape, though least squares would still give a number.

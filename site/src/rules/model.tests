@@ -142,7 +142,11 @@ fn precision(
   own = columns[first].map(level => level / weights[first])
   var others = slow.list()
   for name, column in columns {
-    if name != first { others.push(less(column, weights.get(name) else 0.0, own)) }
+    size = square_about_mean(column).sqrt()
+    if name == first or size == 0.0 { continue }
+
+    // Without the division, a faint column would be taken for a copy.
+    others.push(less(column, weights.get(name) else 0.0, own).map(level => level / size))
   }
 
   unexplained_square(own, others, copy_limit)

@@ -102,14 +102,13 @@ fn share_of(signal: Signal, side: [Signal]) -> F64 {
   if side.is_empty() { 0.0 } else { F64(side.count(it => it == signal)) / F64(side.size) }
 }
 
-// The signals that the images caught. Each column was divided by its size, which is its length once
-// its mean is gone, and then lost whatever drift could explain.
-type Fit { signals: List<Signal>, sizes: List<F64>, equations: Equations }
+// The signals that reach any image, of which only those in `caught` can be scored. Each column was
+// divided by its size, which is its length once its mean is gone, and then lost whatever drift
+// could explain.
+type Fit { signals: List<Signal>, caught: List<Signal>, sizes: List<F64>, equations: Equations }
 
 fn Fit.new(run: Run, scanner: Scanner) -> Fit {
-  claim every signal: Signal {
-    result.signals.has(signal) == is_caught(signal, run, scanner)
-  }
+  claim every signal: Signal { result.caught.has(signal) == is_caught(signal, run, scanner) }
 
   // Leaving out a signal, however faint, would credit the others with its part of the images.
   claim every signal: Signal {
@@ -119,10 +118,12 @@ fn Fit.new(run: Run, scanner: Scanner) -> Fit {
   baseline = cosine(scanner.image_count(run.length), 0)
   drifts = scanner.drifts(run.length)
   var seen = List<Signal>(), sizes = List<F64>(), columns = List<List<F64>>()
+  var caught = List<Signal>()
   for signal, levels in scanner.sample(run.events(), run.length) {
     var column = without_part(levels, baseline)
     square = dot(column, column)
-    if not (square >= faintest) { continue }
+    if not (square > 0.0) { continue }
+    if square >= faintest { caught.push(signal) }
     size = square.sqrt()
     for drift in drifts { remove_part(edit column, drift) }
     seen.push(signal)
@@ -130,19 +131,19 @@ fn Fit.new(run: Run, scanner: Scanner) -> Fit {
     columns.push(column.map(level => level / size))
   }
 
-  Fit { signals: seen, sizes, equations: Equations(columns) }
+  Fit { signals: seen, caught, sizes, equations: Equations(columns) }
 }
 
 fn Fit.judge(self, comparison: Comparison) -> Verdict {
   spec named = comparison.these + comparison.those
   claim every signal in named {
-    if is_on_one_side(signal, comparison) and not @signals.has(signal) { result is :unseen(_) }
+    if is_on_one_side(signal, comparison) and not @caught.has(signal) { result is :unseen(_) }
   }
 
-  claim if result is :unseen(signal) { named.has(signal) and not @signals.has(signal) }
+  claim if result is :unseen(signal) { named.has(signal) and not @caught.has(signal) }
 
   for signal in comparison.these + comparison.those {
-    if comparison.weight_of(signal) != 0.0 and not @signals.has(signal) { return :unseen(signal) }
+    if comparison.weight_of(signal) != 0.0 and not @caught.has(signal) { return :unseen(signal) }
   }
 
   weights = List.filled_by(@signals.size, i => comparison.weight_of(@signals[i]) / @sizes[i])

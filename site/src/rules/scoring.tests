@@ -99,10 +99,11 @@ test "a signal that's too faint takes away the score from either side of a diffe
   expect verdict_in_half_a_minute(trials, comparison) == :unseen(b)
 }
 
-test "a signal that's too faint is left out of the fit of the others" {
+test "a signal is left out of the fit of the others only if it reaches no image" {
   alone = verdict_in_half_a_minute([picture(1, 0, 200)], a_alone)
-  expect verdict_in_half_a_minute([picture(1, 0, 200), picture(2, 1, 265)], a_alone) == alone
-  expect verdict_in_half_a_minute([picture(1, 0, 200), picture(2, 1, 264)], a_alone) != alone
+  expect verdict_in_half_a_minute([picture(1, 0, 200), picture(2, 1, 280)], a_alone) == alone
+  late = picture(2, 1, each(264, 265, 279))
+  expect verdict_in_half_a_minute([picture(1, 0, 200), late], a_alone) != alone
 }
 
 // Only the last image, at 28 s, comes after them, and one number can't be split in two.
@@ -242,12 +243,8 @@ test "the model agrees on many differences of each kind" {
   expect differences.count(it => it.1 == :no_data) >= 5
 }
 
-test "the model agrees on differences in small and crowded designs" (
-  sketches: List<Sketch>,
-  scanner: Scanner,
-  ending: samples.Gap,
-) {
-  var design = Design { ..design_of([]), run: drawn(sketches, ending), scanner }
+fn two_cued_conditions(run: Run, scanner: Scanner) -> Design {
+  var design = Design { ..design_of([]), run, scanner }
   design.conditions[0].steps = design.conditions[1].steps
   design.comparisons = [
     a_with_b,
@@ -256,7 +253,20 @@ test "the model agrees on differences in small and crowded designs" (
     Comparison { these: [a, a_cue], those: [b, b_cue] },
   ]
 
-  expect_as_modeled(design)
+  design
+}
+
+test "the model agrees on differences in small and crowded designs" (
+  sketches: List<Sketch>,
+  scanner: Scanner,
+  ending: samples.Gap,
+) {
+  expect_as_modeled(two_cued_conditions(drawn(sketches, ending), scanner))
+}
+
+test "a faint picture that's within 2e-8 of its cue isn't a copy of it" {
+  run = run_of(399, [cued(1, 0, 45, 79), cued(2, 0, 184, 79), cued(3, 1, 351, 33)])
+  expect_as_modeled(two_cued_conditions(run, Scanner { interval: 44, has_drift: false }))
 }
 
 // Generated designs seldom have a signal this faint.
