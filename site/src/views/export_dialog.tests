@@ -1,6 +1,7 @@
 import csv
 import test_tabs { BrowserTab, css, open_tab, wait }
 import ../rules/design { Design }
+import ../rules/examples { Example }
 import ../rules/model { Showing }
 import ../rules/samples { random_design }
 import ../rules/schedule { read_fsl, read_table }
@@ -136,4 +137,19 @@ test "the files that are downloaded get the scores that the page shows, whicheve
   tab.click("Export")
   if wants_own { tab.click(css("dialog button", text: "Mine")) }
   expect (export_and_rescore(tab, design) == model.showings(design)) == wants_own
+}
+
+test "conditions whose names differ only by a space get FSL files of different names" {
+  var design = Example.faces_and_houses.design()
+  (design.conditions[0].name, design.conditions[1].name) = ("a b", "a_b")
+  tab = open_tab("/")
+  load(tab, design)
+  tab.click("Export")
+  for position in [2, 4] {
+    tab.click("FSL")
+    tab.click(css("dialog [role=menuitem]:nth-of-type({position})"))
+  }
+
+  expect tab.downloads().map(it => it.name)
+    == ["Faces_and_houses_2_a_b.txt", "Faces_and_houses_4_a_b.txt"]
 }
