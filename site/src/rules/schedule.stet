@@ -72,3 +72,5 @@ pub fn fsl(run: Run, signal: Signal) -> Text {
   if own.is_empty() { return "0\t0\t0\n" }
   own.map(event => "{ticks.decimal(event.start)}\t{ticks.decimal(event.length)}\t1\n").join("")
 }
+
+pub fn fsl_name(design: Design, signal: Signal) -> Text { "{design.signal_name(signal)}.txt" }

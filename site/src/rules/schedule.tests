@@ -131,3 +131,33 @@ test "a spreadsheet won't run a name as a formula" {
   design.conditions[0].name = "=1+1"
   expect csv.rows(spreadsheet(design, design.run), ',')[1][2] == "'=1+1"
 }
+
+// A piece of a name, and what's left of it once the page, a browser and a disk have had their way.
+table Piece  | typed: Str | saved: Str {
+  letter     | "a"        | "a"
+  digit      | "1"        | "1"
+  space      | " "        | "_"
+  underscore | "_"        | "_"
+  slash      | "/"        | "_"
+  greater    | ">"        | "_"
+  umlaut     | "ä"        | "ä"
+  capital    | "Ä"        | "ä"
+  combined   | "a\u{308}" | "ä"
+}
+
+test "no two of a design's FSL files are saved under one name" (pieces: List<Piece>, at: u8) {
+  one = pieces.first_items(8).list() + [Piece.letter]
+  var other = copy one
+  other[at % other.size] = each(Piece.all)
+  var design = design_of([])
+  design.conditions[0].name = one.map(it => Text(it.typed)).join("")
+  design.conditions[1].name = other.map(it => Text(it.typed)).join("")
+  if not design.is_coherent() { return }
+
+  var names = design.signals().map(signal => fsl_name(design, signal))
+  for piece in Piece.all {
+    names = names.map(name => name.replace(piece.typed, piece.saved))
+  }
+
+  expect Set.of(names).size == names.size
+}

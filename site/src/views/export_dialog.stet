@@ -75,9 +75,9 @@ view FslFiles() {
   <menus.Menu disabled={studio.design.signals().is_empty()}>
     view label() { "FSL" <Icon name={icons.chevron_down}/> }
     for signal in studio.design.signals() key signal {
-      name = studio.design.signal_name(signal)
-      <menus.MenuItem on.click={download("{name}.txt", schedule.fsl(shown.run, signal))}>
-        "{name}.txt"
+      name = schedule.fsl_name(studio.design, signal)
+      <menus.MenuItem on.click={download(name, schedule.fsl(shown.run, signal))}>
+        {name}
       </menus.MenuItem>
     }
   </menus.Menu>
