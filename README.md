@@ -104,6 +104,8 @@ design is only tested, and so is that they return.
   doesn't apply if every trial has the same condition.
 - A lock stops a trial from being moved or edited by itself. Changing or deleting its condition
   still applies to it.
+- FSL files are named after their signals, and numbered too if two names differ only in case,
+  spaces or punctuation other than + and -.
 - Any change to the design discards a suggestion that hasn't been taken.
 - Times are in tenths of a second. A design has at most 30 minutes, 400 trials, 8 conditions,
   4 steps in a trial and 8 comparisons. A search takes seconds on the examples and some minutes at

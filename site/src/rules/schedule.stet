@@ -1,6 +1,7 @@
 // A run's start times, in the formats that presentation and analysis programs read.
 import csv
 import fields
+import unicode
 import ./design { Design }
 import ./run { Run }
 import ./signals { Signal }
@@ -73,4 +74,20 @@ pub fn fsl(run: Run, signal: Signal) -> Text {
   own.map(event => "{ticks.decimal(event.start)}\t{ticks.decimal(event.length)}\t1\n").join("")
 }
 
-pub fn fsl_name(design: Design, signal: Signal) -> Text { "{design.signal_name(signal)}.txt" }
+// Only its name says whose an FSL file is, so they're all numbered if two could be saved alike.
+pub fn fsl_name(design: Design, signal: Signal) -> Text {
+  (all, name) = (design.signals(), "{design.signal_name(signal)}.txt")
+  if Set.of(all.map(it => file_key(design.signal_name(it)))).size == all.size { return name }
+  position = all.find(signal) else panic("it's one of the design's signals")
+  "{position + 1} {name}"
+}
+
+// The part of a file's name that every browser keeps, and every disk tells apart.
+fn file_key(name: Str) -> Text {
+  var key = ""
+  for char in unicode.name_key(name).chars {
+    if unicode.is_letter(char) or char is '0'..='9' | '+' | '-' { key.push_char(char) }
+  }
+
+  key
+}
