@@ -126,6 +126,11 @@ test "the files of a design with no trials have no times" {
   expect_faithful_files(design_of([]), Run.empty(300))
 }
 
+test "the CSV has the mark that Excel needs to read UTF-8, and the BIDS file doesn't" {
+  expect spreadsheet(sample(), sample().run).starts_with("\u{feff}onset,")
+  expect bids(sample(), sample().run).starts_with("onset\t")
+}
+
 test "a spreadsheet won't run a name as a formula" {
   var design = sample()
   design.conditions[0].name = "=1+1"
