@@ -51,8 +51,9 @@ pub fn bids(design: Design, run: Run) -> Text {
   written(csv.Writer.for_programs('\t', line_ending: :lf), rows(design, run))
 }
 
+// Without the byte-order mark, Excel garbles names that aren't ASCII.
 pub fn spreadsheet(design: Design, run: Run) -> Text {
-  written(csv.Writer.for_people(','), rows(design, run))
+  "\u{feff}" + written(csv.Writer.for_people(','), rows(design, run))
 }
 
 fn written(take writer: csv.Writer, all: [Row]) -> Text {
