@@ -1,4 +1,4 @@
-import test_tabs { css, open_tab, role }
+import test_tabs { css, open_tab, role, wait }
 import ./driving { answers, clips, open_example, tracks }
 
 with test_tabs
@@ -82,4 +82,17 @@ test "steps that are put in another order are shown in that order" {
   expect tab.texts(css(".stage strong"))[0] == "Faces"
   tab.type("Playhead", "71")
   expect tab.texts(css(".stage strong"))[0] == "Faces cue"
+}
+
+test "a new condition doesn't replace one that another tab has just added" {
+  (tab, other) = (open_tab("/"), open_tab("/"))
+  tab.click("New condition")
+  other.click("New condition")
+  other.type("Name", "Cars")
+  other.click("Save")
+  wait(1s)
+  tab.click("Save")
+  wait(1s)
+  expect tracks(other) == ["Faces 12", "Houses 12", "Rest 1", "Cars 8"]
+  expect tab.has_text(css("dialog .alert"), "another tab")
 }
