@@ -96,3 +96,30 @@ test "a new condition doesn't replace one that another tab has just added" {
   expect tracks(other) == ["Faces 12", "Houses 12", "Rest 1", "Cars 8"]
   expect tab.has_text(css("dialog .alert"), "another tab")
 }
+
+type Meanwhile = add_trial | rename | delete | open_another | move_trial | add_elsewhere
+
+test "a form works only while its condition is as the form found it" {
+  (tab, other, meanwhile) = (open_tab("/"), open_tab("/"), each(Meanwhile.all))
+  tab.click("Edit Faces")
+  match meanwhile {
+    :add_trial => other.click("Add a trial to Faces")
+    :rename | :delete => {
+      other.click("Edit Faces")
+      other.type("Name", "People")
+      other.click(if meanwhile == :rename { "Save" } else { "Delete condition" })
+    }
+    :open_another => open_example(other, "Four kinds of picture")
+    :move_trial => for key in ["]", ">"] { other.press(key) }
+    :add_elsewhere => other.click("Add a trial to Houses")
+  }
+
+  wait(1s)
+  (theirs, button) = (clips(other), each("Save", "Delete condition"))
+  tab.click(button)
+  wait(1s)
+  is_current = meanwhile is :move_trial | :add_elsewhere
+  is_deleted = is_current and button == "Delete condition"
+  expect clips(other) == theirs.filter(it => not (is_deleted and it.starts_with("Faces")))
+  expect tab.is_visible(role(:dialog)) == not is_current
+}
