@@ -107,6 +107,8 @@ design is only tested, and so is that they return.
 - FSL files are named after their signals, and numbered too if two names differ only in case,
   spaces or punctuation other than + and -.
 - Any change to the design discards a suggestion that hasn't been taken.
+- Every tab shows the same design. A condition's form is refused if another tab has changed that
+  condition since the form was opened.
 - Times are in tenths of a second. A design has at most 30 minutes, 400 trials, 8 conditions,
   4 steps in a trial and 8 comparisons. A search takes seconds on the examples and some minutes at
   those limits, and can be stopped at any time with the best so far.

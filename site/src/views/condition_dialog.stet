@@ -9,12 +9,21 @@ import ../rules/design { Subject, longest_name }
 import ../rules/trial { Kind, most_steps }
 import ../state/studio
 
+const out_of_date =
+  "This form is out of date after a change in another tab. Cancel, and open it again."
+
 pub view ConditionDialog(first: ConditionForm, on.close) {
   var form = first
   var problem: Text? = none
-  live is_new = studio.design.condition(first.id) is none
+  var opened_on = studio.design
+  live is_new = @opened_on.condition(first.id) is none
+
+  // The form holds a copy of both of these, so saving it would put the old ones back.
+  live is_stale = studio.design.condition(first.id) != @opened_on.condition(first.id)
+    or studio.design.run.count_of(first.id) != @opened_on.run.count_of(first.id)
 
   fn save() {
+    if @is_stale { return complain(out_of_date) }
     (condition, count) = @form.read() catch mistake { return complain(mistake.message) }
     studio.change(design => conditions.save(edit design, condition, count)) catch refusal {
       return complain(refusal.message)
@@ -26,6 +35,7 @@ pub view ConditionDialog(first: ConditionForm, on.close) {
   fn complain(message: Str) { @problem = message }
 
   fn delete() {
+    if @is_stale { return complain(out_of_date) }
     studio.attempt(design => conditions.remove(edit design, first.id))
     toasts.show("Deleted {first.name}, with its trials and comparisons. Undo brings them back.")
     on.close()
