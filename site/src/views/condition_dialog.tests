@@ -123,3 +123,12 @@ test "a form works only while its condition is as the form found it" {
   expect clips(other) == theirs.filter(it => not (is_deleted and it.starts_with("Faces")))
   expect tab.is_visible(role(:dialog)) == not is_current
 }
+
+test "she's told of the comparisons that go with a step" {
+  tab = open_tab("/")
+  tab.click("Edit Faces")
+  tab.click("Remove step 2")
+  tab.click("Save")
+  expect answers(tab).is_empty()
+  expect tab.screen().contains("Deleted “Faces vs Houses” and “Faces + Houses vs baseline”")
+}
