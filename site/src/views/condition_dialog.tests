@@ -132,3 +132,15 @@ test "she's told of the comparisons that go with a step" {
   expect answers(tab).is_empty()
   expect tab.screen().contains("Deleted “Faces vs Houses” and “Faces + Houses vs baseline”")
 }
+
+test "whatever a step is changed to, each comparison is either kept or named as deleted" {
+  tab = open_tab("/")
+  open_example(tab, "Cues glued to pictures")
+  questions = tab.texts(css(".question"))
+  tab.click(each("Edit Reward", "Edit Neutral"))
+  tab.type(each("Step 1", "Step 2"), each("cue", "picture", "rest"))
+  tab.click("Save")
+  for question in questions {
+    expect tab.texts(css(".question")).has(question) != tab.screen().contains("“{question}”")
+  }
+}
