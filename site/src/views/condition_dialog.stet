@@ -5,8 +5,9 @@ import widgets/dialog
 import widgets/toasts
 import ../rules/condition_form { ConditionForm, StepForm }
 import ../rules/conditions
-import ../rules/design { Subject, longest_name }
+import ../rules/design { Design, Subject, longest_name }
 import ../rules/trial { Kind, most_steps }
+import ../rules/wording
 import ../state/studio
 
 const out_of_date =
@@ -25,10 +26,12 @@ pub view ConditionDialog(first: ConditionForm, on.close) {
   fn save() {
     if @is_stale { return complain(out_of_date) }
     (condition, count) = @form.read() catch mistake { return complain(mistake.message) }
+    before = copy studio.design
     studio.change(design => conditions.save(edit design, condition, count)) catch refusal {
       return complain(refusal.message)
     }
 
+    tell_of_lost_comparisons(before)
     on.close()
   }
 
@@ -76,6 +79,13 @@ pub view ConditionDialog(first: ConditionForm, on.close) {
       </footer>
     </form>
   </dialog.Dialog>
+}
+
+fn tell_of_lost_comparisons(before: Design) {
+  lost = before.comparisons.filter(it => not studio.design.comparisons.has(it))
+  if lost.is_empty() { return }
+  names = wording.listed(lost.map(it => "“{before.comparison_name(it)}”"))
+  toasts.show("Deleted {names}, which used a step that's gone. You can undo that.", kind: :warning)
 }
 
 view StepList(edit form: ConditionForm) {
