@@ -58,3 +58,13 @@ test "the page still works if the browser can't save" {
   open_example(tab, "Cues glued to pictures")
   expect tracks(tab) == glued_tracks
 }
+
+test "looking at an example in a second tab doesn't take her work without asking" {
+  (tab, other) = (open_tab("/"), open_tab("/"))
+  tab.click("Add a trial to Faces")
+  wait(1s)
+  open_example(other, "Cues glued to pictures")
+  wait(1s)
+  other.close()
+  expect tracks(tab)[0] == "Faces 13"
+}
