@@ -1,4 +1,6 @@
-import test_tabs { css, open_blank_tab, open_tab, wait }
+import json
+import test_tabs { BrowserTab, css, open_blank_tab, open_tab, wait }
+import ../rules/examples { Example }
 import ./driving { open_example, tracks }
 
 with test_tabs
@@ -67,4 +69,34 @@ test "looking at an example in a second tab doesn't take her work without asking
   wait(1s)
   other.close()
   expect tracks(tab)[0] == "Faces 13"
+}
+
+const question = "Replace “Faces and houses”?"
+
+fn open_glued_cues_each_way(tab: BrowserTab) {
+  if each(false, true) { return open_example(tab, "Cues glued to pictures") }
+  tab.add_file("glued.json", "application/json", json.encode(Example.glued_cues.design()).bytes)
+  tab.type(css("input[type=file]"), "glued.json")
+  wait(1s)
+}
+
+test "work that's in no file is replaced only if she agrees" {
+  tab = open_tab("/")
+  tab.click("Save the design")
+  tab.click("Add a trial to Faces")
+  if each(false, true) { tab.reload() }
+  (own, agrees) = (tracks(tab), each(false, true))
+  open_glued_cues_each_way(tab)
+  expect tracks(tab) == own and tab.is_visible(question)
+  tab.click(if agrees { "Replace" } else { "Cancel" })
+  tab.reload()
+  expect tracks(tab) == if agrees { glued_tracks } else { own }
+}
+
+test "work that she has just saved as a file is replaced without a question" {
+  tab = open_tab("/")
+  tab.click("Add a trial to Faces")
+  tab.click("Save the design")
+  open_glued_cues_each_way(tab)
+  expect tracks(tab) == glued_tracks and not tab.is_visible(question)
 }
