@@ -1,3 +1,4 @@
+import widgets/dialog
 import widgets/toasts
 import widgets/tooltips
 import ./state/commands
@@ -21,6 +22,7 @@ view Page() {
     </main>
     if sheets.current == :start_times { <ExportDialog on.close={sheets.close()}/> }
     if sheets.current == :help { <HelpDialog on.close={sheets.close()}/> }
+    <dialog.ConfirmDialog/>
     <toasts.ToastList/>
     <tooltips.Tooltips/>
   </div>

@@ -1,8 +1,10 @@
 // Opening another design, and keeping this one in a file.
 import browser
 import json
+import widgets/dialog
 import widgets/toasts
 import ../rules/design { Design }
+import ../rules/examples { Example }
 import ./playback
 import ./selection
 import ./studio
@@ -10,11 +12,36 @@ import ./studio
 // A design with every trial that it may have is well under this.
 const largest_file = 1_000_000
 
-pub fn open(opened: Design) {
+// The last design to be opened or saved as a file, which she can therefore open again.
+var filed: Design? = none
+
+fn is_only_copy() -> Bool {
+  @filed != studio.design and Example.all.all(example => example.design() != studio.design)
+}
+
+fn open(opened: Design) {
+  if is_only_copy() and opened != studio.design {
+    is_sure = await dialog.confirm(
+      "Replace “{studio.design.title}”?",
+      detail: "This browser keeps one design for all its tabs. To keep this one too, cancel and save it as a file first.",
+      accept: "Replace",
+      is_destructive: true,
+    )
+
+    if not is_sure { return }
+  }
+
+  @filed = opened
   studio.replace_with(opened)
   selection.select(none)
   playback.seek(0)
   toasts.show("Opened “{opened.title}”. Undo brings back what you had.")
+}
+
+pub action open_example(example: Example) {
+  queue if running
+
+  await open(example.design())
 }
 
 pub action open_file(file: File) {
@@ -22,13 +49,14 @@ pub action open_file(file: File) {
 
   text = if Files.size(file) <= largest_file { await Files.read_text(file) } else { none }
   if design.read(text else "") is some(opened) {
-    open(opened)
+    await open(opened)
   } else {
     toasts.show("{Files.name(file)} isn't a design that this page saved.", kind: :error)
   }
 }
 
 pub fn save() {
+  @filed = studio.design
   download("{studio.design.title}.json", json.pretty(json.encode(studio.design)))
 }
 

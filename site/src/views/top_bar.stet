@@ -76,7 +76,7 @@ view Examples() {
   <menus.Menu class="ghost">
     view label() { "Examples" <Icon name={icons.chevron_down}/> }
     for example in Example.all {
-      <menus.MenuItem aria-label={example.title} on.click={files.open(example.design())}>
+      <menus.MenuItem aria-label={example.title} on.click={files.open_example(example)}>
         <span class="example">{example.title}<small class="muted">{example.lesson}</small></span>
       </menus.MenuItem>
     }
