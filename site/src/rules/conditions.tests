@@ -39,6 +39,18 @@ test "a name can't be that of another condition, or of its cue" {
   expect save(edit design, renamed, 0) fails Refusal.name_taken
 }
 
+test "nor can it differ from one only in its case, or in ways that can't be seen" {
+  var design = design_of([])
+  design.conditions[1].name = "Häuser"
+  name: Text = each("HÄUSER", "Ha\u{308}user", "Häuser\u{a0}")
+  renamed = Condition { ..condition_in(design, 0), name }
+  expect save(edit design, renamed, 0) fails Refusal.name_taken
+
+  // A design that was saved with such names still has to open.
+  design.conditions[0].name = name
+  expect read(json.encode(design)) == design
+}
+
 test "a condition takes its trials and its comparisons with it" {
   var design = Example.four_kinds.design()
   remove(edit design, 1)

@@ -31,3 +31,8 @@ test "a file whose parts disagree is refused" {
   saved = json.encode(example())
   expect saved.contains(good) and read(saved.replace(good, bad)) is none
 }
+
+test "any kind of space is trimmed from a name, and isn't a name by itself" {
+  space = each(" ", "\u{a0}", "\u{3000}")
+  expect tidy_name(space) is none and tidy_name("{space}Faces{space}") == "Faces"
+}
