@@ -33,7 +33,7 @@ pub fn save(edit design: Design, condition: Condition, count: Size) {
     next.conditions.push(condition)
   }
 
-  if not next.has_distinct_names() { fail Refusal.name_taken }
+  if not next.has_distinct_names() or next.has_namesake(condition) { fail Refusal.name_taken }
   next.run = fitted(next.run.length, trials)
   for _ in next.run.count_of(condition.id)..count { _ = edits.add_trial(edit next, condition.id) }
   drop_broken_comparisons(edit next)

@@ -1,5 +1,6 @@
 // A design is all that the researcher has set up, and is what the page saves.
 import json { Json }
+import unicode
 import ./limits { Limits }
 import ./run { Run }
 import ./scoring { Comparison, Report }
@@ -15,7 +16,7 @@ pub type Name = Text
     "must be a short name on one line"
 
 // Trims what was typed, and leaves one space between its words.
-pub fn tidy_name(typed: Str) -> Name? { Name.of(typed.words().list().join(" ")) }
+pub fn tidy_name(typed: Str) -> Name? { Name.of(unicode.trim(typed).words().list().join(" ")) }
 
 // What the page draws in place of a condition's real pictures.
 pub table Subject | label: Str {
@@ -54,6 +55,10 @@ pub fn Condition.is_rest(self) -> Bool { @steps.all(step => step.kind == :rest) 
 // Gives "Faces" for a condition's pictures, and "Faces cue" for its cues.
 pub fn Condition.step_name(self, kind: Kind) -> Text {
   if kind == :picture or @is_rest() { @name } else { "{@name} {kind.name}" }
+}
+
+fn Condition.step_names(self) -> List<Text> {
+  Set.of(Kind.all.map(kind => @step_name(kind))).keys()
 }
 
 pub fn Design.condition(self, id: ConditionId) -> Condition? {
@@ -101,8 +106,15 @@ pub fn Design.can_compare(self, comparison: Comparison) -> Bool {
 
 // Two things with the same name would be taken for one in an export.
 pub fn Design.has_distinct_names(self) -> Bool {
-  names = @conditions.flat_map(owner => Set.of(Kind.all.map(kind => owner.step_name(kind))).keys())
+  names = @conditions.flat_map(owner => owner.step_names())
   Set.of(names.map(name => name.lower_ascii())).size == names.size
+}
+
+// This knows case and accents beyond ASCII. A design that's already saved doesn't have to pass it.
+pub fn Design.has_namesake(self, condition: Condition) -> Bool {
+  keys = condition.step_names().map(name => unicode.name_key(name))
+  others = @conditions.filter(it => it.id != condition.id).flat_map(it => it.step_names())
+  others.any(name => keys.has(unicode.name_key(name)))
 }
 
 pub fn kinds(steps: Steps) -> List<Kind> { steps.map(step => step.kind) }
