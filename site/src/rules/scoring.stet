@@ -40,6 +40,7 @@ pub fn Report.scored_count(self) -> Int { @verdicts.count(verdict => verdict is 
 pub fn Report.overall(self) -> Score? {
   claim (result is not none)
     == (@verdicts.size > 0 and every verdict in @verdicts { verdict is :scored(_) })
+  claim if result is some(score) { score == @combined }
 
   if @verdicts.is_empty() or @verdicts.any(verdict => verdict is not :scored(_)) { return none }
   @combined

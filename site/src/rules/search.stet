@@ -54,13 +54,14 @@ pub fn Search.new(design: Design, seed: Int) -> Search {
 
 // The design with the best arrangement in place of its own.
 pub fn Search.suggestion(self) -> Design {
-  claim identical(result, Design { ..@design, run: result.run })
+  claim identical(result, Design { ..@design, run: @best })
   claim is_rearrangement(@design.run, result.run)
   claim if not @design.limits.varies_waits { moves_whole_trials(@design.run, result.run) }
   claim if keeps_limits(@design.run, @design.limits) { keeps_limits(result.run, @design.limits) }
   claim goes_no_further(result.run, @design.run, @design.limits)
 
   // Taking the suggestion never lowers the overall score, or takes away a comparison's score.
+  // If there's no overall score, the mean of the others falls only to give one more a score.
   claim if @design.assess(@design.run) returns before {
     if result.assess(result.run) returns after { loses_nothing(before, after) }
   }
@@ -70,6 +71,7 @@ pub fn Search.suggestion(self) -> Design {
 
 spec fn loses_nothing(before: Report, after: Report) -> Bool {
   (if before.overall() is some(was) { after.overall() is some(now) and now >= was })
+    and (after.scored_count() > before.scored_count() or after.combined >= before.combined)
     and every i, verdict in before.verdicts {
       if verdict is :scored(_) { after.verdicts[i] is :scored(_) }
     }
