@@ -44,7 +44,7 @@ A comparison gets a reason in place of a score in two cases:
 
 A signal that matches a mix of the others to within 1e-10 of its size counts as a copy of them,
 since floats can't tell it from one. Exact arithmetic could then give another comparison a lower
-score. That has been seen only in a scan with about as many signals as images.
+score, or call it tangled. That has been seen only in a scan with about as many signals as images.
 
 ## The rules that it keeps
 
@@ -59,8 +59,9 @@ score. That has been seen only in a scan with about as many signals as images.
   ending in the suggestion is further past a limit than the worst of your own, and it's no further
   outside them in total. Listing those times, and adding up that total, are only tested.
 - **A suggestion never scores worse.** If your design has an overall score, the suggestion's is at
-  least as high, and no comparison that had a score loses it. The search checks this of each
-  arrangement that it keeps. That the scores themselves are right is only tested.
+  least as high, and no comparison that had a score loses it. If yours has no overall score, the
+  mean of the scores that it has can fall only if another comparison gains one. The search checks
+  this of each arrangement that it keeps. That the scores and their mean are right is only tested.
 - **Trials never overlap,** or run past the end of the scan. Every arrangement is checked for this
   as it's made, and the proof is that none can skip the check.
 - **A lock holds.** Adding, moving, retiming or deleting a trial, giving it another condition, and
@@ -84,11 +85,14 @@ design is only tested, and so is that they return.
 - That the exported files hold exactly the arrangement that was scored. Each kind is read back for
   generated designs and names, and scored again by the model. So are the page's own downloads, for
   three designs and their suggestions.
-- That the search finds anything better. It's a random search, so it may miss the best.
+- That the search finds anything better. It's a random search, so it may miss the best, and may find
+  nothing if the scan has no room to meet your limits.
 - That an edit does what was asked, that saving a condition spares the others' locked trials, and
   that a design opens again after any edits.
 - That a suggestion is shown and applied only for the design that it was made from, even if another
   tab changes it.
+- That the page asks before it replaces your work, that a form can't overwrite another tab's, and
+  that no two FSL files get one name.
 - That no number is cut off in a field or in the table of start times. The widest are tried in four
   windows, from 360 to 1440 pixels wide, in Chromium with the fonts that it finds.
 - All else that the page draws.
@@ -105,6 +109,7 @@ design is only tested, and so is that they return.
   doesn't apply if every trial has the same condition.
 - A lock stops a trial from being moved or edited by itself. Changing or deleting its condition
   still applies to it.
+- Removing a condition's last cue or picture deletes the comparisons that use it, with a notice.
 - FSL files are named after their signals, and numbered too if two names differ only in case,
   spaces or punctuation other than + and -.
 - Any change to the design discards a suggestion that hasn't been taken.
