@@ -21,9 +21,9 @@ It's written in Stet, whose pages are experimental. It has been tried only in Ch
 4. Press **Untangle**. Switch between your arrangement and the suggestion, and keep either.
 5. **Export** the start times of the one that's showing, for BIDS, a spreadsheet or FSL.
 
-The design is saved in the browser and can be saved as a file, and changes can be undone. The browser
-keeps one design, so the page asks before another replaces work that may be in no file. `?` opens
-the help, which lists the keys.
+The design is saved in the browser and can be saved as a file, and changes can be undone. The
+browser keeps one design, so the page asks before another replaces work that may be in no file. `?`
+opens the help, which lists the keys.
 
 ## The score
 
