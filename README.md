@@ -46,6 +46,26 @@ A signal that matches a mix of the others to within 1e-10 of its size counts as 
 since floats can't tell it from one. Exact arithmetic could then give another comparison a lower
 score, or call it tangled. That has been seen only in a scan with about as many signals as images.
 
+## Several runs
+
+A design has 1 to 8 runs. They share the conditions, comparisons, TR, drift and search limits, and
+each has its own trials, locks and length. The timeline, trial edits and numbers of trials are for
+the run that's showing. A condition's steps change in every run, or in none if one has no room.
+A design that was saved before there were runs opens as one run.
+
+- **Scores.** Each run is scored alone. A comparison's score for the experiment is the sum over the
+  runs that score it. If none does, it's "Tangled" if it's tangled in any, and otherwise "No data".
+  The overall score is the harmonic mean of those sums, if every comparison has one.
+- **Untangle** searches every run for as long as it would search one, and makes one suggestion. No
+  trial changes run. The rules for a suggestion hold for each run, since any may be lost to head
+  movement, and the experiment never scores worse either.
+- **Repeats.** Two runs repeat if their trials have the same sequence of conditions, with at least
+  two conditions in it. The page names them. The search tries to part them, as it tries to meet a
+  limit, and never makes a pair repeat that didn't.
+- **Export.** One press gives every run's files of one kind, each timed from its own first image,
+  and all yours or all suggested. BIDS has a file for each run, the CSV has a first column `run`,
+  and FSL has a file for each run and signal. A design with one run has no run numbers in its files.
+
 ## The rules that it keeps
 
 **Proved,** for every design and every search, of the calls that return:
