@@ -34,8 +34,12 @@ pub fn save(edit design: Design, condition: Condition, count: Size) {
   }
 
   if not next.has_distinct_names() or next.has_namesake(condition) { fail Refusal.name_taken }
-  next.run = fitted(next.run.length, trials)
-  for _ in next.run.count_of(condition.id)..count { _ = edits.add_trial(edit next, condition.id) }
+  var filled = fitted(next.run.length, trials)
+  for _ in filled.count_of(condition.id)..count {
+    _ = edits.add_trial(edit filled, next, condition.id)
+  }
+
+  next.run = filled
   drop_broken_comparisons(edit next)
   design = next
 }

@@ -92,20 +92,20 @@ fn apply(edit design: Design, change: Change) {
       save(edit design, Condition { id, name: "Kind {id}", subject: :food, steps }, count)
     }
     :remove(id) => remove(edit design, id)
-    :add(id, time) => _ = edits.add_trial_at(edit design, id, time)
-    :move(id, time) => edits.move_trial(edit design, id, time)
-    :lock(id) => edits.set_locked(edit design, [id], true)
-    :recondition(id, condition) => edits.set_condition(edit design, id, condition)
+    :add(id, time) => _ = edits.add_trial_at(edit design.run, design, id, time)
+    :move(id, time) => edits.move_trial(edit design.run, id, time)
+    :lock(id) => edits.set_locked(edit design.run, [id], true)
+    :recondition(id, condition) => edits.set_condition(edit design.run, design, id, condition)
     :compare(condition, kind) =>
       save_comparison(edit design, Comparison { these: [Signal { condition, kind }] }, none)
-    :space => edits.space_evenly(edit design)
-    :unlock(id) => edits.set_locked(edit design, [id], false)
-    :delete(id) => edits.remove_trial(edit design, id)
+    :space => edits.space_evenly(edit design.run, design)
+    :unlock(id) => edits.set_locked(edit design.run, [id], false)
+    :delete(id) => edits.remove_trial(edit design.run, id)
     :retime(id, wait, length) => {
       last = design.run.trials[design.run.position_of(id) else return].steps.size - 1
-      edits.retime_step(edit design, id, last, if last == 0 { 0 } else { wait }, 1 + length)
+      edits.retime_step(edit design.run, id, last, if last == 0 { 0 } else { wait }, 1 + length)
     }
-    :resize(extra) => edits.set_length(edit design, 320 + extra)
+    :resize(extra) => edits.set_length(edit design.run, 320 + extra)
   }
 }
 
@@ -161,7 +161,7 @@ test "saving a condition gives it just that many trials, and leaves the others t
 test "locking or unlocking changes nothing else" (seed: u32, ids: List<FewTrial>, is_locked: Bool) {
   before = samples.random_design(seed)
   var design = copy before
-  edits.set_locked(edit design, ids.map(it => u32(it)), is_locked)
+  edits.set_locked(edit design.run, ids.map(it => u32(it)), is_locked)
   for i, was in before.run.trials {
     expect design.run.trials[i]
       == if ids.any(it => it == was.id) { Trial { ..was, is_locked } } else { was }

@@ -1,4 +1,4 @@
-// The changes that the researcher makes to single trials and to the scan's length. Each either
+// The changes that the researcher makes to a run's trials and to its length. Each either
 // fails and changes nothing, or makes room by pushing unlocked trials aside.
 import ./design { Design, kinds }
 import ./moves { moves_whole_trials, unplaced }
@@ -38,36 +38,42 @@ pub fn fitted(length: RunLength, take trials: List<Trial>) -> Run {
   Run.of(length, pushed) else fail Refusal.no_room
 }
 
-pub fn set_length(edit design: Design, length: RunLength) {
-  claim if fails { identical(design, old design) }
-  claim keeps_locks(old design.run.trials, design.run.trials)
+pub fn set_length(edit run: Run, length: RunLength) {
+  claim if fails { identical(run, old run) }
+  claim keeps_locks(old run.trials, run.trials)
 
-  design.run = fitted(length, copy design.run.trials)
+  run = fitted(length, copy run.trials)
 }
 
 // Adds a trial as near to `start` as it fits, and returns its id.
-pub fn add_trial_at(edit design: Design, condition: ConditionId, start: Int) -> TrialId {
-  claim if fails { identical(design, old design) }
-  claim keeps_locks(old design.run.trials, design.run.trials)
+pub fn add_trial_at(edit run: Run, design: Design, condition: ConditionId, start: Int) -> TrialId {
+  claim if fails { identical(run, old run) }
+  claim keeps_locks(old run.trials, run.trials)
 
-  position = design.run.trials.count(it => it.start + it.length() / 2 < start)
-  insert_trial(edit design, condition, position, start)
+  position = run.trials.count(it => it.start + it.length() / 2 < start)
+  insert_trial(edit run, design, condition, position, start)
 }
 
 // Adds a trial in the middle of the widest gap that can be made to take it, and returns its id.
-pub fn add_trial(edit design: Design, condition: ConditionId) -> TrialId {
-  claim if fails { identical(design, old design) }
-  claim keeps_locks(old design.run.trials, design.run.trials)
+pub fn add_trial(edit run: Run, design: Design, condition: ConditionId) -> TrialId {
+  claim if fails { identical(run, old run) }
+  claim keeps_locks(old run.trials, run.trials)
 
   length = trial.length_of(steps_of(design, condition))
-  last_end = design.run.length - design.limits.ending
-  gaps = List.filled_by(design.run.trials.size + 1, position => {
-    (from, to) = design.run.gap_before(position)
+  last_end = run.length - design.limits.ending
+  gaps = List.filled_by(run.trials.size + 1, position => {
+    (from, to) = run.gap_before(position)
     (position, from, min(to, last_end))
   })
 
   for (position, from, to) in gaps.sorted_by(((_, from, to)) => from - to) {
-    id = insert_trial(edit design, condition, position, (from + to - length) / 2) catch :no_room {
+    id = insert_trial(
+      edit run,
+      design,
+      condition,
+      position,
+      (from + to - length) / 2,
+    ) catch :no_room {
       continue
     }
 
@@ -77,12 +83,18 @@ pub fn add_trial(edit design: Design, condition: ConditionId) -> TrialId {
   fail Refusal.no_room
 }
 
-fn insert_trial(edit design: Design, condition: ConditionId, position: Int, start: Int) -> TrialId {
-  claim if fails { identical(design, old design) }
-  claim keeps_locks(old design.run.trials, design.run.trials)
+fn insert_trial(
+  edit run: Run,
+  design: Design,
+  condition: ConditionId,
+  position: Int,
+  start: Int,
+) -> TrialId {
+  claim if fails { identical(run, old run) }
+  claim keeps_locks(old run.trials, run.trials)
 
-  id = unused_id(design.run)
-  var trials = design.run.trials
+  id = unused_id(run)
+  var trials = run.trials
   trials.insert(position, Trial {
     id,
     condition,
@@ -90,7 +102,7 @@ fn insert_trial(edit design: Design, condition: ConditionId, position: Int, star
     steps: steps_of(design, condition),
   })
 
-  design.run = fitted(design.run.length, trials)
+  run = fitted(run.length, trials)
   id
 }
 
@@ -105,67 +117,60 @@ fn steps_of(design: Design, condition: ConditionId) -> Steps {
   design.condition(condition)?.steps else fail Refusal.gone
 }
 
-pub fn remove_trial(edit design: Design, id: TrialId) {
-  claim if fails { identical(design, old design) }
-  claim keeps_locks(old design.run.trials, design.run.trials)
+pub fn remove_trial(edit run: Run, id: TrialId) {
+  claim if fails { identical(run, old run) }
+  claim keeps_locks(old run.trials, run.trials)
 
-  var trials = design.run.trials
-  trials.remove(unlocked_position(design.run, id))
-  design.run = fitted(design.run.length, trials)
+  var trials = run.trials
+  trials.remove(unlocked_position(run, id))
+  run = fitted(run.length, trials)
 }
 
-pub fn move_trial(edit design: Design, id: TrialId, start: Int) {
-  claim if fails { identical(design, old design) }
-  claim keeps_locks(old design.run.trials, design.run.trials)
-  claim moves_whole_trials(old design.run, design.run)
+pub fn move_trial(edit run: Run, id: TrialId, start: Int) {
+  claim if fails { identical(run, old run) }
+  claim keeps_locks(old run.trials, run.trials)
+  claim moves_whole_trials(old run, run)
 
-  design.run =
-    moves.place(design.run, unlocked_position(design.run, id), start) else fail Refusal.no_room
+  run = moves.place(run, unlocked_position(run, id), start) else fail Refusal.no_room
 }
 
 // Gives one trial its own wait and length for one of its steps.
-pub fn retime_step(
-  edit design: Design,
-  id: TrialId,
-  index: Int,
-  wait: trial.Wait,
-  length: trial.Length,
-) {
-  claim if fails { identical(design, old design) }
-  claim keeps_locks(old design.run.trials, design.run.trials)
+pub fn retime_step(edit run: Run, id: TrialId, index: Int, wait: trial.Wait, length: trial.Length) {
+  claim if fails { identical(run, old run) }
+  claim keeps_locks(old run.trials, run.trials)
 
-  var trials = design.run.trials
-  edit step = trials[unlocked_position(design.run, id)].steps[index]
+  var trials = run.trials
+  edit step = trials[unlocked_position(run, id)].steps[index]
   (step.wait, step.length) = (wait, length)
-  design.run = fitted(design.run.length, trials)
+  run = fitted(run.length, trials)
 }
 
 // The trial keeps its own times if the new condition has the same kinds of step.
-pub fn set_condition(edit design: Design, id: TrialId, condition: ConditionId) {
-  claim if fails { identical(design, old design) }
-  claim keeps_locks(old design.run.trials, design.run.trials)
+pub fn set_condition(edit run: Run, design: Design, id: TrialId, condition: ConditionId) {
+  claim if fails { identical(run, old run) }
+  claim keeps_locks(old run.trials, run.trials)
 
   steps = steps_of(design, condition)
-  var trials = design.run.trials
-  edit changed = trials[unlocked_position(design.run, id)]
+  var trials = run.trials
+  edit changed = trials[unlocked_position(run, id)]
   changed.condition = condition
   if kinds(changed.steps) != kinds(steps) { changed.steps = steps }
-  design.run = fitted(design.run.length, trials)
+  run = fitted(run.length, trials)
 }
 
-pub fn set_locked(edit design: Design, ids: [TrialId], is_locked: Bool) {
-  claim if fails { identical(design, old design) }
+pub fn set_locked(edit run: Run, ids: [TrialId], is_locked: Bool) {
+  claim if fails { identical(run, old run) }
 
-  trials = design.run.trials.map(it => if ids.has(it.id) { Trial { ..it, is_locked } } else { it })
-  design.run = fitted(design.run.length, trials)
+  trials = run.trials.map(it => if ids.has(it.id) { Trial { ..it, is_locked } } else { it })
+  run = fitted(run.length, trials)
 }
 
-pub fn space_evenly(edit design: Design) {
-  claim if fails { identical(design, old design) }
-  claim keeps_locks(old design.run.trials, design.run.trials)
-  claim moves_whole_trials(old design.run, design.run)
+pub fn space_evenly(edit run: Run, design: Design) {
+  claim if fails { identical(run, old run) }
+  claim keeps_locks(old run.trials, run.trials)
+  claim moves_whole_trials(old run, run)
 
-  design.run = moves.space_evenly(design.run, design.limits.ending) else fail Refusal.no_room
+  run = moves.space_evenly(run, design.limits.ending) else fail Refusal.no_room
 }
 
 fn unlocked_position(run: Run, id: TrialId) -> Int {

@@ -8,17 +8,17 @@ var start = 0
 // A phone has room for less time.
 var span = if Window.matches_media("(max-width: 40rem)") { 300 } else { 700 }
 
-pub live viewport = Viewport(@start, @span, studio.design.run.length)
+pub live viewport = Viewport(@start, @span, studio.run.length)
 pub live can_zoom_in = @viewport.span > viewport.narrowest
-pub live can_zoom_out = @viewport.span < studio.design.run.length
+pub live can_zoom_out = @viewport.span < studio.run.length
 
 pub fn scroll_to(time: Int) { @start = time }
 
 pub fn center_on(time: Int) { @start = time - @viewport.span / 2 }
 
 pub fn zoom(factor: F64, anchor: Int) {
-  wanted = (F64(@viewport.span) / factor).round().to_int_clamped(0, studio.design.run.length)
-  zoomed = @viewport.zoomed(wanted, anchor, studio.design.run.length)
+  wanted = (F64(@viewport.span) / factor).round().to_int_clamped(0, studio.run.length)
+  zoomed = @viewport.zoomed(wanted, anchor, studio.run.length)
   (@start, @span) = (zoomed.start, zoomed.span)
 }
 

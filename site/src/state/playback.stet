@@ -11,7 +11,7 @@ var position = 220.0
 pub var is_playing = false
 pub var speed = 3
 
-live end = F64(studio.design.run.length)
+live end = F64(studio.run.length)
 
 pub live exact_time = min(@position, @end)
 pub live time = @exact_time.floor().to_int_clamped(0, ticks.most)

@@ -1,6 +1,5 @@
 // The trial that's selected, and what the researcher does to trials on the tracks.
 import widgets/toasts
-import ../rules/design { Design }
 import ../rules/edits { Refusal }
 import ../rules/moves
 import ../rules/run { Run }
@@ -15,12 +14,12 @@ var selected_id: TrialId? = none
 var dragged_to: Int? = none
 
 pub live position = if @selected_id is some(id) and not suggestion.is_showing {
-  studio.design.run.position_of(id)
+  studio.run.position_of(id)
 } else {
   none
 }
 
-pub live selected: Trial? = @position.map(at => studio.design.run.trials[at])
+pub live selected: Trial? = @position.map(at => studio.run.trials[at])
 pub live preview: Run? = if @dragged_to is some(start) { placed_at(start) } else { none }
 
 pub fn is_selected(id: TrialId) -> Bool { @selected?.id == id }
@@ -29,7 +28,7 @@ pub fn select(id: TrialId?) { (@selected_id, @dragged_to) = (id, none) }
 
 // Selects the trial that's this many places later, or the first in view if none is selected.
 pub fn select_along(places: Int) {
-  trials = studio.design.run.trials
+  trials = studio.run.trials
   first_in_view = trials.count(it => it.end() < camera.viewport.start)
   next = trials.get(@position.map(at => at + places) else first_in_view) else return
   select(next.id)
@@ -46,22 +45,27 @@ pub fn check_editable() -> Bool {
 }
 
 pub fn add_at(condition: ConditionId, start: Int) {
-  add_by(design => edits.add_trial_at(edit design, condition, start))
+  add_by(run => edits.add_trial_at(edit run, studio.design, condition, start))
 }
 
-pub fn add(condition: ConditionId) { add_by(design => edits.add_trial(edit design, condition)) }
+pub fn add(condition: ConditionId) {
+  add_by(run => edits.add_trial(edit run, studio.design, condition))
+}
 
-fn add_by(insert: fn(edit Design) -> TrialId fails Refusal) {
+fn add_by(insert: fn(edit Run) -> TrialId fails Refusal) {
   if not check_editable() { return }
-  id = studio.change(insert) catch refusal { return studio.tell(refusal) }
+  id = studio.change(design => insert(edit design.run)) catch refusal {
+    return studio.tell(refusal)
+  }
+
   select(id)
   follow()
 }
 
 // Changes the selected trial, if there is one.
-pub fn change(make: fn(edit Design, Trial) fails Refusal) {
+pub fn change(make: fn(edit Run, Trial) fails Refusal) {
   before = @selected else return
-  studio.attempt(design => make(edit design, before))
+  studio.attempt_on_run(run => make(edit run, before))
   follow()
 }
 
@@ -73,19 +77,19 @@ fn follow() {
 }
 
 pub fn nudge(distance: Int) {
-  change((design, it) => edits.move_trial(edit design, it.id, it.start + distance))
+  change((run, it) => edits.move_trial(edit run, it.id, it.start + distance))
 }
 
 pub fn toggle_lock() {
-  change((design, it) => edits.set_locked(edit design, [it.id], not it.is_locked))
+  change((run, it) => edits.set_locked(edit run, [it.id], not it.is_locked))
 }
 
 pub fn remove() {
-  change((design, it) => edits.remove_trial(edit design, it.id))
+  change((run, it) => edits.remove_trial(edit run, it.id))
   if @selected is none { select(none) }
 }
 
-fn placed_at(start: Int) -> Run? { moves.place(studio.design.run, try @position, start) }
+fn placed_at(start: Int) -> Run? { moves.place(studio.run, try @position, start) }
 
 // Where the trial wouldn't fit, it stays at the last place that it did.
 pub fn drag_to(start: Int) {
@@ -94,7 +98,7 @@ pub fn drag_to(start: Int) {
 
 pub fn drop() {
   start = @dragged_to.take() else return
-  change((design, it) => edits.move_trial(edit design, it.id, start))
+  change((run, it) => edits.move_trial(edit run, it.id, start))
 }
 
 pub fn cancel_drag() { @dragged_to = none }

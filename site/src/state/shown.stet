@@ -5,7 +5,7 @@ import ./suggestion
 
 live suggested = if suggestion.is_showing { suggestion.search?.best } else { none }
 
-pub live run = selection.preview else (@suggested else studio.design.run)
+pub live run = selection.preview else (@suggested else studio.run)
 pub live events = @run.events()
 pub live report = studio.design.assess(@run)
 

@@ -5,6 +5,7 @@ import widgets/toasts
 import ../rules/design { Design, read }
 import ../rules/edits { Refusal }
 import ../rules/examples { Example }
+import ../rules/run { Run }
 
 var history = History<Design>.new(200)
 
@@ -17,6 +18,7 @@ live store = storage.slot(
 )
 
 pub live design = @store.value
+pub live run = @design.run
 pub live is_unreadable = @store.is_unreadable
 pub live can_undo = @history.can_undo()
 pub live can_redo = @history.can_redo()
@@ -33,6 +35,9 @@ pub fn change<R>(make: fn(edit Design) -> R fails Refusal) -> R fails Refusal {
 pub fn attempt(make: fn(edit Design) fails Refusal) {
   change(make) catch refusal { tell(refusal) }
 }
+
+// Changes the run that's showing.
+pub fn attempt_on_run(make: fn(edit Run) fails Refusal) { attempt(it => make(edit it.run)) }
 
 pub fn tell(refusal: Refusal) { toasts.show(refusal.message, kind: :warning) }
 

@@ -21,7 +21,7 @@ pub view ConditionDialog(first: ConditionForm, on.close) {
 
   // The form holds a copy of both of these, so saving it would put the old ones back.
   live is_stale = studio.design.condition(first.id) != @opened_on.condition(first.id)
-    or studio.design.run.count_of(first.id) != @opened_on.run.count_of(first.id)
+    or studio.run.count_of(first.id) != @opened_on.run.count_of(first.id)
 
   fn save() {
     if @is_stale { return complain(out_of_date) }

@@ -42,7 +42,7 @@ pub view Inspector() {
 }
 
 view WholeRun() {
-  live trials = studio.design.run.trials
+  live trials = studio.run.trials
   live ids = @trials.map(it => it.id)
 
   <p>"Drag a trial to move it, and double-click it to lock it. Double-click a track to add one."</p>
@@ -50,14 +50,14 @@ view WholeRun() {
     <button
       class="small"
       disabled={@trials.all(it => it.is_locked)}
-      on.click={studio.attempt(design => edits.space_evenly(edit design))}
+      on.click={studio.attempt_on_run(run => edits.space_evenly(edit run, studio.design))}
     >
       "Space evenly"
     </button>
     <button
       class="small"
       disabled={not @trials.any(it => it.is_locked)}
-      on.click={studio.attempt(design => edits.set_locked(edit design, @ids, false))}
+      on.click={studio.attempt_on_run(run => edits.set_locked(edit run, @ids, false))}
     >
       "Unlock all"
     </button>
@@ -66,17 +66,17 @@ view WholeRun() {
 
 view Details(trial: Trial) {
   fn set_condition(id: ConditionId) {
-    selection.change((design, it) => edits.set_condition(edit design, it.id, id))
+    selection.change((run, it) => edits.set_condition(edit run, studio.design, it.id, id))
   }
 
   fn set_start(start: Int) {
-    selection.change((design, it) => edits.move_trial(edit design, it.id, start))
+    selection.change((run, it) => edits.move_trial(edit run, it.id, start))
   }
 
   <fieldset disabled={trial.is_locked}>
     <label>
       <span class="number">
-        "Trial {(selection.position else 0) + 1} of {studio.design.run.trials.size}"
+        "Trial {(selection.position else 0) + 1} of {studio.run.trials.size}"
       </span>
       <select aria-label="Condition" value={trial.condition} on.change={set_condition(value)}>
         for condition in studio.design.conditions {
@@ -90,7 +90,7 @@ view Details(trial: Trial) {
         aria-label="Starts at"
         time={trial.start}
         least={0}
-        most={studio.design.run.length - trial.length()}
+        most={studio.run.length - trial.length()}
         on.enter={set_start(value)}
       />
     </label>
@@ -112,7 +112,7 @@ view Details(trial: Trial) {
 
 view StepFields(index: Int, step: Step) {
   fn retime(wait: Int, length: Int) {
-    selection.change((design, it) => edits.retime_step(edit design, it.id, index, wait, length))
+    selection.change((run, it) => edits.retime_step(edit run, it.id, index, wait, length))
   }
 
   if index > 0 {

@@ -123,7 +123,7 @@ view RangeFields(what: Str, range: Range, on.enter: Range) {
 
 view ScanFields() {
   live scanner = studio.design.scanner
-  live length = studio.design.run.length
+  live length = studio.run.length
 
   fn set_title(typed: Str) {
     title =
@@ -148,7 +148,7 @@ view ScanFields() {
       time={@length}
       least={shortest_run}
       most={ticks.most}
-      on.enter={studio.attempt(it => edits.set_length(edit it, value))}
+      on.enter={studio.attempt_on_run(it => edits.set_length(edit it, value))}
     />
   </label>
   <label class="setting">

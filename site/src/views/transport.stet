@@ -20,7 +20,7 @@ pub view Transport() {
     aria-label="Playhead"
     aria-valuetext={@reading}
     min="0"
-    max={studio.design.run.length}
+    max={studio.run.length}
     value={playback.time}
     on.input={playback.seek(value)}
   />
