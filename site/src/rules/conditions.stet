@@ -2,7 +2,7 @@
 // either fails and changes nothing, or leaves the design coherent.
 import ./design { Condition, Design, Subject, kinds, most_comparisons }
 import ./edits { Refusal, fitted }
-import ./run
+import ./run { Run, most_trials }
 import ./scoring { Comparison }
 import ./trial { ConditionId, Steps, Trial }
 
@@ -14,34 +14,48 @@ pub fn draft(design: Design) -> Condition? {
   Condition { id, name: subject.label, subject, steps: [trial.Step { kind: :picture, length: 10 }] }
 }
 
-// Adds a condition, or replaces the one that has its id, and gives it this many trials.
-pub fn save(edit design: Design, condition: Condition, count: Size) {
+// Adds a condition, or replaces the one that has its id in every run, and gives it this many trials
+// in the run at `position`.
+pub fn save(edit design: Design, condition: Condition, position: Int, count: Size) {
+  require 0 <= position < design.runs.size
   claim if fails { identical(design, old design) }
 
-  if count > run.most_trials { fail Refusal.too_many_trials }
+  if count > most_trials { fail Refusal.too_many_trials }
   var next = design
-  var trials = without_extras(design.run.trials, condition.id, count)
   if edit next.conditions.first_where(it => it.id == condition.id) is some(saved) {
-    for edit trial in trials {
-      if trial.condition == condition.id {
-        trial.steps = restepped(trial.steps, saved.steps, condition.steps)
-      }
-    }
-
     saved = condition
   } else {
     next.conditions.push(condition)
   }
 
   if not next.has_distinct_names() or next.has_namesake(condition) { fail Refusal.name_taken }
-  var filled = fitted(next.run.length, trials)
-  for _ in filled.count_of(condition.id)..count {
-    _ = edits.add_trial(edit filled, next, condition.id)
+  before = design.condition(condition.id)?.steps else condition.steps
+  for i, run in design.runs {
+    wanted = if i == position { count } else { run.count_of(condition.id) }
+    next.runs[i] = refitted(run, next, condition, before, wanted) catch :no_room {
+      fail if design.runs.size == 1 { Refusal.no_room } else { Refusal.no_room_in_run(i + 1) }
+    }
   }
 
-  next.run = filled
   drop_broken_comparisons(edit next)
   design = next
+}
+
+// The run with `count` trials of a condition, whose steps used to be `before`.
+fn refitted(run: Run, design: Design, condition: Condition, before: Steps, count: Size) -> Run {
+  var trials = without_extras(run.trials, condition.id, count)
+  for edit trial in trials {
+    if trial.condition == condition.id {
+      trial.steps = restepped(trial.steps, before, condition.steps)
+    }
+  }
+
+  var filled = fitted(run.length, trials)
+  for _ in filled.count_of(condition.id)..count {
+    _ = edits.add_trial(edit filled, design, condition.id)
+  }
+
+  filled
 }
 
 // Removes a condition's last unlocked trials, until it has no more than `count`.
@@ -69,7 +83,8 @@ fn restepped(own: Steps, before: Steps, after: Steps) -> Steps {
 pub fn remove(edit design: Design, id: ConditionId) {
   claim if fails { identical(design, old design) }
 
-  design.run = fitted(design.run.length, design.run.trials.filter(it => it.condition != id))
+  design.runs =
+    design.runs.map(run => fitted(run.length, run.trials.filter(it => it.condition != id)))
   design.conditions.retain(it => it.id != id)
   drop_broken_comparisons(edit design)
 }

@@ -9,6 +9,7 @@ import ./trial { ConditionId, Kind, Steps }
 
 pub const longest_name = 40
 pub const most_comparisons = 8
+pub const most_runs = 8
 
 // A name goes in one cell of an export, so it can't hold a tab or a line break.
 pub type Name = Text
@@ -33,7 +34,35 @@ pub table Subject | label: Str {
 // Each of a condition's trials has these kinds of step in this order, but has its own times.
 pub data Condition { key id: ConditionId, name: Name, subject: Subject, steps: Steps }
 
+// The code counts these from 0, and the page and its files number them from 1.
+pub type Runs = List<Run> where 1 <= it.size <= most_runs
+
 pub data Design {
+  title: Name,
+  conditions: List<Condition>,
+  runs: Runs,
+  comparisons: List<Comparison>,
+  scanner: Scanner = Scanner {},
+  limits: Limits = Limits {},
+}
+
+pub Design is Json {
+  is_saved = true
+  version = 2
+  fn upgrade(take old: DesignV1) -> Design {
+    Design {
+      title: old.title,
+      conditions: old.conditions,
+      runs: [old.run],
+      comparisons: old.comparisons,
+      scanner: old.scanner,
+      limits: old.limits,
+    }
+  }
+}
+
+// A design as it was saved when it could have only one run.
+data DesignV1 {
   title: Name,
   conditions: List<Condition>,
   run: Run,
@@ -42,7 +71,7 @@ pub data Design {
   limits: Limits = Limits {},
 }
 
-pub Design is Json
+pub DesignV1 is Json
 
 pub fn Condition.signals(self) -> List<Signal> {
   [Kind.cue, :picture]
@@ -67,7 +96,7 @@ pub fn Design.condition(self, id: ConditionId) -> Condition? {
 
 pub fn Design.signals(self) -> List<Signal> { @conditions.flat_map(it => it.signals()) }
 
-// How this design would score if it had that run.
+// How that run would score by itself in this design.
 pub fn Design.assess(self, run: Run) -> Report { scoring.assess(run, @scanner, @comparisons) }
 
 pub fn Design.step_name(self, id: ConditionId, kind: Kind) -> Text {
@@ -87,13 +116,18 @@ pub fn Design.comparison_name(self, comparison: Comparison) -> Text {
 // Whether its parts agree with each other. Every edit keeps this, and a file has to pass it.
 pub fn Design.is_coherent(self) -> Bool {
   Set.of(@conditions.map(it => it.id)).size == @conditions.size
-    and Set.of(@run.trials.map(it => it.id)).size == @run.trials.size
-    and @run.trials.all(
-      it => @condition(it.condition) is some(owner) and kinds(owner.steps) == kinds(it.steps)
-    )
+    and @runs.all(run => @can_show(run))
     and @has_distinct_names()
     and @comparisons.size <= most_comparisons
     and @comparisons.all(it => @can_compare(it))
+}
+
+// Each of the run's trials has its own id, and the steps of one of this design's conditions.
+fn Design.can_show(self, run: Run) -> Bool {
+  Set.of(run.trials.map(it => it.id)).size == run.trials.size
+    and run.trials.all(
+      it => @condition(it.condition) is some(owner) and kinds(owner.steps) == kinds(it.steps)
+    )
 }
 
 // A comparison has something to measure, and names only this design's signals, each of them once.

@@ -1,5 +1,6 @@
 import json
 import ./examples { Example }
+import ./samples
 
 fn example() -> Design { Example.faces_and_houses.design() }
 
@@ -13,6 +14,31 @@ test "signals and comparisons are named after their conditions" {
 test "a design reads back as it was saved" {
   design = each(Example.all).design()
   expect read(json.encode(design)) == design
+}
+
+test "every run of a design reads back, and each has to agree with its conditions" {
+  design = Design { ..example(), runs: [example().runs[0], Run.empty(300), example().runs[0]] }
+  expect read(json.encode(design)) == design
+  stray = samples.run_of(300, [samples.picture(1, 5, 0)])
+  expect read(json.encode(Design { ..design, runs: design.runs + [stray] })) is none
+}
+
+test "a file with no runs, or with nine, is refused" {
+  one = json.encode(example().runs[0])
+  count = each(0, 1, 8, 9)
+  saved = json.encode(example()).replace(one, List.filled(count, one).join(","))
+  expect read(saved)?.runs.size == if count is 1 | 8 { some(count) } else { none }
+}
+
+// This is what the page saved before a design could have several runs.
+const saved_with_one_run: Str = embed "../golden/design.json"
+
+test "a design that was saved before there were runs opens as one run, with its own settings" {
+  expect read(saved_with_one_run) == example()
+  changed =
+    saved_with_one_run.replace(`"interval":20`, `"interval":8`).replace(`"ending":80`, `"ending":5`)
+  expect read(changed)
+    == Design { ..example(), scanner: Scanner { interval: 8 }, limits: Limits { ending: 5 } }
 }
 
 test "a file whose parts disagree is refused" {

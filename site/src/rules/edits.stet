@@ -6,15 +6,29 @@ import ./run { Run, RunLength }
 import ./ticks
 import ./trial { ConditionId, Steps, Trial, TrialId }
 
-pub table Refusal      | message: Str {
-  no_room              | "There's no room for that. Lengthen the scan, or unlock or remove some trials."
-  too_many_trials      | "A scan can have at most 400 trials."
-  locked               | "That trial is locked. Unlock it first."
-  too_many_locked      | "More trials than that are locked. Unlock some first."
-  name_taken           | "Another condition already has that name."
-  too_many_comparisons | "A design can have at most 8 comparisons."
-  already_compared     | "You already have that comparison."
-  gone                 | "That's no longer in the design."
+pub type Refusal =
+  | no_room
+  | no_room_in_run(number: Int)
+  | too_many_trials
+  | locked
+  | too_many_locked
+  | name_taken
+  | too_many_comparisons
+  | already_compared
+  | gone
+
+pub fn Refusal.message(self) -> Text {
+  match self {
+    :no_room => "There's no room for that. Lengthen the scan, or unlock or remove some trials."
+    :no_room_in_run(number) => "There's no room for that in run {number}. Lengthen that run, or unlock or remove some of its trials."
+    :too_many_trials => "A scan can have at most 400 trials."
+    :locked => "That trial is locked. Unlock it first."
+    :too_many_locked => "More trials than that are locked. Unlock some first."
+    :name_taken => "Another condition already has that name."
+    :too_many_comparisons => "A design can have at most 8 comparisons."
+    :already_compared => "You already have that comparison."
+    :gone => "That's no longer in the design."
+  }
 }
 
 // Every locked trial is still there, with its own condition, start and steps.

@@ -40,7 +40,7 @@ fn faces_and_houses() -> Design {
   Design {
     title: Example.faces_and_houses.title,
     conditions: [faces, houses, rest],
-    run: evenly(2100, half + [rest] + half),
+    runs: [evenly(2100, half + [rest] + half)],
     comparisons: [
       Comparison { these: [pictures(0)], those: [pictures(1)] },
       Comparison { these: [pictures(0), pictures(1)] },
@@ -55,7 +55,7 @@ fn glued_cues() -> Design {
   Design {
     title: Example.glued_cues.title,
     conditions: [reward, neutral],
-    run: evenly(2400, [reward, neutral, neutral, reward].repeat(6)),
+    runs: [evenly(2400, [reward, neutral, neutral, reward].repeat(6))],
     comparisons: [
       Comparison { these: [cues(2)], those: [cues(3)] },
       Comparison { these: [pictures(2)], those: [pictures(3)] },
@@ -75,7 +75,7 @@ fn four_kinds() -> Design {
   Design {
     title: Example.four_kinds.title,
     conditions: kinds.list() + [rest],
-    run: evenly(2400, kinds.repeat(6) + [rest] + kinds.repeat(6)),
+    runs: [evenly(2400, kinds.repeat(6) + [rest] + kinds.repeat(6))],
     comparisons: [
       Comparison { these: [pictures(0)], those: [pictures(1)] },
       Comparison { these: [pictures(2)], those: [pictures(3)] },
@@ -88,7 +88,7 @@ fn blank() -> Design {
   Design {
     title: Example.blank.title,
     conditions: [Condition { id: 0, name: "Faces", subject: :faces, steps: picture_only }],
-    run: Run.empty(1200),
+    runs: [Run.empty(1200)],
     comparisons: [Comparison { these: [pictures(0)] }],
   }
 }
@@ -115,5 +115,5 @@ fn evenly(length: RunLength, order: [Condition]) -> Run {
 
 test "each example is coherent, and keeps its own limits" {
   example = each(Example.all).design()
-  expect example.is_coherent() and example.limits.strain(example.run) == 0
+  expect example.is_coherent() and example.limits.strain(example.runs[0]) == 0
 }

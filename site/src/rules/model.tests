@@ -21,7 +21,7 @@ pub fn name_of(design: Design, id: ConditionId, kind: Kind) -> Text {
 
 pub fn showings(design: Design) -> List<Showing> {
   var all = List<Showing>()
-  for i, trial in design.run.trials {
+  for i, trial in design.runs[0].trials {
     for j, step in trial.steps {
       all.push(Showing {
         name: name_of(design, trial.condition, step.kind),
@@ -105,7 +105,7 @@ pub fn answer(
   copy_limit: F64 = 1e-11,
 ) -> Answer {
   var times = List<Int>()
-  for time in 0..design.run.length by design.scanner.interval { times.push(time) }
+  for time in 0..design.runs[0].length by design.scanner.interval { times.push(time) }
 
   var columns = Map<Text, List<F64>>(), weights = Map<Text, F64>()
   for name in Set.of(shown.filter(it => not it.is_rest).map(it => it.name)) {

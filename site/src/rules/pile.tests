@@ -2,7 +2,7 @@ import ./examples { Example }
 import ./samples { picture, run_of }
 
 test "at every time, the tops of the two piles add up to the total" {
-  events = Example.faces_and_houses.design().run.events()
+  events = Example.faces_and_houses.design().runs[0].events()
   times = times_across(300, 1000, 7)
   felt = felt_between(events, times[0], times[times.size - 1])
   (rises, dips) = (layers(felt, times, 1.0), layers(felt, times, -1.0))

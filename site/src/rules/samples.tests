@@ -34,7 +34,7 @@ pub fn design_of(trials: List<Trial>) -> Design {
       Condition { id: 0, name: "Plain", subject: :faces, steps: picture(0, 0, 0).steps },
       Condition { id: 1, name: "Cued", subject: :houses, steps: cued(0, 1, 0, 20).steps },
     ],
-    run: run_of(300, trials),
+    runs: [run_of(300, trials)],
     comparisons: [],
   }
 }
@@ -71,7 +71,7 @@ pub fn random_design(seed: Int) -> Design {
   Design {
     title: "Random",
     conditions,
-    run: random_run(conditions, edit rng),
+    runs: [random_run(conditions, edit rng)],
     comparisons: random_comparisons(conditions.flat_map(it => it.signals()), edit rng),
     scanner: Scanner { interval: rng.between(5, 50), has_drift: rng.chance(0.5) },
   }

@@ -8,7 +8,7 @@ fn sample() -> Design {
 }
 
 test "the BIDS file has a line for each step, and numbers the trials by their order" {
-  expect bids(sample(), sample().run).lines() == [
+  expect bids(sample(), sample().runs[0]).lines() == [
     "onset\tduration\ttrial_type\tcondition\ttrial",
     "0.5\t1.0\tPlain\tPlain\t1",
     "10.0\t0.5\tCued cue\tCued\t2",
@@ -20,14 +20,15 @@ test "the BIDS file has a line for each step, and numbers the trials by their or
 test "a name with a comma or a quote stays in its cell" {
   var design = sample()
   design.conditions[0].name = `Old, "known"`
-  expect csv.rows(spreadsheet(design, design.run), ',')[1]
+  expect csv.rows(spreadsheet(design, design.runs[0]), ',')[1]
     == ["0.5", "1.0", `Old, "known"`, `Old, "known"`, "1"]
 }
 
 test "an FSL file has only its own signal" {
-  expect fsl(sample().run, Signal { condition: 0, kind: :picture }) == "0.5\t1.0\t1\n20.0\t2.5\t1\n"
-  expect fsl(sample().run, Signal { condition: 1, kind: :cue }) == "10.0\t0.5\t1\n"
-  expect fsl(sample().run, Signal { condition: 2, kind: :cue }) == "0\t0\t0\n"
+  expect fsl(sample().runs[0], Signal { condition: 0, kind: :picture })
+    == "0.5\t1.0\t1\n20.0\t2.5\t1\n"
+  expect fsl(sample().runs[0], Signal { condition: 1, kind: :cue }) == "10.0\t0.5\t1\n"
+  expect fsl(sample().runs[0], Signal { condition: 2, kind: :cue }) == "0\t0\t0\n"
 }
 
 // Reads a time such as "12.5" without the code that wrote it.
@@ -62,7 +63,7 @@ pub fn read_table(design: Design, cells: [List<Text>]) -> List<Showing> {
 
 // `design` has the names and the settings, and `run` is the arrangement that's scored and exported.
 fn expect_faithful_files(design: Design, run: Run) {
-  expected = model.showings(Design { ..design, run })
+  expected = model.showings(Design { ..design, runs: [run] })
   cells = csv.rows(bids(design, run), '\t')
   from_bids = read_table(design, cells)
   expect from_bids == expected
@@ -92,7 +93,7 @@ fn expect_faithful_files(design: Design, run: Run) {
 
 test "each file reads back as the arrangement, and scores as it did" (seed: u32) {
   design = random_design(seed)
-  expect_faithful_files(design, design.run)
+  expect_faithful_files(design, design.runs[0])
 }
 
 test "the files of a suggestion have its times, and not the design's own" (seed: u32) {
@@ -103,7 +104,7 @@ test "the files of a suggestion have its times, and not the design's own" (seed:
 fn expect_faithful_with_name(seed: Int, name: Name) {
   var design = random_design(seed)
   design.conditions[0].name = name
-  if design.is_coherent() { expect_faithful_files(design, design.run) }
+  if design.is_coherent() { expect_faithful_files(design, design.runs[0]) }
 }
 
 test "any name that a design can have reads back from its files" (seed: u8, name: Name) {
@@ -117,9 +118,9 @@ test "so do names that a reader could take for something else" {
 
 test "the files hold the largest design, up to its last tenth of a second" {
   trials = List.filled_by(run.most_trials, i => cued(u32(i), 1, 45 * i, 30))
-  design = Design { ..design_of([]), run: run_of(18_000, trials) }
-  expect_faithful_files(design, design.run)
-  expect bids(design, design.run).ends_with("1799.0\t1.0\tCued\tCued\t400\n")
+  design = Design { ..design_of([]), runs: [run_of(18_000, trials)] }
+  expect_faithful_files(design, design.runs[0])
+  expect bids(design, design.runs[0]).ends_with("1799.0\t1.0\tCued\tCued\t400\n")
 }
 
 test "the files of a design with no trials have no times" {
@@ -127,14 +128,14 @@ test "the files of a design with no trials have no times" {
 }
 
 test "the CSV has the mark that Excel needs to read UTF-8, and the BIDS file doesn't" {
-  expect spreadsheet(sample(), sample().run).starts_with("\u{feff}onset,")
-  expect bids(sample(), sample().run).starts_with("onset\t")
+  expect spreadsheet(sample(), sample().runs[0]).starts_with("\u{feff}onset,")
+  expect bids(sample(), sample().runs[0]).starts_with("onset\t")
 }
 
 test "a spreadsheet won't run a name as a formula" {
   var design = sample()
   design.conditions[0].name = "=1+1"
-  expect csv.rows(spreadsheet(design, design.run), ',')[1][2] == "'=1+1"
+  expect csv.rows(spreadsheet(design, design.runs[0]), ',')[1][2] == "'=1+1"
 }
 
 // A piece of a name, and what's left of it once the page, a browser and a disk have had their way.

@@ -201,7 +201,7 @@ fn modeled(design: Design) -> List<Answer> {
 }
 
 fn expect_as_modeled(design: Design) {
-  (report, answers) = (design.assess(design.run), modeled(design))
+  (report, answers) = (design.assess(design.runs[0]), modeled(design))
   for i, verdict in report.verdicts {
     expect model.agrees(verdict, answers[i])
     if verdict is :tangled(blamed, _) {
@@ -244,7 +244,7 @@ test "the model agrees on many differences of each kind" {
 }
 
 fn two_cued_conditions(run: Run, scanner: Scanner) -> Design {
-  var design = Design { ..design_of([]), run, scanner }
+  var design = Design { ..design_of([]), runs: [run], scanner }
   design.conditions[0].steps = design.conditions[1].steps
   design.comparisons = [
     a_with_b,
@@ -295,7 +295,7 @@ fn packed(seed: Int, scanner: Scanner) -> Design {
     design.conditions.push(Condition { id, name: "{id}", subject: :food, steps: trials[id].steps })
   }
 
-  design.run = run_of(300, trials)
+  design.runs[0] = run_of(300, trials)
   design.comparisons = [a_alone, a_with_b, Comparison { these: design.signals()[..12].list() }]
   design
 }
@@ -304,7 +304,7 @@ fn packed(seed: Int, scanner: Scanner) -> Design {
 // can't tell whether it's a copy, so the model tries both ways, and only a bound holds if they
 // differ.
 fn expect_within_model(design: Design) {
-  for i, verdict in design.assess(design.run).verdicts {
+  for i, verdict in design.assess(design.runs[0]).verdicts {
     [strict, lenient] = [1e-15, 1e-7].map(copy_limit => {
       model.answer(design, model.showings(design), design.comparisons[i], copy_limit: copy_limit)
     }) else panic("there are two")

@@ -24,49 +24,52 @@ pub type Search {
   rng: Rng,
 }
   // Both runs have the design's own trials, locks and length.
-  claim is_rearrangement(@design.run, @best)
-  claim is_rearrangement(@design.run, @walker.run)
+  claim is_rearrangement(@design.runs[0], @best)
+  claim is_rearrangement(@design.runs[0], @walker.run)
   // They have its waits too, unless she lets those vary.
-  claim @design.limits.varies_waits or moves_whole_trials(@design.run, @best)
-  claim @design.limits.varies_waits or moves_whole_trials(@design.run, @walker.run)
+  claim @design.limits.varies_waits or moves_whole_trials(@design.runs[0], @best)
+  claim @design.limits.varies_waits or moves_whole_trials(@design.runs[0], @walker.run)
   // The reports are those of the design and of the best run, which never scores worse.
-  claim identical(@baseline, @design.assess(@design.run))
+  claim identical(@baseline, @design.assess(@design.runs[0]))
   claim identical(@report, @design.assess(@best))
   claim is_no_worse(@report, @baseline)
   // The best run is never further outside the limits than the design is, at its worst or in total.
-  claim goes_no_further(@best, @design.run, @design.limits)
-  claim @design.limits.strain(@best) <= @design.limits.strain(@design.run)
-  claim if keeps_limits(@design.run, @design.limits) { keeps_limits(@best, @design.limits) }
+  claim goes_no_further(@best, @design.runs[0], @design.limits)
+  claim @design.limits.strain(@best) <= @design.limits.strain(@design.runs[0])
+  claim if keeps_limits(@design.runs[0], @design.limits) { keeps_limits(@best, @design.limits) }
   claim @walker.strain == @design.limits.strain(@walker.run)
 
 pub fn Search.new(design: Design, seed: Int) -> Search {
   claim identical(result.design, design)
 
-  report = design.assess(design.run)
+  report = design.assess(design.runs[0])
   walker = Place {
-    run: design.run,
-    strain: design.limits.strain(design.run),
+    run: design.runs[0],
+    strain: design.limits.strain(design.runs[0]),
     cost: cost_of(report),
   }
 
-  Search { design, baseline: report, best: design.run, report, walker, rng: random.new(seed) }
+  Search { design, baseline: report, best: design.runs[0], report, walker, rng: random.new(seed) }
 }
 
 // The design with the best arrangement in place of its own.
 pub fn Search.suggestion(self) -> Design {
-  claim identical(result, Design { ..@design, run: @best })
-  claim is_rearrangement(@design.run, result.run)
-  claim if not @design.limits.varies_waits { moves_whole_trials(@design.run, result.run) }
-  claim if keeps_limits(@design.run, @design.limits) { keeps_limits(result.run, @design.limits) }
-  claim goes_no_further(result.run, @design.run, @design.limits)
+  claim identical(result, Design { ..@design, runs: [@best] })
+  claim is_rearrangement(@design.runs[0], result.runs[0])
+  claim if not @design.limits.varies_waits { moves_whole_trials(@design.runs[0], result.runs[0]) }
+  claim if keeps_limits(@design.runs[0], @design.limits) {
+    keeps_limits(result.runs[0], @design.limits)
+  }
+
+  claim goes_no_further(result.runs[0], @design.runs[0], @design.limits)
 
   // Taking the suggestion never lowers the overall score, or takes away a comparison's score.
   // If there's no overall score, the mean of the others falls only to give one more a score.
-  claim if @design.assess(@design.run) returns before {
-    if result.assess(result.run) returns after { loses_nothing(before, after) }
+  claim if @design.assess(@design.runs[0]) returns before {
+    if result.assess(result.runs[0]) returns after { loses_nothing(before, after) }
   }
 
-  Design { ..@design, run: @best }
+  Design { ..@design, runs: [@best] }
 }
 
 spec fn loses_nothing(before: Report, after: Report) -> Bool {
@@ -77,7 +80,7 @@ spec fn loses_nothing(before: Report, after: Report) -> Bool {
     }
 }
 
-pub fn Search.has_improved(self) -> Bool { @best != @design.run }
+pub fn Search.has_improved(self) -> Bool { @best != @design.runs[0] }
 
 // Tries this many more moves.
 pub fn Search.advanced(take self, count: Int) -> Search {
@@ -95,7 +98,7 @@ fn Search.try_move(edit self) {
   @tried += 1
   run = proposals.propose(@walker.run, @design.limits, edit @rng) else return
   strain = @design.limits.strain(run)
-  if strain > @walker.strain or not @design.limits.allows(run, @design.run) { return }
+  if strain > @walker.strain or not @design.limits.allows(run, @design.runs[0]) { return }
   report = @design.assess(run)
   cost = cost_of(report)
   if strain == @walker.strain and cost > @walker.cost - heat * (1.0 - @rng.float()).ln() { return }

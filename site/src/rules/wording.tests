@@ -5,7 +5,7 @@ import ./trial
 fn explained(run: Run, condition: trial.ConditionId) -> Text {
   design = Design {
     ..design_of([]),
-    run,
+    runs: [run],
     comparisons: [Comparison { these: [Signal { condition, kind: :picture }] }],
   }
 

@@ -54,7 +54,7 @@ pub fn add(condition: ConditionId) {
 
 fn add_by(insert: fn(edit Run) -> TrialId fails Refusal) {
   if not check_editable() { return }
-  id = studio.change(design => insert(edit design.run)) catch refusal {
+  id = studio.change(design => insert(edit design.runs[0])) catch refusal {
     return studio.tell(refusal)
   }
 

@@ -18,7 +18,7 @@ live store = storage.slot(
 )
 
 pub live design = @store.value
-pub live run = @design.run
+pub live run = @design.runs[0]
 pub live is_unreadable = @store.is_unreadable
 pub live can_undo = @history.can_undo()
 pub live can_redo = @history.can_redo()
@@ -37,9 +37,9 @@ pub fn attempt(make: fn(edit Design) fails Refusal) {
 }
 
 // Changes the run that's showing.
-pub fn attempt_on_run(make: fn(edit Run) fails Refusal) { attempt(it => make(edit it.run)) }
+pub fn attempt_on_run(make: fn(edit Run) fails Refusal) { attempt(it => make(edit it.runs[0])) }
 
-pub fn tell(refusal: Refusal) { toasts.show(refusal.message, kind: :warning) }
+pub fn tell(refusal: Refusal) { toasts.show(refusal.message(), kind: :warning) }
 
 pub fn replace_with(next: Design) {
   if next == @design { return }

@@ -19,7 +19,7 @@ pub view ComparisonDialog(existing: Comparison?, on.close) {
     studio.change(
       design => conditions.save_comparison(edit design, comparison, existing)
     ) catch refusal {
-      return complain(refusal.message)
+      return complain(refusal.message())
     }
 
     on.close()

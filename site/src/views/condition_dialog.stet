@@ -21,14 +21,14 @@ pub view ConditionDialog(first: ConditionForm, on.close) {
 
   // The form holds a copy of both of these, so saving it would put the old ones back.
   live is_stale = studio.design.condition(first.id) != @opened_on.condition(first.id)
-    or studio.run.count_of(first.id) != @opened_on.run.count_of(first.id)
+    or studio.run.count_of(first.id) != @opened_on.runs[0].count_of(first.id)
 
   fn save() {
     if @is_stale { return complain(out_of_date) }
     (condition, count) = @form.read() catch mistake { return complain(mistake.message) }
     before = copy studio.design
-    studio.change(design => conditions.save(edit design, condition, count)) catch refusal {
-      return complain(refusal.message)
+    studio.change(design => conditions.save(edit design, condition, 0, count)) catch refusal {
+      return complain(refusal.message())
     }
 
     tell_of_lost_comparisons(before)

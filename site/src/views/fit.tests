@@ -24,7 +24,7 @@ fn widest_design() -> Design {
       Condition { id: 0, name: "Short", subject: :faces, steps: trials[0].steps },
       Condition { id: 1, name: "Long", subject: :houses, steps },
     ],
-    run: run_of(18_000, trials),
+    runs: [run_of(18_000, trials)],
     comparisons: [Comparison { these: [Signal { condition: 1, kind: :picture }] }],
     limits: Limits { gaps: longest, waits: longest, most_in_a_row: 99, ending: 300 },
   }

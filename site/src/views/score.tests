@@ -33,7 +33,7 @@ test "a design with no trials has no score" {
 
 test "a picture that's all but missed by the last image has no score" {
   tab = open_tab("/")
-  load(tab, Design { ..Example.blank.design(), run: run_of(300, [picture(1, 0, 275)]) })
+  load(tab, Design { ..Example.blank.design(), runs: [run_of(300, [picture(1, 0, 275)])] })
   expect score(tab) == "No score" and answers(tab) == ["Faces vs baseline: No data"]
   expect tab.is_visible("The scan ends before any response to Faces is caught.")
 }
