@@ -99,6 +99,8 @@ pub fn Design.signals(self) -> List<Signal> { @conditions.flat_map(it => it.sign
 // How that run would score by itself in this design.
 pub fn Design.assess(self, run: Run) -> Report { scoring.assess(run, @scanner, @comparisons) }
 
+pub fn Design.assess_runs(self) -> List<Report> { @runs.map(run => @assess(run)) }
+
 pub fn Design.step_name(self, id: ConditionId, kind: Kind) -> Text {
   @condition(id)?.step_name(kind) else "Deleted"
 }

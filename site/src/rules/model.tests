@@ -19,6 +19,9 @@ pub fn name_of(design: Design, id: ConditionId, kind: Kind) -> Text {
   }
 }
 
+// The design with just its run at this position. `showings` and `answer` are about such a design.
+pub fn alone(design: Design, position: Int) -> Design { Design { ..design, runs: [design.runs[position]] } }
+
 pub fn showings(design: Design) -> List<Showing> {
   var all = List<Showing>()
   for i, trial in design.runs[0].trials {
@@ -150,6 +153,32 @@ fn precision(
   }
 
   unexplained_square(own, others, copy_limit)
+}
+
+// What a comparison should get from all of the design's runs.
+pub fn experiment_answer(design: Design, comparison: Comparison) -> Answer {
+  var total = Answer.no_data
+  for position in 0..design.runs.size {
+    one = alone(design, position)
+    total = match (total, answer(one, showings(one), comparison)) {
+      (:score(so_far), :score(more)) => :score(so_far + more)
+      (:score(only), _) | (_, :score(only)) => :score(only)
+      (:tangled, _) | (_, :tangled) => :tangled
+      else => :no_data
+    }
+  }
+
+  total
+}
+
+pub fn overall(answers: [Answer]) -> F64? {
+  var variance = 0.0
+  for it in answers {
+    :score(score) = it else return none
+    variance += 1.0 / score
+  }
+
+  if answers.is_empty() { none } else { F64(answers.size) / variance }
 }
 
 pub fn agrees(verdict: Verdict, expected: Answer) -> Bool {

@@ -77,6 +77,17 @@ pub fn random_design(seed: Int) -> Design {
   }
 }
 
+// The same with up to five runs, some of which are copies of an earlier one.
+pub fn random_experiment(seed: Int) -> Design {
+  var design = random_design(seed), rng = random.new(seed + 1)
+  for _ in 0..rng.below(5) {
+    copied = copy design.runs[rng.below(design.runs.size)]
+    design.runs.push(if rng.chance(0.3) { copied } else { random_run(design.conditions, edit rng) })
+  }
+
+  design
+}
+
 fn random_steps(kinds: [Kind], edit rng: Rng) -> Steps {
   // Steps that come in quick succession are the ones that get tangled.
   longest = if rng.chance(0.5) { 8 } else { 30 }
@@ -129,5 +140,5 @@ fn random_comparisons(signals: [Signal], edit rng: Rng) -> List<Comparison> {
 }
 
 test "a random design is one that the page would accept" (seed: u32) {
-  expect random_design(seed).is_coherent()
+  expect random_design(seed).is_coherent() and random_experiment(seed).is_coherent()
 }

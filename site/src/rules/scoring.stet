@@ -34,9 +34,15 @@ pub fn Verdict.score(self) -> Score? {
 // `combined` is the harmonic mean of those scores that there are, or 0 if there are none.
 pub data Report { verdicts: List<Verdict>, combined: Score }
 
+pub fn Report.of(take verdicts: List<Verdict>) -> Report {
+  scores = verdicts.filter_map(verdict => verdict.score())
+  variance = scores.sum(score => 1.0 / score)
+  Report { verdicts, combined: if scores.is_empty() { 0.0 } else { F64(scores.size) / variance } }
+}
+
 pub fn Report.scored_count(self) -> Int { @verdicts.count(verdict => verdict is :scored(_)) }
 
-// The score of the whole design. There's none unless every comparison has one.
+// The score of a whole run or experiment. There's none unless every comparison has one.
 pub fn Report.overall(self) -> Score? {
   claim (result is not none)
     == (@verdicts.size > 0 and every verdict in @verdicts { verdict is :scored(_) })
@@ -66,10 +72,7 @@ pub fn assess(run: Run, scanner: Scanner, comparisons: [Comparison]) -> Report {
   }
 
   fit = Fit(run, scanner)
-  verdicts = comparisons.map(comparison => fit.judge(comparison))
-  scores = verdicts.filter_map(verdict => verdict.score())
-  variance = scores.sum(score => 1.0 / score)
-  Report { verdicts, combined: if scores.is_empty() { 0.0 } else { F64(scores.size) / variance } }
+  Report.of(comparisons.map(comparison => fit.judge(comparison)))
 }
 
 spec fn is_on_one_side(signal: Signal, comparison: Comparison) -> Bool {
