@@ -53,3 +53,13 @@ pub fn listed(words: [Text]) -> Text {
   if words.size <= 1 { return words.join("") }
   "{words[..words.size - 1].join(", ")} and {words[words.size - 1]}"
 }
+
+// Gives "Run 2", "Runs 1 and 3" or "Runs 1 to 4" for some positions, which are in order.
+pub fn runs_at(positions: [Int]) -> Text {
+  require positions.size > 0
+
+  (first, last) = (positions[0] + 1, positions[positions.size - 1] + 1)
+  if positions.size == 1 { return "Run {first}" }
+  if positions.size > 2 and last - first + 1 == positions.size { return "Runs {first} to {last}" }
+  "Runs {listed(positions.map(it => "{it + 1}"))}"
+}

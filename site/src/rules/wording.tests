@@ -29,3 +29,6 @@ expect [figure(0.001), figure(1.317), figure(18.449), figure(1234.5678)]
 
 expect margin(25.0) == "±0.20"
 expect [listed([]), listed(["a"]), listed(["a", "b", "c"])] == ["", "a", "a, b and c"]
+
+expect [runs_at([1]), runs_at([0, 1]), runs_at([1, 2, 3]), runs_at([0, 1, 3])]
+  == ["Run 2", "Runs 1 and 2", "Runs 2 to 4", "Runs 1, 2 and 4"]
