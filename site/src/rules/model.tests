@@ -20,7 +20,9 @@ pub fn name_of(design: Design, id: ConditionId, kind: Kind) -> Text {
 }
 
 // The design with just its run at this position. `showings` and `answer` are about such a design.
-pub fn alone(design: Design, position: Int) -> Design { Design { ..design, runs: [design.runs[position]] } }
+pub fn alone(design: Design, position: Int) -> Design {
+  Design { ..design, runs: [design.runs[position]] }
+}
 
 pub fn showings(design: Design) -> List<Showing> {
   var all = List<Showing>()

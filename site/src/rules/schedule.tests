@@ -98,7 +98,7 @@ test "each file reads back as the arrangement, and scores as it did" (seed: u32)
 
 test "the files of a suggestion have its times, and not the design's own" (seed: u32) {
   design = random_design(seed)
-  expect_faithful_files(design, Search(design, seed).advanced(20).best)
+  expect_faithful_files(design, Search(design, seed).advanced(20).best[0])
 }
 
 fn expect_faithful_with_name(seed: Int, name: Name) {

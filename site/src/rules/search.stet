@@ -1,75 +1,109 @@
-// Looks for a better arrangement by simulated annealing. A walk takes one random move at a time,
-// and accepts a worse run now and then so as not to get stuck. The best that it has passed is kept.
+// Looks for a better arrangement by simulated annealing. Each run has a walk, which takes one
+// random move at a time, and accepts a worse run now and then so as not to get stuck. The walks
+// take turns, and the best that each has passed is kept.
 import random { Rng }
-import ./design { Design }
+import ./design { Design, Runs }
+import ./experiment { together }
 import ./limits { goes_no_further, keeps_limits }
 import ./moves { is_rearrangement, moves_whole_trials }
 import ./proposals
+import ./repeats { have_one_order, repeats }
 import ./run { Run }
 import ./scoring { Report }
 
-// The number of moves in one round, over which the walk cools.
-pub const round_size = 24_000
+// The number of moves that each run gets in one round, over which its walk cools.
+const moves_per_run = 24_000
 
-// A run that the walk has reached, with how far it's outside the limits, and how badly it scores.
-data Place { run: Run, strain: Int, cost: F64 }
+// How much more a walk minds a loss to the experiment than it likes a gain of its own, for each
+// run.
+const harm_weight = 5.0
 
+// A run that a walk has reached, with how far it's outside the limits, and how it scores.
+data Place { run: Run, strain: Int, report: Report }
+
+// Each list has one item for each of the design's runs.
 pub type Search {
   pub readonly design: Design,
-  pub readonly baseline: Report,
-  pub readonly best: Run,
-  pub readonly report: Report,
+  pub readonly baselines: List<Report>,
+  pub readonly best: Runs,
+  pub readonly reports: List<Report>,
   pub readonly tried: Int = 0,
-  walker: Place,
+  walkers: List<Place>,
   rng: Rng,
 }
-  // Both runs have the design's own trials, locks and length.
-  claim is_rearrangement(@design.runs[0], @best)
-  claim is_rearrangement(@design.runs[0], @walker.run)
+  claim @best.size == @design.runs.size and @walkers.size == @design.runs.size
+  claim @baselines.size == @design.runs.size and @reports.size == @design.runs.size
+  // A best run and its walker have that run's own trials, locks and length.
+  claim every i, own in @design.runs { is_rearrangement(own, @best[i]) }
+  claim every i, own in @design.runs { is_rearrangement(own, @walkers[i].run) }
   // They have its waits too, unless she lets those vary.
-  claim @design.limits.varies_waits or moves_whole_trials(@design.runs[0], @best)
-  claim @design.limits.varies_waits or moves_whole_trials(@design.runs[0], @walker.run)
-  // The reports are those of the design and of the best run, which never scores worse.
-  claim identical(@baseline, @design.assess(@design.runs[0]))
-  claim identical(@report, @design.assess(@best))
-  claim is_no_worse(@report, @baseline)
-  // The best run is never further outside the limits than the design is, at its worst or in total.
-  claim goes_no_further(@best, @design.runs[0], @design.limits)
-  claim @design.limits.strain(@best) <= @design.limits.strain(@design.runs[0])
-  claim if keeps_limits(@design.runs[0], @design.limits) { keeps_limits(@best, @design.limits) }
-  claim @walker.strain == @design.limits.strain(@walker.run)
+  claim every i, own in @design.runs {
+    @design.limits.varies_waits or moves_whole_trials(own, @best[i])
+  }
+  claim every i, own in @design.runs {
+    @design.limits.varies_waits or moves_whole_trials(own, @walkers[i].run)
+  }
+  // The reports are those of her runs and of the best, which never score worse, alone or together.
+  claim every i, own in @design.runs { identical(@baselines[i], @design.assess(own)) }
+  claim every i, run in @best { identical(@reports[i], @design.assess(run)) }
+  claim every i, report in @reports { is_no_worse(report, @baselines[i]) }
+  claim is_no_worse(together(@reports), together(@baselines))
+  // A best run is never further outside the limits than her own is, at its worst or in total.
+  claim every i, own in @design.runs { goes_no_further(@best[i], own, @design.limits) }
+  claim every i, own in @design.runs {
+    @design.limits.strain(@best[i]) <= @design.limits.strain(own)
+  }
+  claim every walker in @walkers { walker.strain == @design.limits.strain(walker.run) }
+  claim adds_no_repeat(@design.runs, @best)
+
+spec fn adds_no_repeat(before: [Run], after: [Run]) -> Bool {
+  every i in 0..before.size {
+    every j in 0..before.size {
+      if i != j and have_one_order(after[i], after[j]) { have_one_order(before[i], before[j]) }
+    }
+  }
+}
 
 pub fn Search.new(design: Design, seed: Int) -> Search {
   claim identical(result.design, design)
 
-  report = design.assess(design.runs[0])
-  walker = Place {
-    run: design.runs[0],
-    strain: design.limits.strain(design.runs[0]),
-    cost: cost_of(report),
-  }
+  reports = design.assess_runs()
+  walkers = List.filled_by(design.runs.size, i => Place {
+    run: design.runs[i],
+    strain: design.limits.strain(design.runs[i]),
+    report: reports[i],
+  })
 
-  Search { design, baseline: report, best: design.runs[0], report, walker, rng: random.new(seed) }
+  Search { design, baselines: reports, best: design.runs, reports, walkers, rng: random.new(seed) }
 }
 
-// The design with the best arrangement in place of its own.
+// The design with the best arrangement of each run in place of its own.
 pub fn Search.suggestion(self) -> Design {
-  claim identical(result, Design { ..@design, runs: [@best] })
-  claim is_rearrangement(@design.runs[0], result.runs[0])
-  claim if not @design.limits.varies_waits { moves_whole_trials(@design.runs[0], result.runs[0]) }
-  claim if keeps_limits(@design.runs[0], @design.limits) {
-    keeps_limits(result.runs[0], @design.limits)
+  claim identical(result, Design { ..@design, runs: @best })
+  claim result.runs.size == @design.runs.size
+  claim every i, own in @design.runs {
+    is_rearrangement(own, result.runs[i])
+      and (if not @design.limits.varies_waits { moves_whole_trials(own, result.runs[i]) })
+      and (if keeps_limits(own, @design.limits) { keeps_limits(result.runs[i], @design.limits) })
+      and goes_no_further(result.runs[i], own, @design.limits)
   }
 
-  claim goes_no_further(result.runs[0], @design.runs[0], @design.limits)
+  claim adds_no_repeat(@design.runs, result.runs)
 
-  // Taking the suggestion never lowers the overall score, or takes away a comparison's score.
-  // If there's no overall score, the mean of the others falls only to give one more a score.
-  claim if @design.assess(@design.runs[0]) returns before {
-    if result.assess(result.runs[0]) returns after { loses_nothing(before, after) }
+  // Taking the suggestion never lowers an overall score, or takes away a comparison's score, in any
+  // run or in all together. If there's no overall score, the mean of the others falls only to give
+  // one more a score.
+  claim every i, own in @design.runs {
+    if @design.assess(own) returns before {
+      if result.assess(result.runs[i]) returns after { loses_nothing(before, after) }
+    }
   }
 
-  Design { ..@design, runs: [@best] }
+  claim if together(@design.assess_runs()) returns before {
+    if together(result.assess_runs()) returns after { loses_nothing(before, after) }
+  }
+
+  Design { ..@design, runs: @best }
 }
 
 spec fn loses_nothing(before: Report, after: Report) -> Bool {
@@ -80,7 +114,9 @@ spec fn loses_nothing(before: Report, after: Report) -> Bool {
     }
 }
 
-pub fn Search.has_improved(self) -> Bool { @best != @design.runs[0] }
+pub fn Search.has_improved(self) -> Bool { @best != @design.runs }
+
+pub fn Search.round_size(self) -> Int { moves_per_run * @design.runs.size }
 
 // Tries this many more moves.
 pub fn Search.advanced(take self, count: Int) -> Search {
@@ -94,21 +130,62 @@ pub fn Search.advanced(take self, count: Int) -> Search {
 fn Search.try_move(edit self) {
   claim identical(@design, old @design)
 
-  heat = temperature(@tried, @best.trials.size)
+  at = @tried % @best.size
+  heat = temperature(@tried / @best.size, @best[at].trials.size)
   @tried += 1
-  run = proposals.propose(@walker.run, @design.limits, edit @rng) else return
+  run = proposals.propose(@walkers[at].run, @design.limits, edit @rng) else return
   strain = @design.limits.strain(run)
-  if strain > @walker.strain or not @design.limits.allows(run, @design.runs[0]) { return }
+  faults = @faults(at, run, strain)
+  walker_faults = @faults(at, @walkers[at].run, @walkers[at].strain)
+  if faults > walker_faults or not @design.limits.allows(run, @design.runs[at]) { return }
   report = @design.assess(run)
-  cost = cost_of(report)
-  if strain == @walker.strain and cost > @walker.cost - heat * (1.0 - @rng.float()).ln() { return }
-  @walker = Place { run, strain, cost }
+  if faults == walker_faults {
+    tolerated = @cost(at, @walkers[at].report) - heat * (1.0 - @rng.float()).ln()
+    if @cost(at, report) > tolerated { return }
+  }
 
-  // Getting within the limits comes first, but never at the price of a worse score than hers.
-  best_strain = @design.limits.strain(@best)
-  is_better = strain < best_strain
-    or (strain == best_strain and not is_no_worse(@report, report) and is_no_worse(report, @report))
-  if is_better and is_no_worse(report, @baseline) { (@best, @report) = (run, report) }
+  @walkers[at] = Place { run, strain, report }
+
+  // Having fewer faults comes first, but never at the price of a worse score than hers.
+  best_faults = @faults(at, @best[at], @design.limits.strain(@best[at]))
+  is_better = faults < best_faults
+    or (faults == best_faults
+      and not is_no_worse(@reports[at], report)
+      and is_no_worse(report, @reports[at]))
+  if not is_better or not is_no_worse(report, @baselines[at]) { return }
+  reports = @reports_with(at, report)
+  if is_no_worse(together(reports), together(@baselines)) { (@best[at], @reports) = (run, reports) }
+}
+
+// What would be wrong with this as the run at `at`, with the gravest first: the other runs that it
+// would newly repeat, its strain, and those that it would still repeat.
+fn Search.faults(self, at: Int, run: Run, strain: Int) -> (Int, Int, Int) {
+  var new_repeats = 0, old_repeats = 0
+  for i, other in @best {
+    if i == at or not repeats(run, other) { continue }
+    if repeats(@design.runs[at], @design.runs[i]) { old_repeats += 1 } else { new_repeats += 1 }
+  }
+
+  (new_repeats, strain, old_repeats)
+}
+
+fn Search.reports_with(self, at: Int, report: Report) -> List<Report> {
+  var reports = @reports
+  reports[at] = report
+  reports
+}
+
+// What the walk at `at` tries to lower. A run can gain by giving up a comparison that the others
+// rely on it for, and none of that could be kept. So the walk is steered away from wherever the
+// experiment would lose more than the run does.
+fn Search.cost(self, at: Int, report: Report) -> F64 {
+  lost_together = loss(together(@reports_with(at, report)), together(@baselines))
+  harm = max(0.0, lost_together - loss(report, @baselines[at]))
+  cost_of(report) + harm_weight * F64(@best.size) * harm
+}
+
+fn loss(report: Report, own: Report) -> F64 {
+  if is_no_worse(report, own) { 0.0 } else { max(0.0, cost_of(report) - cost_of(own)) }
 }
 
 // No comparison has lost its score, and either more have one, or those that do are as precise.
@@ -121,7 +198,7 @@ pub fn is_no_worse(report: Report, other: Report) -> Bool {
   report.scored_count() > other.scored_count() or report.combined >= other.combined
 }
 
-// What the walk tries to lower. A comparison with no score costs more than any score could, and
+// How badly a report scores. A comparison with no score costs more than any score could, and
 // more again the more tangled it is, which gives the walk a slope to follow.
 fn cost_of(report: Report) -> F64 {
   unscored = report.verdicts.sum(verdict => match verdict {
@@ -135,6 +212,6 @@ fn cost_of(report: Report) -> F64 {
 
 // Moving one trial changes the cost by about its share of the run, so the heat is in those shares.
 fn temperature(tried: Int, trial_count: Int) -> F64 {
-  progress = F64(tried % round_size) / F64(round_size)
+  progress = F64(tried % moves_per_run) / F64(moves_per_run)
   0.2 * (0.01).pow(progress) / F64(trial_count + 1)
 }

@@ -1,6 +1,11 @@
 import ./examples { Example }
 import ./limits { Limits, Range }
-import ./samples { Sketch, drawn, locked, random_design, run_of }
+import ./model
+import ./samples {
+  Sketch, cued, design_of, drawn, locked, picture, random_design, random_experiment, run_of,
+}
+import ./scoring { Comparison }
+import ./signals { Signal }
 import ./trial { Steps }
 
 fn searched(design: Design, count: Int) -> Search { Search(design, 1).advanced(count) }
@@ -8,20 +13,20 @@ fn searched(design: Design, count: Int) -> Search { Search(design, 1).advanced(c
 test "strict turns at a steady beat can be made much more precise, within the limits" {
   design = Example.faces_and_houses.design()
   search = searched(design, 3000)
-  expect search.report.combined > 1.5 * search.baseline.combined
-  expect design.limits.strain(search.best) == 0
+  expect search.reports[0].combined > 1.5 * search.baselines[0].combined
+  expect design.limits.strain(search.best[0]) == 0
 }
 
 test "cues that were glued to their pictures are pulled apart" {
   search = searched(Example.glued_cues.design(), 2000)
-  expect search.baseline.overall() is none and search.report.overall() is not none
+  expect search.baselines[0].overall() is none and search.reports[0].overall() is not none
 }
 
 test "waits stay as they are if they may not vary, even if that leaves a tangle" {
   design = Design { ..Example.glued_cues.design(), limits: Limits { varies_waits: false } }
   search = searched(design, 1000)
-  expect search.best.trials.all(trial => trial.steps[1].wait == 0)
-  expect search.report.overall() is none
+  expect search.best[0].trials.all(trial => trial.steps[1].wait == 0)
+  expect search.reports[0].overall() is none
 }
 
 fn steps_by_id(run: Run) -> List<Steps> { run.trials.sorted_by(it => it.id).map(it => it.steps) }
@@ -29,8 +34,8 @@ fn steps_by_id(run: Run) -> List<Steps> { run.trials.sorted_by(it => it.id).map(
 test "no trial's waits change if they may not vary, however many steps it has" (seed: u32) {
   design = Design { ..random_design(seed), limits: Limits { varies_waits: false } }
   search = Search(design, seed).advanced(60)
-  expect steps_by_id(search.best) == steps_by_id(design.runs[0])
-  expect steps_by_id(search.walker.run) == steps_by_id(design.runs[0])
+  expect steps_by_id(search.best[0]) == steps_by_id(design.runs[0])
+  expect steps_by_id(search.walkers[0].run) == steps_by_id(design.runs[0])
 }
 
 test "every wait of a long trial is varied if it may be" {
@@ -51,21 +56,21 @@ test "a design that's outside its limits is brought within them" {
   limits = Limits { gaps: Range { low: 10, high: 38 }, waits: Range { low: 20, high: 40 } }
   design = Design { ..Example.faces_and_houses.design(), limits }
   expect limits.broken_by(design.runs[0]) == [:gaps, :waits]
-  expect limits.strain(searched(design, 4000).best) == 0
+  expect limits.strain(searched(design, 4000).best[0]) == 0
 }
 
 test "longer waits aren't paid for out of the gaps or the ending that she asked for" {
   limits = Limits { gaps: Range { low: 40, high: 120 }, waits: Range { low: 30, high: 60 } }
   design = Design { ..Example.faces_and_houses.design(), limits }
   expect limits.broken_by(design.runs[0]) == [:waits]
-  best = searched(design, 2000).best
+  best = searched(design, 2000).best[0]
   expect limits.broken_by(best) == [:waits] and limits.strain(best) < limits.strain(design.runs[0])
 }
 
 test "asking for longer gaps than there's room for doesn't give her shorter ones" {
   limits = Limits { gaps: Range { low: 100, high: 120 }, waits: Range { low: 0, high: 60 } }
   design = Design { ..Example.glued_cues.design(), limits }
-  [own, suggested] = [design.runs[0], searched(design, 2000).best].map(run => {
+  [own, suggested] = [design.runs[0], searched(design, 2000).best[0]].map(run => {
     gaps = List.filled_by(23, i => run.trials[i + 1].start - run.trials[i].end())
     gaps.sorted()[0]
   }) else panic("there are two")
@@ -75,7 +80,7 @@ test "asking for longer gaps than there's room for doesn't give her shorter ones
 
 test "a suggestion breaks no limit that the design keeps" (seed: u32, limits: Limits) {
   design = Design { ..random_design(seed), limits }
-  broken = limits.broken_by(Search(design, seed).advanced(100).best)
+  broken = limits.broken_by(Search(design, seed).advanced(100).best[0])
   expect broken.all(limit => limits.broken_by(design.runs[0]).has(limit))
 }
 
@@ -99,4 +104,102 @@ test "whatever the design, a suggestion keeps its trials and scores no worse" (
   if design.assess(design.runs[0]).overall() is some(before) {
     expect suggested.assess(suggested.runs[0]).overall() is some(after) and after >= before
   }
+}
+
+fn copies(design: Design, count: Int) -> Design {
+  Design { ..design, runs: List.filled(count, design.runs[0]) }
+}
+
+fn order_of(run: Run) -> List<Int> { run.trials.map(it => Int(it.condition)) }
+
+test "each of four copies gains about as much as one would alone, and they end in four orders" {
+  set_time_limit(120s)
+  design = Example.faces_and_houses.design()
+  (alone, search) = (searched(design, 24_000), searched(copies(design, 4), 4 * 24_000))
+  expect search.reports.all(it => it.combined > 0.95 * alone.reports[0].combined)
+  expect Set.of(search.best.map(order_of)).size == 4
+}
+
+test "a run with nothing to move doesn't hold up the others" {
+  example = Example.faces_and_houses.design()
+  held = run_of(2100, example.runs[0].trials.map(locked))
+  search = searched(Design { ..example, runs: [Run.empty(300), held, example.runs[0]] }, 3 * 500)
+  expect search.best[..2] == [Run.empty(300), held] and order_of(search.best[2]) != order_of(held)
+  expect search.reports[2].combined > 1.2 * search.baselines[2].combined
+}
+
+// Each run has a picture of one condition and then one of the other, which makes two orders.
+fn pairs(first_conditions: [trial.ConditionId]) -> Design {
+  runs = first_conditions.map(it => run_of(600, [picture(1, it, 100), picture(2, 1 - it, 130)]))
+  var design = Design { ..design_of([]), runs, comparisons: [Comparison { these: [pictures(0)] }] }
+  design.conditions[1].steps = design.conditions[0].steps
+  design
+}
+
+fn pictures(condition: trial.ConditionId) -> Signal { Signal { condition, kind: :picture } }
+
+test "runs that would do best in one order are parted, or kept apart, and still gain" (seed: u8) {
+  search = Search(pairs(each([0, 0], [0, 1], [1, 1])), seed).advanced(400)
+  expect order_of(search.best[0]) != order_of(search.best[1])
+  expect [0, 1].all(i => search.reports[i].combined > search.baselines[i].combined)
+}
+
+test "a repeat isn't mended by making another" (seed: u8) {
+  best = Search(pairs([0, 0, 1]), seed).advanced(400).best
+  expect order_of(best[0]) != order_of(best[2]) and order_of(best[1]) != order_of(best[2])
+}
+
+// Each run has ten trials of one condition, timed for that one alone, and two of the other. Either
+// would gain by favoring its two, but the experiment relies on it for its ten.
+fn lopsided() -> Design {
+  var design = Example.faces_and_houses.design()
+  design.comparisons = [0, 1].map(id => Comparison { these: [pictures(id)] })
+  design.limits.most_in_a_row = 99
+  design.runs = [0, 1].map(id => {
+    trials =
+      List.filled_by(12, i => cued(u32(i), if i < 2 { 1 - id } else { id }, 20 + 680 * i / 12, 15))
+    alone = Design { ..design, runs: [run_of(800, trials)], comparisons: [design.comparisons[id]] }
+    Search(alone, 3).advanced(moves_per_run).best[0]
+  })
+
+  design
+}
+
+test "runs that rely on each other both gain, and the experiment never loses on the way" {
+  set_time_limit(120s)
+  var search = Search(lopsided(), 1)
+  for _ in 0..2 * moves_per_run / 20 {
+    search = search.advanced(20)
+    expect together(search.reports).combined >= together(search.baselines).combined
+  }
+
+  expect [0, 1].all(i => search.reports[i].combined > 2.0 * search.baselines[i].combined)
+}
+
+test "whatever the runs, each keeps its own trials, none scores worse, and no repeat is new" (
+  seed: u32,
+) {
+  design = random_experiment(seed)
+  suggested = Search(design, seed).advanced(150).suggestion()
+  expect suggested.is_coherent() and suggested.runs.size == design.runs.size
+  for i, own in design.runs {
+    run = suggested.runs[i]
+    expect run.length == own.length
+    expect run.trials.map(it => (it.id, it.condition)).sorted()
+      == own.trials.map(it => (it.id, it.condition)).sorted()
+    expect run.trials.filter(it => it.is_locked) == own.trials.filter(it => it.is_locked)
+    expect_no_worse(model.alone(suggested, i), model.alone(design, i))
+    for j in 0..i {
+      if order_of(run) == order_of(suggested.runs[j]) and Set.of(order_of(run)).size > 1 {
+        expect order_of(own) == order_of(design.runs[j])
+      }
+    }
+  }
+
+  expect_no_worse(suggested, design)
+}
+
+fn expect_no_worse(suggested: Design, own: Design) {
+  before = together(own.assess_runs()).overall() else return
+  expect together(suggested.assess_runs()).overall() is some(after) and after >= before
 }

@@ -1,6 +1,6 @@
 // The search, and the arrangement that it suggests until that's taken or discarded.
 import worker
-import ../rules/search { Search, round_size }
+import ../rules/search { Search }
 import ./studio
 
 // The page is redrawn after this many tries.
@@ -32,7 +32,7 @@ pub action untangle() {
     // If the worker can't be loaded, the page does the work itself.
     after = await worker.run(() => before.advanced(batch_size)) else before.advanced(batch_size)
     @latest = after
-    if after.tried % round_size == 0 { return }
+    if after.tried % after.round_size() == 0 { return }
   }
 }
 

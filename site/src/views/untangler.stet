@@ -1,6 +1,6 @@
 // Starts and stops the search, and offers what it finds.
 import icons { Icon }
-import ../rules/search { Search, round_size }
+import ../rules/search { Search }
 import ../state/studio
 import ../state/suggestion
 
@@ -33,7 +33,11 @@ fn find_obstacle() -> Str? {
 
 view Progress(search: Search) {
   <div class="searching">
-    <progress aria-label="Search" max={round_size} value={search.tried % round_size}></progress>
+    <progress
+      aria-label="Search"
+      max={search.round_size()}
+      value={search.tried % search.round_size()}
+    ></progress>
     <button on.click={suggestion.stop()}>"Stop"</button>
   </div>
   <small>"{search.tried.with_commas()} moves tried"</small>
