@@ -7,6 +7,7 @@ import ./views/comparisons { Comparisons }
 import ./views/export_dialog { ExportDialog }
 import ./views/help_dialog { HelpDialog }
 import ./views/inspector { Inspector }
+import ./views/runs { Runs }
 import ./views/score { Score }
 import ./views/settings { Settings }
 import ./views/stage { Stage }
@@ -17,7 +18,9 @@ view Page() {
   <div class="app" on.keydown={commands.press(event)}>
     <TopBar/>
     <main>
-      <section class="console dark" aria-label="Timeline"><Stage/><Timeline/><Inspector/></section>
+      <section class="console dark" aria-label="Timeline">
+        <Runs><Stage/><Timeline/><Inspector/></Runs>
+      </section>
       <div class="panels"><Score/><Comparisons/><Settings/></div>
     </main>
     if sheets.current == :start_times { <ExportDialog on.close={sheets.close()}/> }

@@ -10,6 +10,8 @@ pub type Refusal =
   | no_room
   | no_room_in_run(number: Int)
   | too_many_trials
+  | too_many_runs
+  | only_run
   | locked
   | too_many_locked
   | name_taken
@@ -22,6 +24,8 @@ pub fn Refusal.message(self) -> Text {
     :no_room => "There's no room for that. Lengthen the scan, or unlock or remove some trials."
     :no_room_in_run(number) => "There's no room for that in run {number}. Lengthen that run, or unlock or remove some of its trials."
     :too_many_trials => "A scan can have at most 400 trials."
+    :too_many_runs => "A design can have at most 8 runs."
+    :only_run => "A design needs at least one run."
     :locked => "That trial is locked. Unlock it first."
     :too_many_locked => "More trials than that are locked. Unlock some first."
     :name_taken => "Another condition already has that name."

@@ -1,5 +1,35 @@
-// What several runs are worth together. Each is fitted alone, and their precisions add up.
+// Adding and deleting runs, and what they're worth together. Each is fitted alone, and their
+// precisions add up.
+import ./design { Design, most_runs }
+import ./edits { Refusal }
 import ./scoring { Report, Verdict }
+
+// Adds a copy of the run at this position, after all the others.
+pub fn add_run(edit design: Design, position: Int) {
+  require 0 <= position < design.runs.size
+  claim fails == (old design.runs.size == 8)
+  claim identical(design, Design { ..old design, runs: design.runs })
+  claim design.runs
+    == if fails { old design.runs } else { old design.runs + [old design.runs[position]] }
+
+  if design.runs.size >= most_runs { fail Refusal.too_many_runs }
+  design.runs.push(copy design.runs[position])
+}
+
+pub fn remove_run(edit design: Design, position: Int) {
+  require 0 <= position < design.runs.size
+  claim fails == (old design.runs.size == 1)
+  claim identical(design, Design { ..old design, runs: design.runs })
+  claim design.runs
+    == if fails {
+      old design.runs
+    } else {
+      old design.runs[..position] + old design.runs[position + 1..]
+    }
+
+  if design.runs.size == 1 { fail Refusal.only_run }
+  design.runs.remove(position)
+}
 
 // `reports` has one for each run, all on the same comparisons.
 pub fn together(reports: [Report]) -> Report {

@@ -1,13 +1,15 @@
 // Puts scores, and the reasons for having none, into words.
 import ./design { Design }
 import ./run { Run }
-import ./scoring { Comparison, Score, Verdict }
+import ./scoring { Comparison, Report, Score, Verdict }
 import ./signals { Scanner }
 
 pub fn figure(score: Score) -> Text {
   if score < 0.005 { return "under 0.01" }
   score.to_fixed(if score < 10.0 { 2 } else if score < 1000.0 { 1 } else { 0 })
 }
+
+pub fn overall(report: Report) -> Text { figure(report.overall() else return "No score") }
 
 // The standard error that a score stands for.
 pub fn margin(score: Score) -> Text { "±{(1.0 / score.sqrt()).to_fixed(2)}" }

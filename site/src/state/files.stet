@@ -33,6 +33,7 @@ fn open(opened: Design) {
 
   @filed = opened
   studio.replace_with(opened)
+  studio.show_run(0)
   selection.select(none)
   playback.seek(0)
   toasts.show("Opened “{opened.title}”. Undo brings back what you had.")

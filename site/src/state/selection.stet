@@ -26,6 +26,13 @@ pub fn is_selected(id: TrialId) -> Bool { @selected?.id == id }
 
 pub fn select(id: TrialId?) { (@selected_id, @dragged_to) = (id, none) }
 
+// A trial's id is only its own within one run.
+task deselect_in_another_run {
+  restart on studio.run_position, studio.design.runs.size
+
+  select(none)
+}
+
 // Selects the trial that's this many places later, or the first in view if none is selected.
 pub fn select_along(places: Int) {
   trials = studio.run.trials
@@ -54,7 +61,7 @@ pub fn add(condition: ConditionId) {
 
 fn add_by(insert: fn(edit Run) -> TrialId fails Refusal) {
   if not check_editable() { return }
-  id = studio.change(design => insert(edit design.runs[0])) catch refusal {
+  id = studio.change(design => insert(edit design.runs[studio.run_position])) catch refusal {
     return studio.tell(refusal)
   }
 

@@ -1,17 +1,30 @@
 // The arrangement that the page is showing, and its scores.
+import ../rules/experiment { together }
+import ../rules/run { Run }
+import ../rules/scoring { Report }
 import ./selection
 import ./studio
 import ./suggestion
 
-live suggested = if suggestion.is_showing { suggestion.search.map(it => it.best[0]) } else { none }
+live suggested = if suggestion.is_showing { suggestion.search } else { none }
 
-pub live run = selection.preview else (@suggested else studio.run)
+// These are all hers or all suggested.
+pub live runs: List<Run> = @suggested?.best else studio.design.runs
+
+pub live run = selection.preview else @runs[studio.run_position]
 pub live events = @run.events()
-pub live report = studio.design.assess(@run)
+
+live own_reports = studio.design.assess_runs()
+
+// There's one for each run. A drag scores only its own run again.
+pub live reports: List<Report> = {
+  var all = @suggested?.reports else @own_reports
+  if selection.preview is some(dragged) { all[studio.run_position] = studio.design.assess(dragged) }
+  all
+}
+
+pub live report = together(@reports)
 
 // The scores of her own arrangement, while a suggestion is shown in its place.
-pub live baseline = if suggestion.is_showing {
-  suggestion.search.map(it => it.baselines[0])
-} else {
-  none
-}
+pub live baselines = @suggested?.baselines
+pub live baseline = @baselines.map(it => together(it))

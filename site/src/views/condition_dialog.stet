@@ -6,7 +6,7 @@ import widgets/toasts
 import ../rules/condition_form { ConditionForm, StepForm }
 import ../rules/conditions
 import ../rules/design { Design, Subject, longest_name }
-import ../rules/trial { Kind, most_steps }
+import ../rules/trial { ConditionId, Kind, most_steps }
 import ../rules/wording
 import ../state/studio
 
@@ -17,17 +17,20 @@ pub view ConditionDialog(first: ConditionForm, on.close) {
   var form = first
   var problem: Text? = none
   var opened_on = studio.design
+  var run_position = studio.run_position
   live is_new = @opened_on.condition(first.id) is none
 
-  // The form holds a copy of both of these, so saving it would put the old ones back.
+  // Saving would put back the old condition or its old count, or give that count to another run.
   live is_stale = studio.design.condition(first.id) != @opened_on.condition(first.id)
-    or studio.run.count_of(first.id) != @opened_on.runs[0].count_of(first.id)
+    or counts(studio.design, first.id) != counts(@opened_on, first.id)
 
   fn save() {
     if @is_stale { return complain(out_of_date) }
     (condition, count) = @form.read() catch mistake { return complain(mistake.message) }
     before = copy studio.design
-    studio.change(design => conditions.save(edit design, condition, 0, count)) catch refusal {
+    studio.change(
+      design => conditions.save(edit design, condition, @run_position, count)
+    ) catch refusal {
       return complain(refusal.message())
     }
 
@@ -59,11 +62,17 @@ pub view ConditionDialog(first: ConditionForm, on.close) {
             for subject in Subject.all { <option value={subject.name}>{subject.label}</option> }
           </select>
         </label>
-        <label>"Trials" <input inputmode="numeric" value={edit @form.count}/></label>
+        <label>
+          if studio.has_several_runs { "Trials in run {@run_position + 1}" } else { "Trials" }
+          <input inputmode="numeric" value={edit @form.count}/>
+        </label>
       </div>
       <StepList form={edit @form}/>
       if not @is_new {
         <small class="muted">
+          if studio.has_several_runs {
+            "Changing the steps, or deleting the condition, applies to every run. "
+          }
           "If the steps stay the same, each trial keeps any time that you don't change here."
         </small>
       }
@@ -80,6 +89,8 @@ pub view ConditionDialog(first: ConditionForm, on.close) {
     </form>
   </dialog.Dialog>
 }
+
+fn counts(design: Design, id: ConditionId) -> List<Int> { design.runs.map(run => run.count_of(id)) }
 
 fn tell_of_lost_comparisons(before: Design) {
   lost = before.comparisons.filter(it => not studio.design.comparisons.has(it))

@@ -21,6 +21,25 @@ pub fn tracks(tab: BrowserTab) -> List<Text> {
   List.filled_by(names.size, i => "{names[i]} {counts[i]}")
 }
 
+pub fn add_runs(tab: BrowserTab, count: Int) {
+  for _ in 0..count { tab.click("Add a run") }
+}
+
+pub fn show_run(tab: BrowserTab, number: Int) { tab.click(css(".run-name", text: "Run {number}")) }
+
+pub fn run_showing(tab: BrowserTab) -> Text {
+  tab.texts(css("[aria-selected=true] .run-name")).join("")
+}
+
+pub fn run_scores(tab: BrowserTab) -> List<Text> { tab.texts(css(".run-score")) }
+
+// Gives a condition this many trials in the run that's showing, which is one of several.
+pub fn set_count(tab: BrowserTab, condition: Str, count: Int) {
+  tab.click("Edit {condition}")
+  tab.type(css(".basics input[inputmode=numeric]"), "{count}")
+  tab.click("Save")
+}
+
 pub fn score(tab: BrowserTab) -> Text { tab.texts(css(".figures strong")).join("") }
 
 // Each comparison's name, and its score or what's said in place of one.

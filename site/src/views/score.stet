@@ -12,15 +12,13 @@ pub view Score() {
       if suggestion.has_improved { <untangler.Switch/> }
     </header>
     <p class="figures">
-      if shown.baseline is some(own) { <span class="own">"{overall(own)} → "</span> }
-      <strong>{overall(shown.report)}</strong>
+      if shown.baseline is some(own) { <span class="own">"{wording.overall(own)} → "</span> }
+      <strong>{wording.overall(shown.report)}</strong>
     </p>
     <p class="meaning">{gain(shown.baseline, shown.report) else meaning(shown.report)}</p>
     <untangler.Untangler/>
   </section>
 }
-
-fn overall(report: Report) -> Text { wording.figure(report.overall() else return "No score") }
 
 fn gain(baseline: Report?, suggested: Report) -> Text? {
   own = try baseline

@@ -45,6 +45,11 @@ fn change_limits(make: fn(edit Limits)) { studio.attempt(design => make(edit des
 view LimitFields() {
   live limits = studio.design.limits
   live broken = @limits.broken_by(shown.run)
+  live subject = if studio.has_several_runs {
+    "Run {studio.run_position + 1}"
+  } else {
+    "This arrangement"
+  }
 
   fn set_streak(typed: Int) {
     streak =
@@ -95,7 +100,7 @@ view LimitFields() {
   </label>
   if not @broken.is_empty() {
     <small class="broken warning" role="status">
-      "This arrangement is outside your limits on {wording.listed(@broken.map(it => Text(it.label)))}. Untangle tries to meet them, but never at the cost of your score."
+      "{@subject} is outside your limits on {wording.listed(@broken.map(it => Text(it.label)))}. Untangle tries to meet them, but never at the cost of your score."
     </small>
   }
 }
@@ -124,6 +129,11 @@ view RangeFields(what: Str, range: Range, on.enter: Range) {
 view ScanFields() {
   live scanner = studio.design.scanner
   live length = studio.run.length
+  live length_label = if studio.has_several_runs {
+    "Length of run {studio.run_position + 1}"
+  } else {
+    "Length of the scan"
+  }
 
   fn set_title(typed: Str) {
     title =
@@ -142,9 +152,9 @@ view ScanFields() {
     />
   </label>
   <label class="setting">
-    "Length of the scan"
+    {@length_label}
     <SecondsField
-      aria-label="Length of the scan"
+      aria-label={@length_label}
       time={@length}
       least={shortest_run}
       most={ticks.most}

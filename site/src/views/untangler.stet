@@ -24,7 +24,7 @@ view Start() {
 }
 
 fn find_obstacle() -> Str? {
-  trials = studio.run.trials
+  trials = studio.design.runs.flat_map(run => copy run.trials)
   if trials.is_empty() { return "Add some trials first." }
   if trials.all(trial => trial.is_locked) { return "Every trial is locked, so none can be moved." }
   if studio.design.comparisons.is_empty() { return "Add a comparison first." }
