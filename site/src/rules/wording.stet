@@ -25,7 +25,7 @@ pub fn headline(verdict: Verdict) -> Text {
 // Says how precise a comparison is in this run, or why it has no score.
 pub fn explain(design: Design, run: Run, comparison: Comparison, verdict: Verdict) -> Text {
   match verdict {
-    :scored(score) => "Standard error {margin(score)} × the noise"
+    :scored(score) => precision(score)
     :empty => "Its two sides are the same."
     :unseen(signal) => {
       name = design.signal_name(signal)
@@ -44,6 +44,16 @@ pub fn explain(design: Design, run: Run, comparison: Comparison, verdict: Verdic
     }
   }
 }
+
+// Says how precise a comparison is over several runs, and how many score it if some don't.
+pub fn explain_total(total: Verdict, by_run: [Verdict]) -> Text {
+  score = total.score() else return "No run can estimate it."
+  scoring_runs = by_run.count(it => it is :scored(_))
+  share = if scoring_runs == by_run.size { "" } else { ", from {scoring_runs} of {by_run.size} runs" }
+  precision(score) + share
+}
+
+fn precision(score: Score) -> Text { "Standard error {margin(score)} × the noise" }
 
 fn is_lost_in_drift(design: Design, run: Run, comparison: Comparison) -> Bool {
   steady = Scanner { ..design.scanner, has_drift: false }

@@ -11,3 +11,5 @@ small { grid-column: 1 / -1; color: var(--muted-foreground); font-size: 0.78rem 
 .meter { position: relative; grid-column: 1 / -1; height: 0.45rem; border-radius: 1rem; background: var(--secondary) }
 .meter i { position: absolute; inset-block: 0; left: 0; border-radius: inherit; background: var(--chart-1) }
 .meter b { position: absolute; inset-block: -3px; width: 2px; margin-left: -1px; background: var(--foreground) }
+
+.in-run b { color: var(--foreground); font-variant-numeric: tabular-nums }

@@ -1,6 +1,7 @@
 // The researcher's comparisons, each with its score or the reason that it has none.
 import icons { Icon }
 import ../rules/design { most_comparisons }
+import ../rules/experiment
 import ../rules/scoring { Comparison, Verdict }
 import ../rules/wording
 import ../state/shown
@@ -37,6 +38,7 @@ pub view Comparisons() {
       for i, comparison in studio.design.comparisons key i {
         verdict = shown.report.verdicts.get(i) else continue
         <Row
+          position={i}
           comparison={comparison}
           verdict={verdict}
           own={@own_verdicts.get(i)}
@@ -54,7 +56,7 @@ pub view Comparisons() {
 }
 
 // `own` is the verdict on her own arrangement, if a suggestion is being shown.
-view Row(comparison: Comparison, verdict: Verdict, own: Verdict?, highest: F64, on.open) {
+view Row(position: Int, comparison: Comparison, verdict: Verdict, own: Verdict?, highest: F64, on.open) {
   live name = studio.design.comparison_name(comparison)
 
   <li>
@@ -73,6 +75,24 @@ view Row(comparison: Comparison, verdict: Verdict, own: Verdict?, highest: F64, 
     } else {
       <span class="answer badge warning">{wording.headline(verdict)}</span>
     }
-    <small>{wording.explain(studio.design, shown.run, comparison, verdict)}</small>
+    if studio.has_several_runs {
+      <small>{wording.explain_total(verdict, experiment.verdicts_on(position, shown.reports))}</small>
+      <InRun position={position} comparison={comparison}/>
+    } else {
+      <small>{wording.explain(studio.design, shown.run, comparison, verdict)}</small>
+    }
   </li>
+}
+
+// The comparison's score in the run that's showing, or the reason that it has none there.
+view InRun(position: Int, comparison: Comparison) {
+  live verdict = shown.reports[studio.run_position].verdicts[position]
+  live own = shown.baselines.map(all => all[studio.run_position].verdicts[position])
+
+  <small class="in-run">
+    "Run {studio.run_position + 1}: "
+    if @own is some(before) { "{wording.headline(before)} → " }
+    <b>{wording.headline(@verdict)}</b>
+    if @verdict is not :scored(_) { ". {wording.explain(studio.design, shown.run, comparison, @verdict)}" }
+  </small>
 }

@@ -1,7 +1,9 @@
-// The score of the whole design.
+// The score of the whole experiment.
+import ../rules/repeats
 import ../rules/scoring { Report }
 import ../rules/wording
 import ../state/shown
+import ../state/studio
 import ../state/suggestion
 import ./untangler
 
@@ -14,9 +16,17 @@ pub view Score() {
     <p class="figures">
       if shown.baseline is some(own) { <span class="own">"{wording.overall(own)} → "</span> }
       <strong>{wording.overall(shown.report)}</strong>
+      if studio.has_several_runs {
+        <span class="scope">"for {studio.design.runs.size} runs together"</span>
+      }
     </p>
     <p class="meaning">{gain(shown.baseline, shown.report) else meaning(shown.report)}</p>
     <untangler.Untangler/>
+    for group in repeats.groups(shown.runs) key group[0] {
+      <small class="repeat warning" role="status">
+        "{wording.runs_at(group)} have one order, which a volunteer may learn."
+      </small>
+    }
   </section>
 }
 

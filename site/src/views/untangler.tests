@@ -1,5 +1,9 @@
 import test_tabs { BrowserTab, becomes_true, css, open_tab, wait }
-import ./driving { answers, clips, open_example, score, search_briefly, tracks }
+import ../rules/design
+import ./driving {
+  add_runs, answers, clips, open_example, run_scores, score, search_briefly, set_count, show_run,
+  tracks,
+}
 
 with test_tabs
 
@@ -108,4 +112,53 @@ test "a mark on each bar shows the score of her own design" {
   (bar, mark) = (tab.bounding_boxes(css(".meter i"))[0], tab.bounding_boxes(css(".meter b"))[0])
   suggested = tab.texts(css(".answer strong"))[0].to_float() else panic("it has a score")
   expect ((mark.x + 1.0 - bar.x) / bar.width).is_near(18.139 / suggested, 0.01)
+}
+
+test "a whole round parts four copies and doubles each, and is taken and undone as one step" {
+  set_time_limit(240s)
+  tab = open_tab("/")
+  own = clips(tab)
+  add_runs(tab, 3)
+  tab.click("Untangle")
+  expect becomes_true(240s, () => tab.is_visible("Use the suggestion"))
+  expect number(tab) >= 145.0 and tab.count(css(".repeat")) == 0
+  promised = run_scores(tab)
+  for run in 1..=4 {
+    show_run(tab, run)
+    expect tab.is_visible("Use the suggestion") and clips(tab) != own
+    expect tab.texts(css(".in-run"))[0].starts_with("Run {run}: 18.1 → ")
+    expect tracks(tab) == ["Faces 12", "Houses 12", "Rest 1"] and tab.count(css(".broken")) == 0
+    expect clips(tab).has("Rest at 96 s, locked") and tab.is_visible("Whole scan, 3:30")
+  }
+
+  tab.click("Use the suggestion")
+  taken = design.read(tab.stored(:local, "design") else "") else panic("it was saved")
+  expect Set.of(taken.runs.map(run => run.trials.map(it => it.condition))).size == 4
+  expect run_scores(tab) == promised
+
+  tab.click("Undo")
+  expect score(tab) == "73.8" and run_scores(tab) == ["18.4", "18.4", "18.4", "18.4"]
+}
+
+test "a search goes on while she switches runs, and ends if she adds one" {
+  tab = open_tab("/")
+  own = clips(tab)
+  add_runs(tab, 1)
+  tab.click("Untangle")
+  wait(25ms)
+  show_run(tab, 1)
+  expect tab.is_visible("Stop") and clips(tab) != own
+  add_runs(tab, 1)
+  wait(1s)
+  expect tab.is_visible("Untangle") and clips(tab) == own
+}
+
+test "the other runs can be untangled while an empty one is showing" {
+  tab = open_tab("/")
+  open_example(tab, "New experiment")
+  add_runs(tab, 1)
+  expect tab.is_disabled("Untangle")
+  set_count(tab, "Faces", 3)
+  show_run(tab, 1)
+  expect tab.is_enabled("Untangle")
 }
