@@ -46,24 +46,31 @@ spec fn describes(all: [Row], events: [Event], design: Design) -> Bool {
   }
 }
 
+const headings: List<Text> = ["onset", "duration", "trial_type", "condition", "trial"]
+
+fn Row.cells(self) -> List<Text> {
+  ["{@onset}", "{@duration}", @trial_type, @condition, "{@trial}"]
+}
+
 // The events file of BIDS, which is the usual layout for sharing brain scans.
 pub fn bids(design: Design, run: Run) -> Text {
-  written(csv.Writer.for_programs('\t', line_ending: :lf), rows(design, run))
+  var out = csv.Writer.for_programs('\t', line_ending: :lf)
+  out.write_row(headings)
+  for row in rows(design, run) { out.write_row(row.cells()) }
+  out.take_text()
 }
 
-// Without the byte-order mark, Excel garbles names that aren't ASCII.
-pub fn spreadsheet(design: Design, run: Run) -> Text {
-  "\u{feff}" + written(csv.Writer.for_people(','), rows(design, run))
-}
-
-fn written(take writer: csv.Writer, all: [Row]) -> Text {
-  var out = writer
-  out.write_row(["onset", "duration", "trial_type", "condition", "trial"])
-  for row in all {
-    out.write_row(["{row.onset}", "{row.duration}", row.trial_type, row.condition, "{row.trial}"])
+// One table of all the runs, with a first column that says which if there are several.
+pub fn spreadsheet(design: Design) -> Text {
+  first_column = if design.runs.size == 1 { 1 } else { 0 }
+  var out = csv.Writer.for_people(',')
+  out.write_row((["run"] + headings)[first_column..])
+  for i, run in design.runs {
+    for row in rows(design, run) { out.write_row((["{i + 1}"] + row.cells())[first_column..]) }
   }
 
-  out.take_text()
+  // Without the byte-order mark, Excel garbles names that aren't ASCII.
+  "\u{feff}" + out.take_text()
 }
 
 // FSL takes a file for each signal, with a start, a length and a height on each line.

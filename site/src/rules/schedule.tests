@@ -20,7 +20,7 @@ test "the BIDS file has a line for each step, and numbers the trials by their or
 test "a name with a comma or a quote stays in its cell" {
   var design = sample()
   design.conditions[0].name = `Old, "known"`
-  expect csv.rows(spreadsheet(design, design.runs[0]), ',')[1]
+  expect csv.rows(spreadsheet(design), ',')[1]
     == ["0.5", "1.0", `Old, "known"`, `Old, "known"`, "1"]
 }
 
@@ -71,7 +71,7 @@ fn expect_faithful_files(design: Design, run: Run) {
     design.condition(run.trials[it.trial - 1].condition)?.name else "none"
   })
 
-  sheet = csv.rows(spreadsheet(design, run), ',')
+  sheet = csv.rows(spreadsheet(Design { ..design, runs: [run] }), ',')
   expect sheet.map(row => row.map(cell => csv.unescape_formula(cell))) == cells
 
   var from_fsl = List<Showing>()
@@ -128,14 +128,14 @@ test "the files of a design with no trials have no times" {
 }
 
 test "the CSV has the mark that Excel needs to read UTF-8, and the BIDS file doesn't" {
-  expect spreadsheet(sample(), sample().runs[0]).starts_with("\u{feff}onset,")
+  expect spreadsheet(sample()).starts_with("\u{feff}onset,")
   expect bids(sample(), sample().runs[0]).starts_with("onset\t")
 }
 
 test "a spreadsheet won't run a name as a formula" {
   var design = sample()
   design.conditions[0].name = "=1+1"
-  expect csv.rows(spreadsheet(design, design.runs[0]), ',')[1][2] == "'=1+1"
+  expect csv.rows(spreadsheet(design), ',')[1][2] == "'=1+1"
 }
 
 // A piece of a name, and what's left of it once the page, a browser and a disk have had their way.

@@ -1,6 +1,5 @@
 // The arrangement that the page is showing, and its scores.
 import ../rules/experiment { together }
-import ../rules/run { Run }
 import ../rules/scoring { Report }
 import ./selection
 import ./studio
@@ -8,10 +7,10 @@ import ./suggestion
 
 live suggested = if suggestion.is_showing { suggestion.search } else { none }
 
-// These are all hers or all suggested.
-pub live runs: List<Run> = @suggested?.best else studio.design.runs
+// Its runs are all hers or all suggested.
+pub live design = @suggested?.suggestion() else studio.design
 
-pub live run = selection.preview else @runs[studio.run_position]
+pub live run = selection.preview else @design.runs[studio.run_position]
 pub live events = @run.events()
 
 live own_reports = studio.design.assess_runs()

@@ -1,8 +1,9 @@
-// Shows the start times of the arrangement on the timeline, and offers them as files.
+// Shows the start times of the arrangement on the timeline, and offers every run's as files.
 import icons { Icon }
 import extra/data_table
 import widgets/dialog
 import widgets/menus
+import ../rules/exports { Export }
 import ../rules/schedule
 import ../rules/ticks
 import ../rules/wording
@@ -20,21 +21,18 @@ pub view ExportDialog(on.close) {
         if suggestion.has_improved { <untangler.Switch/> }
       </header>
       <p class="summary">{summary()}</p>
-      if shown.report.scored_count() < shown.report.verdicts.size {
-        <p class="alert warning">"With these times, not every comparison can be estimated."</p>
-      }
+      if warning() is some(text) { <p class="alert warning">{text}</p> }
       <Times/>
+      if studio.has_several_runs {
+        <small class="muted">
+          "Each button gives every run. If the browser asks, allow several downloads, and keep this page open until they've all come."
+        </small>
+      }
       <footer>
         <button class="ghost" on.click={on.close()}>"Close"</button>
         <FslFiles/>
-        <button on.click={download("events.csv", schedule.spreadsheet(studio.design, shown.run))}>
-          "CSV"
-        </button>
-        <button
-          class="primary"
-          autofocus={true}
-          on.click={download("events.tsv", schedule.bids(studio.design, shown.run))}
-        >
+        <button on.click={download([exports.spreadsheet(shown.design)])}>"CSV"</button>
+        <button class="primary" autofocus={true} on.click={download(exports.bids(shown.design))}>
           <Icon name={icons.download}/>"BIDS events.tsv"
         </button>
       </footer>
@@ -45,11 +43,28 @@ pub view ExportDialog(on.close) {
 fn summary() -> Text {
   whose = if suggestion.is_showing { "The suggested arrangement" } else { "Your arrangement" }
   score = shown.report.overall().map(it => "a score of {wording.figure(it)}") else "no score"
-  "{whose} has {shown.run.trials.size.with_noun("trial", "trials")} in {ticks.clock(shown.run.length)}, and {score}. Times are in seconds from the first image."
+  trials = "{shown.run.trials.size.with_noun("trial", "trials")} in {ticks.clock(shown.run.length)}"
+  if not studio.has_several_runs {
+    return "{whose} has {trials}, and {score}. Times are in seconds from the first image."
+  }
+
+  "{whose} has {shown.design.runs.size} runs, and {score}. The table shows run {studio.run_position + 1}, which has {trials}. Times are in seconds from each run's first image."
 }
 
-fn download(ending: Str, text: Str) {
-  files.download("{studio.design.title} {ending}".replace(" ", "_"), text)
+fn warning() -> Text? {
+  lacking = List
+    .filled_by(shown.reports.size, i => i)
+    .filter(i => shown.reports[i].scored_count() < shown.reports[i].verdicts.size)
+  if lacking.is_empty() { return none }
+  if not studio.has_several_runs {
+    return "With these times, not every comparison can be estimated."
+  }
+
+  "{wording.runs_at(lacking)} can't estimate every comparison with these times."
+}
+
+fn download(all: [Export]) {
+  for it in all { files.download(it.name, it.text) }
 }
 
 view Times() {
@@ -72,13 +87,20 @@ view Times() {
 }
 
 view FslFiles() {
-  <menus.Menu disabled={studio.design.signals().is_empty()}>
-    view label() { "FSL" <Icon name={icons.chevron_down}/> }
-    for signal in studio.design.signals() key signal {
-      name = schedule.fsl_name(studio.design, signal)
-      <menus.MenuItem on.click={download(name, schedule.fsl(shown.run, signal))}>
-        {name}
-      </menus.MenuItem>
-    }
-  </menus.Menu>
+  live signals = studio.design.signals()
+
+  if studio.has_several_runs {
+    <button disabled={@signals.is_empty()} on.click={download(exports.fsl(shown.design))}>
+      "FSL, {studio.design.runs.size * @signals.size} files"
+    </button>
+  } else {
+    <menus.Menu disabled={@signals.is_empty()}>
+      view label() { "FSL" <Icon name={icons.chevron_down}/> }
+      for signal in @signals key signal {
+        <menus.MenuItem on.click={download([exports.fsl_of(shown.design, 0, signal)])}>
+          {schedule.fsl_name(studio.design, signal)}
+        </menus.MenuItem>
+      }
+    </menus.Menu>
+  }
 }

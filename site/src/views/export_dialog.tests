@@ -1,12 +1,16 @@
 import csv
-import test_tabs { BrowserTab, css, open_tab, wait }
+import json
+import test_tabs { BrowserTab, becomes_true, css, open_tab, wait }
 import ../rules/design { Design }
 import ../rules/examples { Example }
 import ../rules/model { Showing }
 import ../rules/samples { random_design }
 import ../rules/schedule { read_fsl, read_table }
 import ../rules/wording
-import ./driving { clips, load, open_example, score, search_briefly }
+import ./driving {
+  add_runs, clips, enter, load, open_example, run_scores, score, search_briefly, set_count,
+  show_run,
+}
 
 with test_tabs
 
@@ -152,4 +156,90 @@ test "conditions whose names differ only by a space get FSL files of different n
 
   expect tab.downloads().map(it => it.name)
     == ["Faces_and_houses_2_a_b.txt", "Faces_and_houses_4_a_b.txt"]
+}
+
+test "one press gives every run's files of one kind, under the numbers that the runs now have" {
+  tab = open_tab("/")
+  add_runs(tab, 2)
+  tab.click("Faces at 4.1 s")
+  enter(tab, "Starts at", "2")
+  show_run(tab, 2)
+  tab.click("Delete run 2")
+  tab.click("Export")
+  expect tab.has_text(css(".summary"), "The table shows run 2, which has 25 trials in 3:30.")
+  expect tab.texts(css("dialog td[data-label], dialog td[role=cell]"))[2] == "2.0"
+
+  tab.click("BIDS events.tsv")
+  expect tab.downloads().map(it => it.name)
+    == ["task-Facesandhouses_run-01_events.tsv", "task-Facesandhouses_run-02_events.tsv"]
+  tables = tab.downloads().map(it => csv.rows(it.text(), '\t'))
+  expect tables.map(rows => rows[1][0]) == ["4.1", "2.0"]
+  expect tables.all(rows => rows.size == 1 + 49 and rows.all(row => row.size == 5))
+
+  tab.click("CSV")
+  sheet = last_download(tab)
+  expect sheet.lines().size == 1 + 98 and sheet.lines()[50] == "2,2.0,0.5,Faces cue,Faces,1"
+  expect tab.downloads()[2].body
+    .starts_with("\u{feff}run,onset,duration,trial_type,condition,trial\r\n")
+
+  tab.click("FSL, 8 files")
+  expect becomes_true(10s, () => tab.downloads().size == 3 + 8)
+  expect tab.downloads().any(
+    it => it.name == "Faces_and_houses_run-02_Faces_cue.txt" and it.text().starts_with("2.0\t")
+  )
+}
+
+test "the files are all hers or all suggested, and each run's gets the score on its tab" {
+  design = Example.faces_and_houses.design()
+  tab = open_tab("/")
+  add_runs(tab, 2)
+  search_briefly(tab)
+  tab.click("Export")
+  wants_own = each(false, true)
+  if wants_own { tab.click(css("dialog button", text: "Mine")) }
+  tab.click("BIDS events.tsv")
+  runs = tab.downloads().map(it => read_table(design, csv.rows(it.text(), '\t')))
+  expect runs.all(shown => (shown == model.showings(design)) == wants_own)
+  expect run_scores(tab) == runs.map(shown => {
+    overall = model.overall(design.comparisons.map(it => model.answer(design, shown, it)))
+    wording.figure(overall else panic("it has a score"))
+  })
+}
+
+test "the dialog warns of a run that can't estimate a comparison, though another is showing" {
+  tab = open_tab("/")
+  add_runs(tab, 2)
+  is_lacking = each(false, true)
+  if is_lacking { set_count(tab, "Houses", 0) }
+  show_run(tab, 1)
+  tab.click("Export")
+  expect tab.texts(css("dialog .alert")).join("")
+    == if is_lacking { "Run 3 can't estimate every comparison with these times." } else { "" }
+}
+
+// The page saved and exported these before a design could have several runs.
+const old_design: Str = embed "../golden/design.json"
+const old_tsv: [u8] = embed "../golden/events.tsv"
+const old_csv: [u8] = embed "../golden/events.csv"
+
+test "a design from before there were runs opens as one, and exports byte for byte as it did" {
+  tab = open_tab("/")
+  open_example(tab, "Four kinds of picture")
+  if each(false, true) {
+    tab.store(:local, "design", old_design)
+    tab.reload()
+  } else {
+    tab.add_file("old.json", "application/json", json.pretty(old_design).bytes)
+    tab.type(css("input[type=file]"), "old.json")
+    wait(1s)
+  }
+
+  expect score(tab) == "18.4" and run_scores(tab) == ["18.4"] and tab.is_disabled("Delete run 1")
+  expect tab.count(css(".alert")) == 0
+  tab.click("Export")
+  tab.click("BIDS events.tsv")
+  tab.click("CSV")
+  expect tab.downloads().map(it => it.name)
+    == ["Faces_and_houses_events.tsv", "Faces_and_houses_events.csv"]
+  expect tab.downloads()[0].body == old_tsv and tab.downloads()[1].body == old_csv
 }

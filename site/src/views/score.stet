@@ -22,7 +22,7 @@ pub view Score() {
     </p>
     <p class="meaning">{gain(shown.baseline, shown.report) else meaning(shown.report)}</p>
     <untangler.Untangler/>
-    for group in repeats.groups(shown.runs) key group[0] {
+    for group in repeats.groups(shown.design.runs) key group[0] {
       <small class="repeat warning" role="status">
         "{wording.runs_at(group)} have one order, which a volunteer may learn."
       </small>

@@ -1,0 +1,76 @@
+import csv
+import ./design { Name }
+import ./examples { Example }
+import ./model { Showing }
+import ./run { Run }
+import ./samples { random_experiment }
+import ./schedule { read_fsl, read_table }
+import ./search { Search }
+
+fn two_runs(title: Name) -> Design {
+  example = Example.faces_and_houses.design()
+  Design { ..example, title, runs: [example.runs[0], Run.empty(300)] }
+}
+
+test "the BIDS label is the title's ASCII letters and digits" {
+  (title, label) = each(
+    ("Faces and houses", "Facesandhouses"),
+    ("Häuser_2-b (v1.5)", "Huser2bv15"),
+    ("顔と家 ２", "experiment"),
+  )
+  expect bids(two_runs(title)).map(it => it.name)
+    == ["task-{label}_run-01_events.tsv", "task-{label}_run-02_events.tsv"]
+}
+
+test "a run with no trials still has its files" {
+  design = two_runs("A b")
+  expect bids(design)[1].text == "onset\tduration\ttrial_type\tcondition\ttrial\n"
+  expect fsl(design)[4..].map(it => (it.name, it.text))
+    == ["Faces_cue", "Faces", "Houses_cue", "Houses"].map(
+      name => ("A_b_run-02_{name}.txt", Text("0\t0\t0\n"))
+    )
+}
+
+test "signals whose names could be saved alike are numbered in each run" {
+  var design = two_runs("T")
+  (design.conditions[0].name, design.conditions[1].name) = ("a b", "a_b")
+  names = fsl(design).map(it => it.name)
+  expect Set.of(names).size == 8 and names[5] == "T_run-02_2_a_b.txt"
+}
+
+fn text_of(files: [Export], name: Str) -> Text {
+  files.first_where(it => it.name == name)?.text else panic("there's no {name}")
+}
+
+test "each run reads back from the files with its number, and scores as the search said" (
+  seed: u32,
+) {
+  search = Search(random_experiment(seed), seed).advanced(40)
+  design = search.suggestion()
+  if design.runs.size == 1 { return }
+  (tables, sheet, lists) = (bids(design), csv.rows(spreadsheet(design).text, ','), fsl(design))
+  expect tables.size == design.runs.size and lists.size == design.runs.size * design.signals().size
+  expect sheet[0] == ["run", "onset", "duration", "trial_type", "condition", "trial"]
+
+  var all_rows = List<List<Text>>()
+  for i, report in search.reports {
+    alone = model.alone(design, i)
+    cells = csv.rows(text_of(tables, "task-Random_run-0{i + 1}_events.tsv"), '\t')
+    shown = read_table(design, cells)
+    expect shown == model.showings(alone)
+    all_rows.append(cells[1..].map(row => ["{i + 1}"] + row))
+
+    from_fsl = design.signals().flat_map(signal => {
+      name = model.name_of(design, signal.condition, signal.kind)
+      read_fsl(name, text_of(lists, "Random_run-0{i + 1}_{name.replace(" ", "_")}.txt"))
+    })
+
+    expect from_fsl.sorted_by(it => it.onset)
+      == shown.filter(it => not it.is_rest).map(it => Showing { ..it, trial: 0 })
+    for j, verdict in report.verdicts {
+      expect model.agrees(verdict, model.answer(alone, shown, design.comparisons[j]))
+    }
+  }
+
+  expect sheet[1..] == all_rows
+}
