@@ -59,3 +59,9 @@ test "the model agrees on each comparison and on the whole, whichever runs score
 
   expect partly_scored >= 20
 }
+
+test "a design takes no ninth run, and keeps its only one" {
+  var full = samples.largest_design(), single = design_of([])
+  expect add_run(edit full, 0) fails Refusal.too_many_runs
+  expect remove_run(edit single, 0) fails Refusal.only_run
+}

@@ -39,6 +39,29 @@ pub fn design_of(trials: List<Trial>) -> Design {
   }
 }
 
+// Eight runs of 30 minutes, each with 400 trials of four steps, in eight conditions that each have
+// a cue and a picture.
+pub fn largest_design() -> Design {
+  kinds = [Kind.cue, :picture, :picture, :rest]
+  steps: Steps = List.filled_by(4, i => Step { kind: kinds[i], length: 5, wait: min(i, 1) * 3 })
+  var rng = random.new(1), runs = List<Run>()
+  for _ in 0..8 {
+    var trials = List<Trial>()
+    for i in 0..400 {
+      trials.push(Trial { id: u32(i), condition: rng.below(8), start: 45 * i + rng.below(15), steps })
+    }
+
+    runs.push(run_of(18_000, trials))
+  }
+
+  Design {
+    title: "Largest",
+    conditions: List.filled_by(8, id => Condition { id, name: "Kind {id}", subject: :food, steps }),
+    runs,
+    comparisons: List.filled_by(8, condition => Comparison { these: [Signal { condition, kind: :picture }] }),
+  }
+}
+
 pub type Gap = Int where 0 <= it <= 80
 
 // A cued trial for a test to generate, which comes this long after the one before it.

@@ -9,8 +9,8 @@ import ./playback
 import ./selection
 import ./studio
 
-// A design with every trial that it may have is well under this.
-const largest_file = 1_000_000
+// A design with every run and trial that it may have is well under this.
+const largest_file = design.most_runs * 1_000_000
 
 // The last design to be opened or saved as a file, which she can therefore open again.
 var filed: Design? = none

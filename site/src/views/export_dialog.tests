@@ -3,8 +3,9 @@ import json
 import test_tabs { BrowserTab, becomes_true, css, open_tab, wait }
 import ../rules/design { Design }
 import ../rules/examples { Example }
+import ../rules/exports
 import ../rules/model { Showing }
-import ../rules/samples { random_design }
+import ../rules/samples { largest_design, random_design }
 import ../rules/schedule { read_fsl, read_table }
 import ../rules/wording
 import ./driving {
@@ -242,4 +243,18 @@ test "a design from before there were runs opens as one, and exports byte for by
   expect tab.downloads().map(it => it.name)
     == ["Faces_and_houses_events.tsv", "Faces_and_houses_events.csv"]
   expect tab.downloads()[0].body == old_tsv and tab.downloads()[1].body == old_csv
+}
+
+test "one press delivers all 128 FSL files of the largest design, even if she then changes it" {
+  set_time_limit(240s)
+  tab = open_tab("/")
+  load(tab, largest_design())
+  tab.click("Export")
+  tab.click("FSL, 128 files")
+  tab.click("Close")
+  tab.click("Delete run 1")
+  wait(20s)
+  delivered = tab.downloads().map(it => (it.name, it.text())).sorted()
+  expect Set.of(delivered.map(it => it.0)).size == 128
+  expect delivered == exports.fsl(largest_design()).map(it => (it.name, it.text)).sorted()
 }

@@ -1,6 +1,8 @@
-import test_tabs { BrowserTab, css, open_tab, role, wait }
+import test_tabs { BrowserTab, becomes_true, css, open_tab, wait }
+import ../rules/design
+import ../rules/samples { largest_design }
 import ./driving {
-  add_runs, clips, enter, open_example, run_scores, run_showing, set_count, show_run, tracks,
+  add_runs, clips, enter, load, open_example, run_scores, run_showing, set_count, show_run, tracks,
 }
 
 with test_tabs
@@ -132,4 +134,22 @@ test "each tab shows a run of its own, and copes when another deletes that run" 
   expect tab.has_text(css("dialog .alert"), "another tab")
   tab.click("Cancel")
   expect run_showing(tab) == "Run 2" and tracks(tab)[0] == "Faces 12"
+}
+
+test "the largest design takes no ninth run, and comes back from a reload and from a file" {
+  set_time_limit(240s)
+  tab = open_tab("/")
+  load(tab, largest_design())
+  expect run_scores(tab).size == 8 and tab.is_disabled("Add a run")
+  tab.click("Save the design")
+  saved = tab.downloads()[0]
+  open_example(tab, "New experiment")
+  tab.add_file(saved.name, "application/json", saved.body)
+  tab.type(css("input[type=file]"), saved.name)
+  expect becomes_true(10s, () => run_scores(tab).size == 8)
+
+  tab.reload()
+  tab.click("Save the design")
+  expect tab.downloads().size == 2
+    and tab.downloads().all(it => design.read(it.text()) == largest_design())
 }
