@@ -1,4 +1,4 @@
-import test_tabs { css, open_tab }
+import test_tabs { browser_only, css, open_blank_tab, open_tab }
 import ./driving { clips, enter, score, search_briefly }
 
 with test_tabs
@@ -14,6 +14,28 @@ test "the scan's settings each change the score" {
   tab.click("Undo")
   enter(tab, "Length of the scan", "240")
   expect score(tab) == "19.6" and tab.is_visible("Whole scan, 4:00")
+}
+
+test "a TR of 0.72 is refused, with the reason that times are in tenths" {
+  browser_only()
+  tab = open_tab("/")
+  tab.click("Scan")
+  tab.type("Time per image", "0.72")
+  tab.press(each("enter", "tab"))
+  tab.click("Search limits")
+  tab.click("Scan")
+  expect tab.has_text(css(".toast"), "Times are in tenths of a second")
+  expect not tab.screen().contains("isn't valid") and tab.count(css("#notices")) == 0
+  expect tab.value("Time per image") == "2.0" and tab.is_disabled("Undo")
+}
+
+test "a time can be typed with the decimal mark of her language" {
+  tab = open_blank_tab()
+  tab.set_language("de")
+  tab.visit("/")
+  tab.click("Scan")
+  enter(tab, "Time per image", "1,5")
+  expect tab.is_visible("140 images in 3:30")
 }
 
 test "a scan that's too short for its trials is refused" {
