@@ -48,7 +48,12 @@ pub fn largest_design() -> Design {
   for _ in 0..8 {
     var trials = List<Trial>()
     for i in 0..400 {
-      trials.push(Trial { id: u32(i), condition: rng.below(8), start: 45 * i + rng.below(15), steps })
+      trials.push(Trial {
+        id: u32(i),
+        condition: rng.below(8),
+        start: 45 * i + rng.below(15),
+        steps,
+      })
     }
 
     runs.push(run_of(18_000, trials))
@@ -58,7 +63,9 @@ pub fn largest_design() -> Design {
     title: "Largest",
     conditions: List.filled_by(8, id => Condition { id, name: "Kind {id}", subject: :food, steps }),
     runs,
-    comparisons: List.filled_by(8, condition => Comparison { these: [Signal { condition, kind: :picture }] }),
+    comparisons: List.filled_by(8, condition => Comparison {
+      these: [Signal { condition, kind: :picture }],
+    }),
   }
 }
 

@@ -49,7 +49,12 @@ pub fn explain(design: Design, run: Run, comparison: Comparison, verdict: Verdic
 pub fn explain_total(total: Verdict, by_run: [Verdict]) -> Text {
   score = total.score() else return "No run can estimate it."
   scoring_runs = by_run.count(it => it is :scored(_))
-  share = if scoring_runs == by_run.size { "" } else { ", from {scoring_runs} of {by_run.size} runs" }
+  share = if scoring_runs == by_run.size {
+    ""
+  } else {
+    ", from {scoring_runs} of {by_run.size} runs"
+  }
+
   precision(score) + share
 }
 

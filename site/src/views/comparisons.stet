@@ -56,7 +56,14 @@ pub view Comparisons() {
 }
 
 // `own` is the verdict on her own arrangement, if a suggestion is being shown.
-view Row(position: Int, comparison: Comparison, verdict: Verdict, own: Verdict?, highest: F64, on.open) {
+view Row(
+  position: Int,
+  comparison: Comparison,
+  verdict: Verdict,
+  own: Verdict?,
+  highest: F64,
+  on.open,
+) {
   live name = studio.design.comparison_name(comparison)
 
   <li>
@@ -76,7 +83,9 @@ view Row(position: Int, comparison: Comparison, verdict: Verdict, own: Verdict?,
       <span class="answer badge warning">{wording.headline(verdict)}</span>
     }
     if studio.has_several_runs {
-      <small>{wording.explain_total(verdict, experiment.verdicts_on(position, shown.reports))}</small>
+      <small>
+        {wording.explain_total(verdict, experiment.verdicts_on(position, shown.reports))}
+      </small>
       <InRun position={position} comparison={comparison}/>
     } else {
       <small>{wording.explain(studio.design, shown.run, comparison, verdict)}</small>
@@ -93,6 +102,8 @@ view InRun(position: Int, comparison: Comparison) {
     "Run {studio.run_position + 1}: "
     if @own is some(before) { "{wording.headline(before)} → " }
     <b>{wording.headline(@verdict)}</b>
-    if @verdict is not :scored(_) { ". {wording.explain(studio.design, shown.run, comparison, @verdict)}" }
+    if @verdict is not :scored(_) {
+      ". {wording.explain(studio.design, shown.run, comparison, @verdict)}"
+    }
   </small>
 }
