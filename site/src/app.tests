@@ -1,5 +1,5 @@
 import test_tabs { css, open_tab, role }
-import ./views/driving { clips, tracks }
+import ./views/driving { add_runs, clips, tracks }
 
 with test_tabs
 
@@ -35,6 +35,7 @@ test "the help opens and closes" {
   tab = open_tab("/")
   tab.press("?")
   expect tab.has_text(role(:dialog), "Lock or unlock the trial")
+  expect tab.is_visible("Several runs")
   tab.click("Close")
   expect not tab.is_visible(role(:dialog))
 }
@@ -42,6 +43,7 @@ test "the help opens and closes" {
 test "the page and its dialogs fit a phone" {
   tab = open_tab("/")
   tab.resize(360, 740)
+  add_runs(tab, each(0, 7))
   tab.click("Next trial")
   expect not tab.overflows_horizontally(css("html"))
   for opener in ["Edit Faces", "Edit Faces vs Houses", "Export", "How it works"] {
@@ -57,6 +59,7 @@ test "the page and its dialogs fit a phone" {
 test "no clicks or keys make the page panic" {
   set_time_limit(120s)
   tab = open_tab("/")
+  add_runs(tab, each(0, 2))
   tab.set_frame_rate(2)
   tab.run_random_steps(120)
 }

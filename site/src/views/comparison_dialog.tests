@@ -49,3 +49,13 @@ test "a comparison can be changed, and with none left there's no score" {
 
   expect score(tab) == "No score" and tab.is_disabled("Untangle")
 }
+
+test "a comparison can be deleted while there are several runs" {
+  tab = open_tab("/")
+  driving.add_runs(tab, 1)
+  tab.click("Edit Faces vs Houses")
+  tab.click("Delete comparison")
+  expect tab.texts(css(".in-run")) == ["Run 2: 18.8"] and driving.score(tab) == "37.5"
+  tab.click("Undo")
+  expect tab.texts(css(".in-run")) == ["Run 2: 18.1", "Run 2: 18.8"]
+}

@@ -100,7 +100,7 @@ view InRun(position: Int, comparison: Comparison) {
 
   <small class="in-run">
     "Run {studio.run_position + 1}: "
-    if @own is some(before) { "{wording.headline(before)} → " }
+    if @own is some(before) and @verdict is :scored(_) { "{wording.headline(before)} → " }
     <b>{wording.headline(@verdict)}</b>
     if @verdict is not :scored(_) {
       ". {wording.explain(studio.design, shown.run, comparison, @verdict)}"

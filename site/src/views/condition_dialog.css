@@ -1,4 +1,4 @@
-.basics { display: grid; grid-template-columns: minmax(0, 2fr) minmax(0, 1.4fr) minmax(4.5rem, 0.8fr); gap: 0.75rem }
+.basics { display: grid; grid-template-columns: minmax(0, 2fr) minmax(0, 1.4fr) minmax(4.5rem, 0.8fr); gap: 0.75rem; align-items: end }
 
 .steps { display: grid; gap: 0.5rem }
 h3 { margin: 0; font-size: 0.875rem }

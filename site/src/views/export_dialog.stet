@@ -82,7 +82,7 @@ view Times() {
     label="Start times"
     empty="There are no trials yet."
     cards={false}
-    style.max-height="min(22rem, 45vh)"
+    style.max-height={if studio.has_several_runs { "min(22rem, 35vh)" } else { "min(22rem, 45vh)" }}
   />
 }
 

@@ -2,12 +2,13 @@
 // hold, in windows of each layout.
 import test_tabs { BrowserTab, becomes_true, css, open_blank_tab }
 import ../rules/design { Condition, Design }
+import ../rules/examples { Example }
 import ../rules/limits { Limits, Range }
 import ../rules/samples { picture, run_of }
 import ../rules/scoring { Comparison }
 import ../rules/signals { Signal }
 import ../rules/trial { Step, Steps, Trial }
-import ./driving { load }
+import ./driving { load, run_scores }
 
 with test_tabs
 
@@ -92,4 +93,15 @@ test "the widest numbers fit where they're only shown" {
   tab.scroll_by(css("dialog table"), 0.0, 100_000.0)
   expect becomes_true(5s, () => tab.texts(css("dialog td")).has("1799.9"))
   expect not tab.overflows_horizontally(css("dialog td"))
+}
+
+test "every one of eight runs' scores is in sight, however wide it is" {
+  set_time_limit(120s)
+  tab = open_in_each_window()
+  faint = run_of(300, [picture(1, 0, 263)])
+  load(tab, Design { ..Example.blank.design(), runs: [faint, run_of(300, [])].repeat(4) })
+  expect run_scores(tab)[..2] == ["under 0.01", "No score"]
+  expect not tab.overflows_horizontally(css("html, .runs, .runs [role=tablist], .runs [role=tab]"))
+  boxes = tab.bounding_boxes(css(".run-score"))
+  expect boxes.size == 8 and boxes.all(box => boxes.count(other => box.overlaps(other)) == 1)
 }

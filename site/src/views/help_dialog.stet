@@ -1,6 +1,7 @@
 // Explains the idea, the score and its assumptions, and lists the keys.
 import widgets/dialog
 import widgets/shortcuts
+import ../rules/design { most_runs }
 import ../rules/pile
 import ../rules/scoring
 import ../rules/trial { Event }
@@ -30,6 +31,26 @@ pub view HelpDialog(on.close) {
         "The search swaps unlocked trials, and varies their gaps and waits. "
         "It keeps the number of trials in each condition, the order within each trial, and the length of the scan. "
         "The overall score never falls, though one comparison may lose some precision so that another gains more."
+      </p>
+      <h3>"Several runs"</h3>
+      <p>
+        "An experiment can have up to {most_runs} runs, each with its own trials, locks and length. "
+        "A new run is a copy of the one that's showing. "
+        "They share the conditions, comparisons, TR, drift and search limits, so a change to a condition's steps applies to them all."
+      </p>
+      <p>
+        "Each run is scored alone, and its tab shows its overall score. "
+        "A comparison's score for the experiment is the sum over the runs that can estimate it, and the headline is the harmonic mean of those sums. "
+        "Untangle searches every run, and no trial changes run. "
+        "Any run may be lost to head movement, so none ever scores worse, and nor does the experiment."
+      </p>
+      <p>
+        "Volunteers learn an order that comes twice, so the page names runs that have the same sequence of two or more conditions. "
+        "Untangle tries to part them, and never makes a new repeat. "
+        "Add your runs before you untangle, since another order may not match the score of a run that's been untangled already."
+      </p>
+      <p>
+        "Export gives every run at once, each timed from its own first image: a BIDS file for each run, one CSV with a column for the run, or an FSL file for each run and signal."
       </p>
       <h3>"What it assumes"</h3>
       <p>

@@ -2,7 +2,7 @@
 
 /* The tabs wrap, and don't scroll, so that every run's score is in sight. */
 .runs :global([role=tablist]) { flex-wrap: wrap; gap: 0; overflow: visible; border: 0; box-shadow: none }
-.runs :global([role=tab]) { flex-direction: column; gap: 0; width: 4.5rem; height: auto; padding: 0.3rem 0; line-height: 1.25 }
+.runs :global([role=tab]) { flex-direction: column; gap: 0; min-width: 4.5rem; height: auto; padding: 0.3rem; line-height: 1.25 }
 
 .run-name { font-size: 0.75rem }
 .run-score { font-size: 0.9rem; font-weight: 600; font-variant-numeric: tabular-nums }

@@ -1,4 +1,4 @@
-import test_tabs { browser_only, css, open_blank_tab, open_tab }
+import test_tabs { css, open_blank_tab, open_tab }
 import ./driving { clips, enter, score, search_briefly }
 
 with test_tabs
@@ -17,7 +17,6 @@ test "the scan's settings each change the score" {
 }
 
 test "a TR of 0.72 is refused, with the reason that times are in tenths" {
-  browser_only()
   tab = open_tab("/")
   tab.click("Scan")
   tab.type("Time per image", "0.72")
