@@ -61,6 +61,10 @@ fn summed(verdicts: [Verdict]) -> Verdict {
 
 // A run that can't estimate a comparison neither gives it a score, nor changes the one that it has.
 pub proof fn unscored_adds_nothing(earlier: [Verdict], unscored: Verdict, later: [Verdict]) {
-  require unscored is not :scored(_) and earlier.size + later.size > 0
-  claim identical(summed(earlier + [unscored] + later).score(), summed(earlier + later).score())
+  require unscored is not :scored(_) and 0 < earlier.size + later.size < most_runs
+  claim if summed(earlier + later) returns without {
+    if summed(earlier + [unscored] + later) returns including {
+      identical(including.score(), without.score())
+    }
+  }
 }

@@ -28,3 +28,7 @@ pub fn groups(runs: [Run]) -> List<List<Int>> {
     if group.size > 1 and group[0] == first { group } else { none }
   })
 }
+
+pub proof fn order_is_mutual(one: Run, other: Run) {
+  claim have_one_order(one, other) == have_one_order(other, one)
+}

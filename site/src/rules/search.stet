@@ -7,7 +7,7 @@ import ./experiment { together }
 import ./limits { goes_no_further, keeps_limits }
 import ./moves { is_rearrangement, moves_whole_trials }
 import ./proposals
-import ./repeats { have_one_order, repeats }
+import ./repeats { have_one_order, order_is_mutual, repeats }
 import ./run { Run }
 import ./scoring { Report }
 
@@ -27,6 +27,9 @@ pub type Search {
   pub readonly baselines: List<Report>,
   pub readonly best: Runs,
   pub readonly reports: List<Report>,
+  // These two are for all the runs together.
+  pub readonly baseline: Report,
+  pub readonly report: Report,
   pub readonly tried: Int = 0,
   walkers: List<Place>,
   rng: Rng,
@@ -47,11 +50,15 @@ pub type Search {
   claim every i, own in @design.runs { identical(@baselines[i], @design.assess(own)) }
   claim every i, run in @best { identical(@reports[i], @design.assess(run)) }
   claim every i, report in @reports { is_no_worse(report, @baselines[i]) }
-  claim is_no_worse(together(@reports), together(@baselines))
+  claim identical(@baseline, together(@baselines)) and identical(@report, together(@reports))
+  claim is_no_worse(@report, @baseline)
   // A best run is never further outside the limits than her own is, at its worst or in total.
   claim every i, own in @design.runs { goes_no_further(@best[i], own, @design.limits) }
   claim every i, own in @design.runs {
     @design.limits.strain(@best[i]) <= @design.limits.strain(own)
+  }
+  claim every i, own in @design.runs {
+    if keeps_limits(own, @design.limits) { keeps_limits(@best[i], @design.limits) }
   }
   claim every walker in @walkers { walker.strain == @design.limits.strain(walker.run) }
   claim adds_no_repeat(@design.runs, @best)
@@ -68,13 +75,23 @@ pub fn Search.new(design: Design, seed: Int) -> Search {
   claim identical(result.design, design)
 
   reports = design.assess_runs()
+  report = together(reports)
   walkers = List.filled_by(design.runs.size, i => Place {
     run: design.runs[i],
     strain: design.limits.strain(design.runs[i]),
     report: reports[i],
   })
 
-  Search { design, baselines: reports, best: design.runs, reports, walkers, rng: random.new(seed) }
+  Search {
+    design,
+    baselines: reports,
+    best: design.runs,
+    reports,
+    baseline: report,
+    report,
+    walkers,
+    rng: random.new(seed),
+  }
 }
 
 // The design with the best arrangement of each run in place of its own.
@@ -103,7 +120,10 @@ pub fn Search.suggestion(self) -> Design {
     if together(result.assess_runs()) returns after { loses_nothing(before, after) }
   }
 
-  Design { ..@design, runs: @best }
+  suggested = Design { ..@design, runs: @best }
+  prove if @design.assess_runs() returns reports { identical(reports, @baselines) }
+  prove if suggested.assess_runs() returns reports { identical(reports, @reports) }
+  suggested
 }
 
 spec fn loses_nothing(before: Report, after: Report) -> Bool {
@@ -154,12 +174,43 @@ fn Search.try_move(edit self) {
       and is_no_worse(report, @reports[at]))
   if not is_better or not is_no_worse(report, @baselines[at]) { return }
   reports = @reports_with(at, report)
-  if is_no_worse(together(reports), together(@baselines)) { (@best[at], @reports) = (run, reports) }
+  whole = together(reports)
+  if not is_no_worse(whole, @baseline) { return }
+  spec before = @best
+  prove best_faults.0 == 0
+  prove faults.0 == 0
+  (@best[at], @reports, @report) = (run, reports, whole)
+  proof replacing_adds_no_repeat(@design.runs, before, @best, at)
+}
+
+proof fn replacing_adds_no_repeat(own: [Run], before: [Run], after: [Run], at: Int) {
+  require before.size == own.size and after.size == own.size and 0 <= at < own.size
+  require adds_no_repeat(own, before)
+  require every i in 0..own.size {
+    i == at
+      or (identical(after[i], before[i])
+        and if have_one_order(after[at], before[i]) { have_one_order(own[at], own[i]) })
+  }
+
+  claim adds_no_repeat(own, after)
+
+  prove every i in 0..own.size {
+    have_one_order(after[i], after[at]) == have_one_order(after[at], after[i])
+      and have_one_order(own[i], own[at]) == have_one_order(own[at], own[i])
+  } by {
+    order_is_mutual(after[i], after[at])
+    order_is_mutual(own[i], own[at])
+  }
 }
 
 // What would be wrong with this as the run at `at`, with the gravest first: the other runs that it
 // would newly repeat, its strain, and those that it would still repeat.
 fn Search.faults(self, at: Int, run: Run, strain: Int) -> (Int, Int, Int) {
+  claim result.0 >= 0 and result.1 == strain
+  claim (result.0 == 0) == every i, other in @best {
+    if i != at and have_one_order(run, other) { have_one_order(@design.runs[at], @design.runs[i]) }
+  }
+
   var new_repeats = 0, old_repeats = 0
   for i, other in @best {
     if i == at or not repeats(run, other) { continue }
@@ -179,7 +230,7 @@ fn Search.reports_with(self, at: Int, report: Report) -> List<Report> {
 // rely on it for, and none of that could be kept. So the walk is steered away from wherever the
 // experiment would lose more than the run does.
 fn Search.cost(self, at: Int, report: Report) -> F64 {
-  lost_together = loss(together(@reports_with(at, report)), together(@baselines))
+  lost_together = loss(together(@reports_with(at, report)), @baseline)
   harm = max(0.0, lost_together - loss(report, @baselines[at]))
   cost_of(report) + harm_weight * F64(@best.size) * harm
 }

@@ -170,7 +170,7 @@ test "runs that rely on each other both gain, and the experiment never loses on 
   var search = Search(lopsided(), 1)
   for _ in 0..2 * moves_per_run / 20 {
     search = search.advanced(20)
-    expect together(search.reports).combined >= together(search.baselines).combined
+    expect together(search.suggestion().assess_runs()).combined >= search.baseline.combined
   }
 
   expect [0, 1].all(i => search.reports[i].combined > 2.0 * search.baselines[i].combined)

@@ -26,4 +26,4 @@ pub live report = together(@reports)
 
 // The scores of her own arrangement, while a suggestion is shown in its place.
 pub live baselines = @suggested?.baselines
-pub live baseline = @baselines.map(it => together(it))
+pub live baseline = @suggested?.baseline
