@@ -156,7 +156,7 @@ test "whatever changes were made, the design that's saved opens as it was" (
   seed: u32,
   changes: List<Change>,
 ) {
-  var design = samples.random_design(seed)
+  var design = samples.random_experiment(seed)
   for change in changes {
     apply(edit design, change) catch _ {}
   }
@@ -184,6 +184,33 @@ test "saving a condition gives it just that many trials, and leaves the others t
   }) else panic("there are two")
 
   expect are == were
+}
+
+test "saving a condition changes no other run's numbers of trials, locks or length" (
+  seed: u32,
+  steps: Steps,
+  count: FewTrial,
+) {
+  before = samples.random_experiment(seed)
+  var design = copy before
+  short: Steps = steps.map(it => Step { ..it, length: 1 + it.length % 20, wait: it.wait % 20 })
+  (condition, position) =
+    (Condition { ..before.conditions[0], steps: short }, Int(seed) / 7 % before.runs.size)
+  save(edit design, condition, position, count) catch _ {
+    expect design == before
+    return
+  }
+
+  expect design.is_coherent() and design.runs[position].count_of(condition.id) == count
+  for i, was in before.runs {
+    if i == position { continue }
+    expect design.runs[i].length == was.length
+    expect design.runs[i].trials.map(placing) == was.trials.map(placing)
+  }
+}
+
+fn placing(trial: Trial) -> (Int, Int, Int?) {
+  (Int(trial.id), Int(trial.condition), if trial.is_locked { Int(trial.start) } else { none })
 }
 
 test "locking or unlocking changes nothing else" (seed: u32, ids: List<FewTrial>, is_locked: Bool) {

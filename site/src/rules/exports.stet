@@ -31,12 +31,24 @@ pub fn spreadsheet(design: Design) -> Export {
 
 // A run that lacks a signal still has a file for it, so that one analysis suits every run.
 pub fn fsl(design: Design) -> List<Export> {
+  claim every i in 0..design.runs.size {
+    every signal in design.signals() {
+      if fsl_of(design, i, signal) returns file { result.has(file) }
+    }
+  }
+
   List
     .filled_by(design.runs.size, i => design.signals().map(signal => fsl_of(design, i, signal)))
     .flat_map(files => copy files)
 }
 
 pub fn fsl_of(design: Design, position: Int, signal: Signal) -> Export {
+  require 0 <= position < design.runs.size
+  claim result.text == schedule.fsl(design.runs[position], signal)
+  claim if design.runs.size > 1 {
+    result.name == titled(design, "run-0{position + 1} {schedule.fsl_name(design, signal)}")
+  }
+
   name = schedule.fsl_name(design, signal)
   Export {
     name: titled(design, if design.runs.size == 1 { name } else { "{run_label(position)} {name}" }),
