@@ -17,9 +17,10 @@ It's written in Stet, whose pages are experimental. It has been tried only in Ch
 1. Press **Play** to see the volunteer's screen, above the responses that are still piling up.
 2. Arrange the trials. Drag one to move it, double-click it to lock it, and double-click a track to
    add one. A track's name opens its cues, pictures and rests, and its number of trials.
-3. Add the **comparisons** that you care about, and set the limits on the search.
-4. Press **Untangle**. Switch between your arrangement and the suggestion, and keep either.
-5. **Export** the start times of the one that's showing, for BIDS, a spreadsheet or FSL.
+3. **Add a run** for each further scan, and switch between the runs by their tabs.
+4. Add the **comparisons** that you care about, and set the limits on the search.
+5. Press **Untangle**. Switch between your arrangement and the suggestion, and keep either.
+6. **Export** the start times of the one that's showing, for BIDS, a spreadsheet or FSL.
 
 The design is saved in the browser and can be saved as a file, and changes can be undone. The
 browser keeps one design, so the page asks before another replaces work that may be in no file. `?`
@@ -61,7 +62,8 @@ A design that was saved before there were runs opens as one run.
   movement, and the experiment never scores worse either.
 - **Repeats.** Two runs repeat if their trials have the same sequence of conditions, with at least
   two conditions in it. The page names them. The search tries to part them, as it tries to meet a
-  limit, and never makes a pair repeat that didn't.
+  limit, and never makes a pair repeat that didn't. Add your runs before you untangle. No run may
+  score worse, so copies of one that's been untangled already often can't all be parted.
 - **Export.** One press gives every run's files of one kind, each timed from its own first image,
   and all yours or all suggested. BIDS has a file for each run, the CSV has a first column `run`,
   and FSL has a file for each run and signal. A design with one run has no run numbers in its files.
@@ -70,18 +72,24 @@ A design that was saved before there were runs opens as one run.
 
 **Proved,** for every design and every search, of the calls that return:
 
-- **Rearranging keeps the trials.** A suggestion has the same number of trials in each condition,
-  the same steps in each trial, in the same order and of the same lengths, and the same total
-  length. A locked trial keeps its start and its waits.
+- **Rearranging keeps the trials.** Each run of a suggestion has its own trials, with the same steps
+  in each, in the same order and of the same lengths, and the same total length. A locked trial
+  keeps its start and its waits.
 - **With "Vary waits" off, a suggestion keeps every wait.** Only the trials' starts can change.
   That's always so for a drag and for Space evenly.
-- **A suggestion keeps your limits if your design does.** If yours doesn't, no gap, wait, streak or
-  ending in the suggestion is further past a limit than the worst of your own, and it's no further
+- **A suggested run keeps your limits if your own does.** If yours doesn't, no gap, wait, streak or
+  ending in it is further past a limit than the worst in that run of yours, and it's no further
   outside them in total. Listing those times, and adding up that total, are only tested.
-- **A suggestion never scores worse.** If your design has an overall score, the suggestion's is at
-  least as high, and no comparison that had a score loses it. If yours has no overall score, the
-  mean of the scores that it has can fall only if another comparison gains one. The search checks
-  this of each arrangement that it keeps. That the scores and their mean are right is only tested.
+- **A suggestion never scores worse, in any run or in all together.** Where yours has an overall
+  score, the suggestion's is at least as high, and no comparison that had a score loses it. Where
+  yours has none, the mean of the scores that it has can fall only if another comparison gains one.
+  The search checks this of each arrangement that it keeps. That the scores and their mean are right
+  is only tested.
+- **A suggestion never makes two runs repeat that didn't.**
+- **A run that can't estimate a comparison adds nothing to its score,** which is the sum over those
+  that can. If none can, it's "Tangled" exactly when it's tangled in one of them.
+- **Adding or deleting a run leaves the others as they were,** and is refused only for a ninth run
+  or the last one.
 - **Trials never overlap,** or run past the end of the scan. Every arrangement is checked for this
   as it's made, and the proof is that none can skip the check.
 - **A lock holds.** Adding, moving, retiming or deleting a trial, giving it another condition, and
@@ -91,24 +99,28 @@ A design that was saved before there were runs opens as one run.
   only if it's under the limit of 0.001. Working out a signal's sum of squares is only tested.
 - **There's no overall score unless every comparison has one.**
 - **The rows behind the table, the BIDS file and the CSV are the run's steps,** one for one, with
-  their starts and lengths. Naming them, writing them as text, and the FSL files are only tested.
+  their starts and lengths. Naming them, and writing any file's text, are only tested.
+- **Each run has its BIDS file and its FSL files, made from that run and named with its number.**
+  The CSV's column of run numbers is only tested.
 
 These proofs are about the functions in `site/src/rules/`. That the page calls them with the right
-design is only tested, and so is that they return.
+design and run is only tested, and so is that they return.
 
 **Only tested:**
 
-- The scores, and which comparisons are tangled. Differences, averages and the overall score are
+- The scores, and which comparisons are tangled. Differences, averages and the overall scores are
   compared on generated designs with a model that shares none of their code (`model.tests`), and on
   fixed ones with separate calculations. Some of those stand just on either side of each limit.
 - Which signals the reason for a tangle names.
 - That the exported files hold exactly the arrangement that was scored. Each kind is read back for
   generated designs and names, and scored again by the model. So are the page's own downloads, for
-  three designs and their suggestions.
+  a few designs and their suggestions.
 - That the search finds anything better. It's a random search, so it may miss the best, and may find
   nothing if the scan has no room to meet your limits.
-- That an edit does what was asked, that saving a condition spares the others' locked trials, and
-  that a design opens again after any edits.
+- That each run gains about as much as it would alone, that the search parts repeats, and which runs
+  the page names as having one order.
+- That an edit does what was asked, that saving a condition spares the others' locked trials and
+  reaches every run, and that a design opens again after any edits, or from before there were runs.
 - That a suggestion is shown and applied only for the design that it was made from, even if another
   tab changes it.
 - That the page asks before it replaces your work, that a form can't overwrite another tab's, and
@@ -132,18 +144,27 @@ design is only tested, and so is that they return.
 - Removing a condition's last cue or picture deletes the comparisons that use it, with a notice.
 - FSL files are named after their signals, and numbered too if two names differ only in case,
   spaces or punctuation other than + and -.
-- Any change to the design discards a suggestion that hasn't been taken.
-- Every tab shows the same design. A condition's form is refused if another tab has changed that
-  condition since the form was opened.
-- Times are in tenths of a second. A design has at most 30 minutes, 400 trials, 8 conditions,
-  4 steps in a trial and 8 comparisons. A search takes seconds on the examples and some minutes at
-  those limits, and can be stopped at any time with the best so far.
+- Any change to the design discards a suggestion that hasn't been taken. So a run that's added while
+  one is showing is a copy of your own arrangement.
+- A new condition has trials only in the run that's showing. A rest counts as a condition in a repeat.
+- Getting a run within the limits comes before parting it from another. A run gains less than it
+  would alone if the rest of that gain would lower the experiment's score.
+- If Undo or Redo changes only runs that aren't showing, the first of them is shown.
+- Several files come as separate downloads, at about eight a second, so 128 take some 15 seconds.
+  The browser may ask to allow them, and the page has to stay open until they've all come.
+- Every tab shows the same design, at a run of its own choice. A condition's form is refused if
+  another tab has changed that condition, or the number of runs, since the form was opened.
+- Times are in tenths of a second. A run has at most 30 minutes and 400 trials, and a design at most
+  8 conditions, 4 steps in a trial and 8 comparisons. A search takes seconds for each run on the
+  examples, and a minute or more for each at those limits. It can be stopped at any time with the
+  best so far.
 
 ## The code
 
 - `site/src/rules/` has plain functions, and all the claims. Start with `moves.stet`,
-  `scoring.stet` and `search.stet`.
+  `scoring.stet`, `experiment.stet` and `search.stet`.
 - `site/src/state/` has what the page knows, and `site/src/views/` draws it.
+- `site/src/golden/` has what the page saved and exported before there were runs, for the tests.
 
 It uses Stet's look, icons, dialogs, menus, tabs, toasts, tooltips, shortcuts, MultiSelect, file
 button, data table, sortable list, dragging, gestures and undo. It leaves these parts:
