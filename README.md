@@ -146,7 +146,8 @@ design and run is only tested, and so is that they return.
   spaces or punctuation other than + and -.
 - Any change to the design discards a suggestion that hasn't been taken. So a run that's added while
   one is showing is a copy of your own arrangement.
-- A new condition has trials only in the run that's showing. A rest counts as a condition in a repeat.
+- A new condition has trials only in the run that's showing.
+- A rest counts as a condition when two runs' orders are compared.
 - Getting a run within the limits comes before parting it from another. A run gains less than it
   would alone if the rest of that gain would lower the experiment's score.
 - If Undo or Redo changes only runs that aren't showing, the first of them is shown.
