@@ -68,6 +68,19 @@ A design that was saved before there were runs opens as one run.
   and all yours or all suggested. BIDS has a file for each run, the CSV has a first column `run`,
   and FSL has a file for each run and signal. A design with one run has no run numbers in its files.
 
+## Discarded images
+
+A scanner's first images are too bright to use. **Images to discard,** on the Scan tab, drops 0 to
+20 of them from the start of every run. It moves no trial and changes no length, and a new TR keeps
+the number. The examples have 0, and so does a design that was saved before there was a choice.
+
+- **Scores,** reasons and drift use only the images that are kept.
+- **The blank start** is the time before the first kept image, which the timeline shades. Untangle,
+  Space evenly and adding a trial to the widest gap try to keep it blank, as they do the blank
+  ending, and the warning about your limits names it.
+- **There are two clocks.** The BIDS and FSL files count from the first kept image. The CSV, the
+  timeline and the dialog's table count from the first image taken.
+
 ## The rules that it keeps
 
 **Proved,** for every design and every search, of the calls that return:
@@ -149,7 +162,14 @@ design and run is only tested, and so is that they return.
 - A new condition has trials only in the run that's showing.
 - A rest counts as a condition when two runs' orders are compared.
 - Getting a run within the limits comes before parting it from another. A run gains less than it
-  would alone if the rest of that gain would lower the experiment's score.
+  would alone if the rest of that gain would lower the experiment's score. Parting two runs may not
+  cost either any score, as the owner has confirmed.
+- A step that starts before the first kept image has a negative time in the BIDS and FSL files. It
+  isn't left out or cut short, since its response can reach the images that are kept.
+- A run may have all of its images discarded, if it's short and the TR is long. It then has "No
+  data", and says why.
+- If Space evenly has no room for both the blank start and the blank ending, the ending gives way
+  first. It's never refused for the sake of either.
 - If Undo or Redo changes only runs that aren't showing, the first of them is shown.
 - Several files come as separate downloads, at about eight a second, so 128 take some 15 seconds.
   The browser may ask to allow them, and the page has to stay open until they've all come.
