@@ -185,7 +185,7 @@ design and run is only tested, and so is that they return.
 - `site/src/rules/` has plain functions, and all the claims. Start with `moves.stet`,
   `scoring.stet`, `experiment.stet` and `search.stet`.
 - `site/src/state/` has what the page knows, and `site/src/views/` draws it.
-- `site/src/golden/` has what the page saved and exported before there were runs, for the tests.
+- `site/src/golden/` has what earlier versions of the page saved and exported, for the tests.
 
 It uses Stet's look, icons, dialogs, menus, tabs, toasts, tooltips, shortcuts, MultiSelect, file
 button, data table, sortable list, dragging, gestures and undo. It leaves these parts:

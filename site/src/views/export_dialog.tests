@@ -9,7 +9,7 @@ import ../rules/samples { largest_design, random_design }
 import ../rules/schedule { read_fsl, read_table }
 import ../rules/wording
 import ./driving {
-  add_runs, clips, enter, load, open_example, run_scores, score, search_briefly, set_count,
+  add_runs, answers, clips, enter, load, open_example, run_scores, score, search_briefly, set_count,
   show_run,
 }
 
@@ -223,18 +223,32 @@ const old_design: Str = embed "../golden/design.json"
 const old_tsv: [u8] = embed "../golden/events.tsv"
 const old_csv: [u8] = embed "../golden/events.csv"
 
-test "a design from before there were runs opens as one, and exports byte for byte as it did" {
+// And these before images could be discarded. Each export comes after a line with its name.
+const old_fsl: [u8] = embed "../golden/fsl.txt"
+const old_two_runs: Str = embed "../golden/two_runs/design.json"
+const old_two_runs_exports: [u8] = embed "../golden/two_runs/exports.txt"
+
+fn open_saved_each_way(saved: Str) -> BrowserTab {
   tab = open_tab("/")
   open_example(tab, "Four kinds of picture")
   if each(false, true) {
-    tab.store(:local, "design", old_design)
+    tab.store(:local, "design", saved)
     tab.reload()
   } else {
-    tab.add_file("old.json", "application/json", json.pretty(old_design).bytes)
+    tab.add_file("old.json", "application/json", json.pretty(saved).bytes)
     tab.type(css("input[type=file]"), "old.json")
     wait(1s)
   }
 
+  tab
+}
+
+fn downloads_from(tab: BrowserTab, first: Int) -> List<u8> {
+  tab.downloads()[first..].flat_map(it => concat(["== {it.name}\n", it.body]))
+}
+
+test "a design from before there were runs opens as one, and exports byte for byte as it did" {
+  tab = open_saved_each_way(old_design)
   expect score(tab) == "18.4" and run_scores(tab) == ["18.4"] and tab.is_disabled("Delete run 1")
   expect tab.count(css(".alert")) == 0
   tab.click("Export")
@@ -243,6 +257,22 @@ test "a design from before there were runs opens as one, and exports byte for by
   expect tab.downloads().map(it => it.name)
     == ["Faces_and_houses_events.tsv", "Faces_and_houses_events.csv"]
   expect tab.downloads()[0].body == old_tsv and tab.downloads()[1].body == old_csv
+  for name in ["Faces cue", "Faces", "Houses cue", "Houses"] {
+    tab.click("FSL")
+    tab.click("{name}.txt")
+  }
+
+  expect downloads_from(tab, 2) == old_fsl
+}
+
+test "two runs from before images could be discarded score and export byte for byte as they did" {
+  tab = open_saved_each_way(old_two_runs)
+  expect score(tab) == "88.5" and run_scores(tab) == ["44.0", "44.5"]
+  expect answers(tab) == ["Faces vs Houses: 77.1", "Faces + Houses vs baseline: 103.8"]
+  tab.click("Export")
+  for button in ["BIDS events.tsv", "CSV", "FSL, 8 files"] { tab.click(button) }
+  expect becomes_true(10s, () => tab.downloads().size == 2 + 1 + 8)
+  expect downloads_from(tab, 0) == old_two_runs_exports
 }
 
 test "one press delivers all 128 FSL files of the largest design, even if she then changes it" {
