@@ -41,6 +41,13 @@ test "a design that was saved before there were runs opens as one run, with its 
     == Design { ..example(), scanner: Scanner { interval: 8 }, limits: Limits { ending: 5 } }
 }
 
+const saved_with_two_runs: Str = embed "../golden/two_runs/design.json"
+
+test "the examples, and designs from before images could be discarded, discard none" {
+  expect Example.all.all(it => it.design().scanner.discarded == 0)
+  expect read(each(saved_with_one_run, saved_with_two_runs))?.scanner.discarded == 0
+}
+
 test "a file whose parts disagree is refused" {
   (good, bad) = each(
     (`{"id":2,"condition":1`, `{"id":1,"condition":1`),
@@ -52,6 +59,9 @@ test "a file whose parts disagree is refused" {
     (`"name":"Houses"`, `"name":"Faces"`),
     (`"name":"Houses"`, `"name":"Hou\tses"`),
     (`"interval":20`, `"interval":0`),
+    (`"discarded":0`, `"discarded":21`),
+    (`"discarded":0`, `"discarded":-1`),
+    (`"discarded":0`, `"discarded":1.5`),
   )
 
   saved = json.encode(example())

@@ -111,6 +111,8 @@ pub fn answer(
 ) -> Answer {
   var times = List<Int>()
   for time in 0..design.runs[0].length by design.scanner.interval { times.push(time) }
+  times.remove_range(0, min(times.size, design.scanner.discarded))
+  if times.is_empty() { return :no_data }
 
   var columns = Map<Text, List<F64>>(), weights = Map<Text, F64>()
   for name in Set.of(shown.filter(it => not it.is_rest).map(it => it.name)) {

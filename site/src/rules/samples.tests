@@ -87,6 +87,7 @@ pub fn drawn(sketches: [Sketch], ending: Int) -> Run {
 
 // A design such as a researcher might make. It has up to four conditions of up to four steps, up to
 // 30 trials, which may have times of their own, and comparisons with up to three signals on a side.
+// Half of them discard some images.
 pub fn random_design(seed: Int) -> Design {
   var rng = random.new(seed)
   ids = rng.sample(List.filled_by(trial.most_conditions, id => id), rng.between(1, 4))
@@ -98,13 +99,19 @@ pub fn random_design(seed: Int) -> Design {
     conditions.push(Condition { id, name: "Kind {id}", subject: :food, steps })
   }
 
-  Design {
+  var design = Design {
     title: "Random",
     conditions,
     runs: [random_run(conditions, edit rng)],
     comparisons: random_comparisons(conditions.flat_map(it => it.signals()), edit rng),
     scanner: Scanner { interval: rng.between(5, 50), has_drift: rng.chance(0.5) },
   }
+
+  if rng.chance(0.5) {
+    design.scanner.discarded = rng.between(1, rng.between(1, 20))
+  }
+
+  design
 }
 
 // The same with up to five runs, some of which are copies of an earlier one.

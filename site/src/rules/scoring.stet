@@ -9,6 +9,7 @@ import ./signals { Scanner, Signal }
 pub const most_inflation = 10.0
 
 // A signal whose column has a smaller sum of squares than this hasn't been caught by any image.
+// Here and below, the images are those that are kept.
 const faintest = 1e-3
 
 // The average of `these` less the average of `those`, or less the baseline if there are none.
@@ -86,7 +87,7 @@ spec fn is_caught(signal: Signal, run: Run, scanner: Scanner) -> Bool {
 
 spec fn sum_of_squares(signal: Signal, run: Run, scanner: Scanner) -> F64 {
   levels = scanner.sample(run.events(), run.length).get(signal) else return 0.0
-  column = without_part(levels, cosine(scanner.image_count(run.length), 0))
+  column = without_part(levels, cosine(scanner.kept_count(run.length), 0))
   dot(column, column)
 }
 
@@ -119,7 +120,7 @@ fn Fit.new(run: Run, scanner: Scanner) -> Fit {
     if sum_of_squares(signal, run, scanner) > 0.0 { result.signals.has(signal) }
   }
 
-  baseline = cosine(scanner.image_count(run.length), 0)
+  baseline = cosine(scanner.kept_count(run.length), 0)
   drifts = scanner.drifts(run.length)
   var seen = List<Signal>(), sizes = List<F64>(), columns = List<List<F64>>()
   var caught = List<Signal>()

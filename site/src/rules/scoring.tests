@@ -113,7 +113,8 @@ test "two signals in one image are tangled, even if one is too faint to be score
   expect verdict_in_half_a_minute(trials, a_alone) is :tangled(found, _) and found == [a, b]
 }
 
-// No data is said to mean that the scan ended too soon, so it mustn't be said of an early picture.
+// With every image kept, no data is said to mean that the scan ended too soon, so it mustn't be
+// said of an early picture.
 test "a lone picture has a score from 0.001 up, or else it's in the scan's last ten seconds" {
   for interval in signals.shortest_interval..=signals.longest_interval {
     for length in [1, 10, 50] {
@@ -146,13 +147,48 @@ test "there's no score for a comparison of a thing with itself, or for no compar
   expect assess(run, Scanner {}, []).overall() is none
 }
 
+test "drift has as many cosines as the kept images allow" {
+  run = run_of(1300, [picture(1, 0, 372), picture(2, 0, 655), picture(3, 0, 937)])
+  expect Scanner {}.drifts(1300).size == 2 and Scanner { discarded: 5 }.drifts(1300).size == 1
+  expect assess(run, Scanner { discarded: 5 }, [a_alone]).overall() is some(it)
+    and it.is_near(5.15, 0.005)
+}
+
+test "a run with one image left, or none, has no data" {
+  scanner = Scanner { interval: 50, discarded: each(5, 6, 7, 20) }
+  expect assess(run_of(300, [picture(1, 0, 200)]), scanner, [a_alone]).verdicts == [:unseen(a)]
+}
+
+// The first kept image is at 40 s.
+test "a trial adds nothing if only discarded images catch it, and counts if a kept one does" {
+  scanner = Scanner { discarded: 20 }
+  later: List<Trial> = [picture(2, 0, 500), picture(3, 1, 700)]
+  without = assess(run_of(1200, later), scanner, [a_with_b])
+  expect assess(run_of(1200, [cued(1, 0, 0, 20)] + later), scanner, [a_with_b]) == without
+  expect assess(run_of(1200, [picture(1, 0, 360)] + later), scanner, [a_with_b]).combined
+    > 1.1 * without.combined
+}
+
+test "a run scores exactly as it did if discarded images are put before it" (
+  seed: u32,
+  discarded: signals.Discarded,
+) {
+  design = random_design(seed)
+  (run, scanner) = (design.runs[0], Scanner { ..design.scanner, discarded: 0 })
+  delay = discarded * scanner.interval
+  delayed =
+    run_of(run.length + delay, run.trials.map(it => Trial { ..it, start: it.start + delay }))
+  expect assess(delayed, Scanner { ..scanner, discarded }, design.comparisons)
+    == assess(run, scanner, design.comparisons)
+}
+
 // The plain model. What's known of a signal is just the part of its column that no other can
 // explain, and the square of that part's length is its score.
 fn unexplained_square(run: Run, scanner: Scanner, wanted: Signal) -> F64 {
-  images = scanner.image_count(run.length)
+  images = scanner.kept_count(run.length)
   sampled = List.filled_by(4, i => {
     own = run.events().filter(event => signals.signal_of(event) == [a, a_cue, b, b_cue][i])
-    List.filled_by(images, image => pile.total(own, image * scanner.interval))
+    List.filled_by(images, image => pile.total(own, (scanner.discarded + image) * scanner.interval))
   })
 
   position = [a, a_cue, b, b_cue].find(wanted) else panic("it's one of the four")
@@ -171,10 +207,16 @@ fn unexplained_square(run: Run, scanner: Scanner, wanted: Signal) -> F64 {
   columns[columns.size - 1].sum(x => x * x)
 }
 
+// A generated scanner often discards most of a short run, so each is tried with none discarded too.
+fn each_way(scanner: Scanner) -> Scanner {
+  if each(false, true) { scanner } else { Scanner { ..scanner, discarded: 0 } }
+}
+
 test "a score is what the plain model gives, and a tangle is where that leaves little" (
   sketches: List<Sketch>,
-  scanner: Scanner,
+  generated: Scanner,
 ) {
+  scanner = each_way(generated)
   run = drawn(sketches, 200)
   wanted = each(a, a_cue, b)
   model = unexplained_square(run, scanner, wanted)
@@ -261,7 +303,7 @@ test "the model agrees on differences in small and crowded designs" (
   scanner: Scanner,
   ending: samples.Gap,
 ) {
-  expect_as_modeled(two_cued_conditions(drawn(sketches, ending), scanner))
+  expect_as_modeled(two_cued_conditions(drawn(sketches, ending), each_way(scanner)))
 }
 
 test "a faint picture that's within 2e-8 of its cue isn't a copy of it" {
@@ -271,9 +313,10 @@ test "a faint picture that's within 2e-8 of its cue isn't a copy of it" {
 
 // Generated designs seldom have a signal this faint.
 test "the model agrees wherever a condition's only trial comes in the last five seconds" (
-  scanner: Scanner,
+  generated: Scanner,
   lead: samples.Gap,
 ) {
+  scanner = each_way(generated)
   for start in 250..=290 {
     design = design_of([picture(1, 0, start - 10 - lead), picture(2, 2, start)])
     late = Condition { ..design.conditions[0], id: 2, name: "Late" }
@@ -321,7 +364,7 @@ test "the model agrees when there are as many signals as images, or more" (
   seed: u32,
   scanner: Scanner,
 ) {
-  expect_within_model(packed(seed, scanner))
+  expect_within_model(packed(seed, each_way(scanner)))
 }
 
 test "a signal that's within 3e-13 of a mix of the others counts as a copy of them" {

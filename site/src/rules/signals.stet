@@ -18,8 +18,13 @@ pub const longest_interval = 50
 pub type Interval = Int
   where shortest_interval <= it <= longest_interval, "must be from 0.5 to 5 seconds"
 
-// The scanner takes an image of the brain at the start of each interval.
-pub data Scanner { interval: Interval = 20, has_drift: Bool = true }
+pub const most_discarded = 20
+
+pub type Discarded = Int where 0 <= it <= most_discarded, "must be from 0 to 20"
+
+// The scanner takes an image of the brain at the start of each interval. A run's first images are
+// too bright to use, so some may be discarded.
+pub data Scanner { interval: Interval = 20, has_drift: Bool = true, discarded: Discarded = 0 }
 pub Scanner is Json
 
 pub fn signal_of(event: Event) -> Signal? {
@@ -28,24 +33,27 @@ pub fn signal_of(event: Event) -> Signal? {
 
 pub fn Scanner.image_count(self, length: Int) -> Int { length.ceil_div(@interval) }
 
-// The shapes that drift can take, from the slowest up.
+// A short run of slow images may have none left.
+pub fn Scanner.kept_count(self, length: Int) -> Int { max(0, @image_count(length) - @discarded) }
+
+// The shapes that drift can take over the kept images, from the slowest up.
 pub fn Scanner.drifts(self, length: Int) -> List<List<F64>> {
-  images = @image_count(length)
+  images = @kept_count(length)
   count = if @has_drift { 2 * images * @interval / drift_period } else { 0 }
   List.filled_by(count, i => least_squares.cosine(images, i + 1))
 }
 
-// The level of each signal in each image.
+// The level of each signal in each kept image.
 pub fn Scanner.sample(self, events: [Event], length: Int) -> Map<Signal, List<F64>> {
   images = @image_count(length)
   var columns = Map<Signal, List<F64>>()
   for event in events {
     signal = signal_of(event) else continue
-    if not columns.has(signal) { columns[signal] = List.filled(images, 0.0) }
+    if not columns.has(signal) { columns[signal] = List.filled(@kept_count(length), 0.0) }
     edit column = columns.get(signal) else panic("it was just added")
     last = min(images, (event.end() + response.fade_time).ceil_div(@interval))
-    for image in event.start.ceil_div(@interval)..last {
-      column[image] += response.level(image * @interval - event.start, event.length)
+    for image in max(@discarded, event.start.ceil_div(@interval))..last {
+      column[image - @discarded] += response.level(image * @interval - event.start, event.length)
     }
   }
 

@@ -2,7 +2,7 @@
 import ./design { Design }
 import ./run { Run }
 import ./scoring { Comparison, Report, Score, Verdict }
-import ./signals { Scanner }
+import ./signals { Scanner, Signal }
 
 pub fn figure(score: Score) -> Text {
   if score < 0.005 { return "under 0.01" }
@@ -30,6 +30,11 @@ pub fn explain(design: Design, run: Run, comparison: Comparison, verdict: Verdic
     :unseen(signal) => {
       name = design.signal_name(signal)
       if run.count_of(signal.condition) == 0 { return "{name} has no trials yet." }
+      if design.scanner.kept_count(run.length) == 0 { return "Every image is discarded." }
+      if is_lost_by_discarding(design, run, signal) {
+        return "The images that are kept catch too little of the response to {name}."
+      }
+
       "The scan ends before any response to {name} is caught."
     }
     :tangled(culprits, _) => {
@@ -63,6 +68,11 @@ fn precision(score: Score) -> Text { "Standard error {margin(score)} × the nois
 fn is_lost_in_drift(design: Design, run: Run, comparison: Comparison) -> Bool {
   steady = Scanner { ..design.scanner, has_drift: false }
   scoring.assess(run, steady, [comparison]).overall() is not none
+}
+
+fn is_lost_by_discarding(design: Design, run: Run, signal: Signal) -> Bool {
+  keeping_all = Scanner { ..design.scanner, discarded: 0 }
+  scoring.assess(run, keeping_all, [Comparison { these: [signal] }]).verdicts[0] is not :unseen(_)
 }
 
 // Gives "a", "a and b" or "a, b and c".

@@ -1,12 +1,13 @@
 import ./samples { cued, design_of, picture, run_of }
-import ./signals { Signal }
+import ./signals { Discarded }
 import ./trial
 
-fn explained(run: Run, condition: trial.ConditionId) -> Text {
+fn explained(run: Run, condition: trial.ConditionId, discarded: Discarded = 0) -> Text {
   design = Design {
     ..design_of([]),
     runs: [run],
     comparisons: [Comparison { these: [Signal { condition, kind: :picture }] }],
+    scanner: Scanner { discarded },
   }
 
   explain(design, run, design.comparisons[0], design.assess(run).verdicts[0])
@@ -22,6 +23,16 @@ test "each reason for having no score has its own explanation" {
   block = run_of(6000, List.filled_by(5, i => picture(u32(i), 0, 1500 + i * 600, 600)))
   expect explained(block, 0)
     == "Plain can't be separated from the scanner's slow drift. Break up long blocks."
+}
+
+test "the discarded images are blamed for no data only if they're the cause" {
+  expect explained(run_of(600, [picture(1, 0, 0)]), 0, discarded: 20)
+    == "The images that are kept catch too little of the response to Plain."
+  expect explained(run_of(600, [picture(1, 0, 590)]), 0, discarded: 20)
+    == "The scan ends before any response to Plain is caught."
+  expect explained(run_of(300, [picture(1, 0, 100)]), 0, discarded: each(15, 20))
+    == "Every image is discarded."
+  expect explained(Run.empty(300), 0, discarded: 20) == "Plain has no trials yet."
 }
 
 expect [figure(0.001), figure(1.317), figure(18.449), figure(1234.5678)]
