@@ -1,7 +1,7 @@
 // A design is all that the researcher has set up, and is what the page saves.
 import json { Json }
 import unicode
-import ./limits { Limits }
+import ./limits { Limit, Limits }
 import ./run { Run }
 import ./scoring { Comparison, Report }
 import ./signals { Scanner, Signal }
@@ -100,6 +100,11 @@ pub fn Design.signals(self) -> List<Signal> { @conditions.flat_map(it => it.sign
 pub fn Design.assess(self, run: Run) -> Report { scoring.assess(run, @scanner, @comparisons) }
 
 pub fn Design.assess_runs(self) -> List<Report> { @runs.map(run => @assess(run)) }
+
+// How far that run would be outside this design's limits.
+pub fn Design.strain(self, run: Run) -> Int { @limits.strain(run, @scanner) }
+
+pub fn Design.broken_limits(self, run: Run) -> List<Limit> { @limits.broken_by(run, @scanner) }
 
 pub fn Design.step_name(self, id: ConditionId, kind: Kind) -> Text {
   @condition(id)?.step_name(kind) else "Deleted"

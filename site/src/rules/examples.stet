@@ -115,5 +115,5 @@ fn evenly(length: RunLength, order: [Condition]) -> Run {
 
 test "each example is coherent, and keeps its own limits" {
   example = each(Example.all).design()
-  expect example.is_coherent() and example.limits.strain(example.runs[0]) == 0
+  expect example.is_coherent() and example.strain(example.runs[0]) == 0
 }

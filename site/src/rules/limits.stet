@@ -1,6 +1,8 @@
 // The researcher's limits on what the search may do. Her own design is free to break them.
+// The blank start is the one that she sets on the scanner, as a number of images to discard.
 import json { Json }
 import ./run { Run }
+import ./signals { Scanner }
 import ./ticks
 import ./trial { Trial, Wait }
 
@@ -29,17 +31,18 @@ pub table Limit | label: Str {
   gaps          | "the gaps between trials"
   waits         | "the waits inside trials"
   most_in_a_row | "the number in a row"
+  start         | "the blank start for discarded images"
   ending        | "the blank ending"
 }
 
 fn Range.distance_to(self, time: Int) -> Int { max(0, max(@low - time, time - @high)) }
 
 // What it means to keep the limits, said without measuring anything.
-pub spec fn keeps_limits(run: Run, limits: Limits) -> Bool {
-  Limit.all.all(limit => keeps(run, limits, limit))
+pub spec fn keeps_limits(run: Run, limits: Limits, scanner: Scanner) -> Bool {
+  Limit.all.all(limit => keeps(run, limits, scanner, limit))
 }
 
-spec fn keeps(run: Run, limits: Limits, limit: Limit) -> Bool {
+spec fn keeps(run: Run, limits: Limits, scanner: Scanner, limit: Limit) -> Bool {
   trials = run.trials
   match limit {
     :gaps => every i in 1..trials.size {
@@ -54,15 +57,17 @@ spec fn keeps(run: Run, limits: Limits, limit: Limit) -> Bool {
       streaks = trials.chunks_by(trial => trial.condition)
       streaks.size <= 1 or every streak in streaks { streak.size <= limits.most_in_a_row }
     }
+    :start => every trial in trials { trial.start >= scanner.discarded * scanner.interval }
     :ending => every trial in trials { trial.end() + limits.ending <= run.length }
   }
 }
 
 // Wherever `run` is past a limit, her own run is at least as far past it somewhere.
-pub spec fn goes_no_further(run: Run, own: Run, limits: Limits) -> Bool {
+pub spec fn goes_no_further(run: Run, own: Run, limits: Limits, scanner: Scanner) -> Bool {
   is_covered(gaps_in(run), gaps_in(own), limits.gaps.low, limits.gaps.high)
     and is_covered(waits_in(run), waits_in(own), limits.waits.low, limits.waits.high)
     and is_covered(streaks_in(run), streaks_in(own), 0, limits.most_in_a_row)
+    and is_covered(starts_in(run), starts_in(own), scanner.discarded * scanner.interval, ticks.most)
     and is_covered(endings_in(run), endings_in(own), limits.ending, ticks.most)
 }
 
@@ -74,12 +79,13 @@ spec fn is_covered(values: [Int], own: [Int], low: Int, high: Int) -> Bool {
 }
 
 // Each limit gives way just enough to let her own run through, and binds any other from there.
-pub fn Limits.allows(self, run: Run, own: Run) -> Bool {
-  claim result == goes_no_further(run, own, self)
+pub fn Limits.allows(self, run: Run, own: Run, scanner: Scanner) -> Bool {
+  claim result == goes_no_further(run, own, self, scanner)
 
   are_within(gaps_in(run), gaps_in(own), @gaps.low, @gaps.high)
     and are_within(waits_in(run), waits_in(own), @waits.low, @waits.high)
     and are_within(streaks_in(run), streaks_in(own), 0, @most_in_a_row)
+    and are_within(starts_in(run), starts_in(own), scanner.first_kept_time(), ticks.most)
     and are_within(endings_in(run), endings_in(own), @ending, ticks.most)
 }
 
@@ -102,29 +108,35 @@ fn streaks_in(run: Run) -> List<Int> {
   run.trials.chunks_by(trial => trial.condition).map(streak => Int(streak.size))
 }
 
+fn starts_in(run: Run) -> List<Int> { run.trials.map(trial => Int(trial.start)) }
+
 // The time that's left in the scan after each trial.
 fn endings_in(run: Run) -> List<Int> { run.trials.map(trial => run.length - trial.end()) }
 
 // How far a run is outside all the limits.
-pub fn Limits.strain(self, run: Run) -> Int {
-  claim result >= 0 and (result == 0) == keeps_limits(run, self)
+pub fn Limits.strain(self, run: Run, scanner: Scanner) -> Int {
+  claim result >= 0 and (result == 0) == keeps_limits(run, self, scanner)
 
-  Limit.all.sum(limit => @strain_on(limit, run))
+  Limit.all.sum(limit => @strain_on(limit, run, scanner))
 }
 
-pub fn Limits.broken_by(self, run: Run) -> List<Limit> {
-  claim every limit: Limit { result.has(limit) == not keeps(run, self, limit) }
+pub fn Limits.broken_by(self, run: Run, scanner: Scanner) -> List<Limit> {
+  claim every limit: Limit { result.has(limit) == not keeps(run, self, scanner, limit) }
 
-  Limit.all.filter(limit => @strain_on(limit, run) > 0)
+  Limit.all.filter(limit => @strain_on(limit, run, scanner) > 0)
 }
 
-fn Limits.strain_on(self, limit: Limit, run: Run) -> Int {
-  claim result >= 0 and (result == 0) == keeps(run, self, limit)
+fn Limits.strain_on(self, limit: Limit, run: Run, scanner: Scanner) -> Int {
+  claim result >= 0 and (result == 0) == keeps(run, self, scanner, limit)
 
   match limit {
     :gaps => @strain_on_gaps(run.trials)
     :waits => if @varies_waits { run.trials.sum(trial => @strain_on_waits(trial)) } else { 0 }
     :most_in_a_row => streak_strain * @count_past_streak(run.trials)
+    :start => {
+      first = run.trials.first() else return 0
+      max(0, scanner.first_kept_time() - first.start)
+    }
     :ending => {
       last = run.trials.last() else return 0
       max(0, last.end() + @ending - run.length)

@@ -7,45 +7,72 @@ const tight = Limits {
   ending: 100,
 }
 
+const keeps_all = Scanner {}
+
+// Its first kept image is at 4.5 s.
+const discards_three = Scanner { interval: 15, discarded: 3 }
+
 test "a run that just meets every limit has no strain" {
   run = run_of(300, [picture(1, 0, 95), picture(2, 0, 115), cued(3, 1, 155, 20)])
-  expect tight.strain(run) == 0 and tight.broken_by(run).is_empty()
-  expect tight.strain(Run.empty(300)) == 0
+  expect tight.strain(run, keeps_all) == 0 and tight.broken_by(run, keeps_all).is_empty()
+  expect tight.strain(Run.empty(300), keeps_all) == 0
 }
 
 test "strain is how far each gap is too short or too long" {
   run = run_of(300, [picture(1, 0, 0), picture(2, 1, 17), picture(3, 0, 62)])
-  expect tight.strain(run) == 3 + 5 and tight.broken_by(run) == [:gaps]
+  expect tight.strain(run, keeps_all) == 3 + 5 and tight.broken_by(run, keeps_all) == [:gaps]
 }
 
 test "waits count only if the search may vary them" {
   run = run_of(300, [cued(1, 0, 0, 27)])
-  expect tight.strain(run) == 7 and tight.broken_by(run) == [:waits]
-  expect Limits { ..tight, varies_waits: false }.strain(run) == 0
+  expect tight.strain(run, keeps_all) == 7 and tight.broken_by(run, keeps_all) == [:waits]
+  expect Limits { ..tight, varies_waits: false }.strain(run, keeps_all) == 0
 }
 
 test "each trial past the longest streak counts, unless there's only one condition" {
   streak = List.filled_by(4, i => picture(u32(i), 0, i * 20))
-  expect tight.strain(run_of(300, streak)) == 0
+  expect tight.strain(run_of(300, streak), keeps_all) == 0
   run = run_of(300, streak + [picture(9, 1, 80)])
-  expect tight.strain(run) == 2 * streak_strain and tight.broken_by(run) == [:most_in_a_row]
+  expect tight.strain(run, keeps_all) == 2 * streak_strain
+    and tight.broken_by(run, keeps_all) == [:most_in_a_row]
 }
 
 test "the last trial has to leave the ending blank" {
   run = run_of(300, [picture(1, 0, 194)])
-  expect tight.strain(run) == 4 and tight.broken_by(run) == [:ending]
+  expect tight.strain(run, keeps_all) == 4 and tight.broken_by(run, keeps_all) == [:ending]
 }
 
-test "a run's gaps, waits, streaks and endings are all listed" {
+test "the first trial has to wait for the first kept image" {
+  run = run_of(300, [picture(1, 0, 41)])
+  expect tight.strain(run, discards_three) == 4 and tight.broken_by(run, discards_three) == [:start]
+  expect tight.strain(run_of(300, [picture(1, 0, 45)]), discards_three) == 0
+  expect tight.strain(Run.empty(300), discards_three) == 0
+}
+
+test "a trial of her own in the blank start lets through one as early, but none that's earlier" {
+  (hers, earliest) = each((20, 20), (100, 45))
+  allowed = [earliest - 1, earliest].map(start => {
+    tight.allows(
+      run_of(300, [picture(1, 0, start)]),
+      run_of(300, [picture(1, 0, hers)]),
+      discards_three,
+    )
+  })
+
+  expect allowed == [false, true]
+}
+
+test "a run's gaps, waits, streaks, starts and endings are all listed" {
   run = run_of(300, [cued(1, 0, 10, 20), cued(2, 0, 50, 3), picture(3, 1, 100)])
   expect gaps_in(run) == [5, 32] and waits_in(run) == [20, 3]
   expect streaks_in(run) == [2, 1] and endings_in(run) == [255, 232, 190]
+  expect starts_in(run) == [10, 50, 100]
 }
 
 test "a gap of her own that's too long lets through one as long, but none that's too short" {
   own = run_of(300, [picture(1, 0, 0), picture(2, 1, 60)])
   allowed = [9, 10, 50, 51].map(gap => {
-    tight.allows(run_of(300, [picture(1, 0, 0), picture(2, 1, 10 + gap)]), own)
+    tight.allows(run_of(300, [picture(1, 0, 0), picture(2, 1, 10 + gap)]), own, keeps_all)
   })
 
   expect allowed == [false, true, true, false]

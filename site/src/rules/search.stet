@@ -53,14 +53,16 @@ pub type Search {
   claim identical(@baseline, together(@baselines)) and identical(@report, together(@reports))
   claim is_no_worse(@report, @baseline)
   // A best run is never further outside the limits than her own is, at its worst or in total.
-  claim every i, own in @design.runs { goes_no_further(@best[i], own, @design.limits) }
   claim every i, own in @design.runs {
-    @design.limits.strain(@best[i]) <= @design.limits.strain(own)
+    goes_no_further(@best[i], own, @design.limits, @design.scanner)
   }
+  claim every i, own in @design.runs { @design.strain(@best[i]) <= @design.strain(own) }
   claim every i, own in @design.runs {
-    if keeps_limits(own, @design.limits) { keeps_limits(@best[i], @design.limits) }
+    if keeps_limits(own, @design.limits, @design.scanner) {
+      keeps_limits(@best[i], @design.limits, @design.scanner)
+    }
   }
-  claim every walker in @walkers { walker.strain == @design.limits.strain(walker.run) }
+  claim every walker in @walkers { walker.strain == @design.strain(walker.run) }
   claim adds_no_repeat(@design.runs, @best)
 
 spec fn adds_no_repeat(before: [Run], after: [Run]) -> Bool {
@@ -78,7 +80,7 @@ pub fn Search.new(design: Design, seed: Int) -> Search {
   report = together(reports)
   walkers = List.filled_by(design.runs.size, i => Place {
     run: design.runs[i],
-    strain: design.limits.strain(design.runs[i]),
+    strain: design.strain(design.runs[i]),
     report: reports[i],
   })
 
@@ -101,11 +103,21 @@ pub fn Search.suggestion(self) -> Design {
   claim every i, own in @design.runs {
     is_rearrangement(own, result.runs[i])
       and (if not @design.limits.varies_waits { moves_whole_trials(own, result.runs[i]) })
-      and (if keeps_limits(own, @design.limits) { keeps_limits(result.runs[i], @design.limits) })
-      and goes_no_further(result.runs[i], own, @design.limits)
+      and (if keeps_limits(own, @design.limits, @design.scanner) {
+        keeps_limits(result.runs[i], @design.limits, @design.scanner)
+      })
+      and goes_no_further(result.runs[i], own, @design.limits, @design.scanner)
   }
 
   claim adds_no_repeat(@design.runs, result.runs)
+
+  // No trial is moved into the discarded images of a run that had none there.
+  claim every i, own in @design.runs {
+    first_kept = @design.scanner.discarded * @design.scanner.interval
+    if own.trials.all(it => it.start >= first_kept) {
+      every trial in result.runs[i].trials { trial.start >= first_kept }
+    }
+  }
 
   // Taking the suggestion never lowers an overall score, or takes away a comparison's score, in any
   // run or in all together. If there's no overall score, the mean of the others falls only to give
@@ -154,10 +166,13 @@ fn Search.try_move(edit self) {
   heat = temperature(@tried / @best.size, @best[at].trials.size)
   @tried += 1
   run = proposals.propose(@walkers[at].run, @design.limits, edit @rng) else return
-  strain = @design.limits.strain(run)
+  strain = @design.strain(run)
   faults = @faults(at, run, strain)
   walker_faults = @faults(at, @walkers[at].run, @walkers[at].strain)
-  if faults > walker_faults or not @design.limits.allows(run, @design.runs[at]) { return }
+  if faults > walker_faults or not @design.limits.allows(run, @design.runs[at], @design.scanner) {
+    return
+  }
+
   report = @design.assess(run)
   if faults == walker_faults {
     tolerated = @cost(at, @walkers[at].report) - heat * (1.0 - @rng.float()).ln()
@@ -167,7 +182,7 @@ fn Search.try_move(edit self) {
   @walkers[at] = Place { run, strain, report }
 
   // Having fewer faults comes first, but never at the price of a worse score than hers.
-  best_faults = @faults(at, @best[at], @design.limits.strain(@best[at]))
+  best_faults = @faults(at, @best[at], @design.strain(@best[at]))
   is_better = faults < best_faults
     or (faults == best_faults
       and not is_no_worse(@reports[at], report)

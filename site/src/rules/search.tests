@@ -14,7 +14,7 @@ test "strict turns at a steady beat can be made much more precise, within the li
   design = Example.faces_and_houses.design()
   search = searched(design, 3000)
   expect search.reports[0].combined > 1.5 * search.baselines[0].combined
-  expect design.limits.strain(search.best[0]) == 0
+  expect design.strain(search.best[0]) == 0
 }
 
 test "cues that were glued to their pictures are pulled apart" {
@@ -55,16 +55,17 @@ test "every wait of a long trial is varied if it may be" {
 test "a design that's outside its limits is brought within them" {
   limits = Limits { gaps: Range { low: 10, high: 38 }, waits: Range { low: 20, high: 40 } }
   design = Design { ..Example.faces_and_houses.design(), limits }
-  expect limits.broken_by(design.runs[0]) == [:gaps, :waits]
-  expect limits.strain(searched(design, 4000).best[0]) == 0
+  expect design.broken_limits(design.runs[0]) == [:gaps, :waits]
+  expect design.strain(searched(design, 4000).best[0]) == 0
 }
 
 test "longer waits aren't paid for out of the gaps or the ending that she asked for" {
   limits = Limits { gaps: Range { low: 40, high: 120 }, waits: Range { low: 30, high: 60 } }
   design = Design { ..Example.faces_and_houses.design(), limits }
-  expect limits.broken_by(design.runs[0]) == [:waits]
+  expect design.broken_limits(design.runs[0]) == [:waits]
   best = searched(design, 2000).best[0]
-  expect limits.broken_by(best) == [:waits] and limits.strain(best) < limits.strain(design.runs[0])
+  expect design.broken_limits(best) == [:waits]
+    and design.strain(best) < design.strain(design.runs[0])
 }
 
 test "asking for longer gaps than there's room for doesn't give her shorter ones" {
@@ -80,8 +81,30 @@ test "asking for longer gaps than there's room for doesn't give her shorter ones
 
 test "a suggestion breaks no limit that the design keeps" (seed: u32, limits: Limits) {
   design = Design { ..random_design(seed), limits }
-  broken = limits.broken_by(Search(design, seed).advanced(100).best[0])
-  expect broken.all(limit => limits.broken_by(design.runs[0]).has(limit))
+  broken = design.broken_limits(Search(design, seed).advanced(100).best[0])
+  expect broken.all(limit => design.broken_limits(design.runs[0]).has(limit))
+}
+
+fn discarding(count: signals.Discarded) -> Design {
+  Design { ..Example.faces_and_houses.design(), scanner: signals.Scanner { discarded: count } }
+}
+
+test "the search keeps the blank start, and clears it of trials that were there" {
+  (count, first_kept) = each((2, 40), (5, 100), (10, 200))
+  design = discarding(count)
+  expect design.broken_limits(design.runs[0]).has(:start) == (count > 2)
+  search = searched(design, 6000)
+  expect search.best[0].trials[0].start >= first_kept and design.strain(search.best[0]) == 0
+  expect search.report.combined > 1.5 * search.baseline.combined
+}
+
+test "a locked trial stays in the blank start, and the rest of its run still gains" {
+  var design = discarding(5)
+  design.runs[0] =
+    run_of(2100, design.runs[0].trials.map(it => if it.id == 1 { locked(it) } else { it }))
+  search = searched(design, 2000)
+  expect search.best[0].trials[0] == design.runs[0].trials[0]
+  expect search.report.combined > 1.5 * search.baseline.combined
 }
 
 test "there's nothing to suggest if every trial is locked, or there are none" {

@@ -36,6 +36,9 @@ pub fn Scanner.image_count(self, length: Int) -> Int { length.ceil_div(@interval
 // A short run of slow images may have none left.
 pub fn Scanner.kept_count(self, length: Int) -> Int { max(0, @image_count(length) - @discarded) }
 
+// When the first kept image is taken.
+pub fn Scanner.first_kept_time(self) -> ticks.Ticks { @discarded * @interval }
+
 // The shapes that drift can take over the kept images, from the slowest up.
 pub fn Scanner.drifts(self, length: Int) -> List<List<F64>> {
   images = @kept_count(length)

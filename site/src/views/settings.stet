@@ -44,7 +44,7 @@ fn change_limits(make: fn(edit Limits)) { studio.attempt(design => make(edit des
 
 view LimitFields() {
   live limits = studio.design.limits
-  live broken = @limits.broken_by(shown.run)
+  live broken = studio.design.broken_limits(shown.run)
   live subject = if studio.has_several_runs {
     "Run {studio.run_position + 1}"
   } else {
