@@ -17,6 +17,13 @@ test "a new condition gets just the trials that were asked for" {
   expect [0, 1, 2].map(id => design.runs[0].count_of(id)) == [1, 0, 5]
 }
 
+test "a higher count keeps the blank start" {
+  var design = Example.blank.design()
+  design.scanner.discarded = 20
+  save(edit design, condition_in(design, 0), 0, 15)
+  expect design.runs[0].trials.size == 15 and design.runs[0].trials[0].start >= 400
+}
+
 test "a lower count removes the last trials that aren't locked" {
   var design = design_of([
     picture(1, 0, 20), picture(2, 0, 40), cued(3, 1, 60, 20), locked(picture(4, 0, 200)),

@@ -12,6 +12,29 @@ test "a trial that's just added goes in the middle of the widest gap before the 
   expect starts(design.runs[0]) == [(1, 20), (3, 80), (2, 140)]
 }
 
+test "the blank start isn't counted as part of a gap" {
+  var design = design_of([picture(1, 0, 130)])
+  design.scanner.discarded = 3
+  _ = add_trial(edit design.runs[0], design, 0)
+  _ = add_trial(edit design.runs[0], design, 0)
+  expect starts(design.runs[0]) == [(3, 90), (1, 130), (2, 175)]
+}
+
+test "a trial that's too long for the first gap pushes the next along, and not into the start" {
+  var design = design_of([picture(1, 0, 110, 110)])
+  design.scanner.discarded = 5
+  _ = add_trial(edit design.runs[0], design, 1)
+  expect starts(design.runs[0]) == [(2, 100), (1, 135)]
+}
+
+test "the blank start takes a trial if nowhere else can, or if she puts it there" {
+  var design = design_of([locked(picture(1, 0, 100, 200))])
+  design.scanner.discarded = 5
+  _ = add_trial(edit design.runs[0], design, 0)
+  _ = add_trial_at(edit design.runs[0], design, 0, 20)
+  expect starts(design.runs[0]) == [(3, 20), (2, 90), (1, 100)]
+}
+
 test "a gap between locks that's too narrow is passed over" {
   var design = design_of([
     locked(picture(1, 0, 0, 100)), locked(picture(2, 0, 130, 70)), picture(3, 0, 210, 10),

@@ -190,19 +190,26 @@ fn push_earlier(edit trials: [Trial], count: Int, deadline: Int) {
 }
 
 // Keeps the order, and shares out the blank time equally between one locked trial and the next.
-// The last `ending` of the scan is left blank if there's room.
-pub fn space_evenly(run: Run, ending: Ticks) -> Run? {
+// The scan's first `opening` is left blank if there's room, and then so is its last `ending`.
+pub fn space_evenly(run: Run, opening: Ticks, ending: Ticks) -> Run? {
   claim if result is some(spaced) { moves_whole_trials(run, spaced) }
 
   var trials = copy run.trials, first = 0, from = 0
   for i, trial in run.trials {
     if not trial.is_locked { continue }
+    from = max(from, min(opening, latest_start(run.trials[first..i], trial.start)))
     spread(edit trials, first, i, from, trial.start)
     (first, from) = (i + 1, trial.end())
   }
 
+  from = max(from, min(opening, latest_start(run.trials[first..], run.length)))
   spread(edit trials, first, trials.size, from, run.length - ending)
   Run.of(run.length, trials)
+}
+
+// How late these trials could start, with no gaps between them, and still end by `deadline`.
+fn latest_start(trials: [Trial], deadline: Int) -> Int {
+  deadline - trials.sum(trial => trial.length())
 }
 
 // Spreads the trials at `first..end` over the time `from..to`, with a gap before and after each.

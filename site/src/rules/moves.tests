@@ -1,4 +1,4 @@
-import ./samples { cued, locked, picture, run_of, starts }
+import ./samples { Sketch, cued, drawn, locked, picture, run_of, starts }
 
 fn three() -> Run {
   run_of(300, [picture(1, 0, 20), picture(2, 1, 50, 30), picture(3, 0, 100)])
@@ -46,8 +46,40 @@ test "a placed trial stays within the scan, and stops beside a locked one" {
 }
 
 test "even spacing shares out the blank time on each side of a lock" {
-  expect space_evenly(three(), 50).map(starts) == [(1, 50), (2, 110), (3, 190)]
-  expect space_evenly(three_with_a_lock(), 0).map(starts) == [(1, 20), (2, 50), (3, 185)]
-  expect space_evenly(three(), 300).map(starts) == [(1, 0), (2, 10), (3, 40)]
-  expect space_evenly(Run.empty(300), 50) == Run.empty(300)
+  expect space_evenly(three(), 0, 50).map(starts) == [(1, 50), (2, 110), (3, 190)]
+  expect space_evenly(three_with_a_lock(), 0, 0).map(starts) == [(1, 20), (2, 50), (3, 185)]
+  expect space_evenly(three(), 0, 300).map(starts) == [(1, 0), (2, 10), (3, 40)]
+  expect space_evenly(Run.empty(300), 0, 50) == Run.empty(300)
+}
+
+test "even spacing leaves the opening blank, on either side of a lock" {
+  expect space_evenly(three(), 40, 50).map(starts) == [(1, 80), (2, 130), (3, 200)]
+  expect space_evenly(three_with_a_lock(), 20, 0).map(starts) == [(1, 30), (2, 50), (3, 185)]
+  expect space_evenly(three_with_a_lock(), 100, 0).map(starts) == [(1, 40), (2, 50), (3, 195)]
+}
+
+test "with too little room, the ending gives way and then the opening" {
+  expect space_evenly(three(), 230, 50).map(starts) == [(1, 230), (2, 240), (3, 270)]
+  expect space_evenly(three(), 1000, 50).map(starts) == [(1, 250), (2, 260), (3, 290)]
+}
+
+test "even spacing is never refused, and keeps any opening and ending that were blank" (
+  sketches: List<Sketch>,
+  opening: u8,
+  ending: u8,
+  delay: u8,
+) {
+  early = drawn(sketches, 0)
+  run = run_of(early.length + 2 * Int(delay), early.trials.map(it => Trial {
+    ..it,
+    start: it.start + delay,
+  }))
+
+  spaced = space_evenly(run, opening, ending) else panic("it was refused")
+  if run.trials.all(it => it.start >= opening) {
+    expect spaced.trials.all(it => it.start >= opening)
+    if run.trials.all(it => it.end() + ending <= run.length) {
+      expect spaced.trials.all(it => it.end() + ending <= run.length)
+    }
+  }
 }
