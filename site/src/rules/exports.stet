@@ -44,7 +44,7 @@ pub fn fsl(design: Design) -> List<Export> {
 
 pub fn fsl_of(design: Design, position: Int, signal: Signal) -> Export {
   require 0 <= position < design.runs.size
-  claim result.text == schedule.fsl(design.runs[position], signal)
+  claim result.text == schedule.fsl(design.runs[position], design.scanner, signal)
   claim if design.runs.size > 1 {
     result.name == titled(design, "run-0{position + 1} {schedule.fsl_name(design, signal)}")
   }
@@ -52,7 +52,7 @@ pub fn fsl_of(design: Design, position: Int, signal: Signal) -> Export {
   name = schedule.fsl_name(design, signal)
   Export {
     name: titled(design, if design.runs.size == 1 { name } else { "{run_label(position)} {name}" }),
-    text: schedule.fsl(design.runs[position], signal),
+    text: schedule.fsl(design.runs[position], design.scanner, signal),
   }
 }
 

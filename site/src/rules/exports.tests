@@ -4,7 +4,7 @@ import ./examples { Example }
 import ./model { Showing }
 import ./run { Run }
 import ./samples { random_experiment }
-import ./schedule { read_fsl, read_table }
+import ./schedule { read_bids, read_fsl }
 import ./search { Search }
 
 fn two_runs(title: Name) -> Design {
@@ -55,14 +55,16 @@ test "each run reads back from the files with its number, and scores as the sear
   var all_rows = List<List<Text>>()
   for i, report in search.reports {
     alone = model.alone(design, i)
-    cells = csv.rows(text_of(tables, "task-Random_run-0{i + 1}_events.tsv"), '\t')
-    shown = read_table(design, cells)
+    file = text_of(tables, "task-Random_run-0{i + 1}_events.tsv")
+    shown = read_bids(design, file)
     expect shown == model.showings(alone)
-    all_rows.append(cells[1..].map(row => ["{i + 1}"] + row))
+    for j, row in csv.rows(file, '\t')[1..] {
+      all_rows.push(["{i + 1}", "{shown[j].onset / 10}.{shown[j].onset % 10}"] + row[1..])
+    }
 
     from_fsl = design.signals().flat_map(signal => {
       name = model.name_of(design, signal.condition, signal.kind)
-      read_fsl(name, text_of(lists, "Random_run-0{i + 1}_{name.replace(" ", "_")}.txt"))
+      read_fsl(design, name, text_of(lists, "Random_run-0{i + 1}_{name.replace(" ", "_")}.txt"))
     })
 
     expect from_fsl.sorted_by(it => it.onset)

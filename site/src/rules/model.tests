@@ -41,6 +41,14 @@ pub fn showings(design: Design) -> List<Showing> {
   all
 }
 
+// An analysis counts time from the first kept image. This gives its times from the first taken.
+pub fn from_first_taken(design: Design, analyzed: [Showing]) -> List<Showing> {
+  analyzed.map(it => Showing {
+    ..it,
+    onset: it.onset + design.scanner.discarded * design.scanner.interval,
+  })
+}
+
 // SPM's response to an instant, this many seconds later. The divisors are 5! and 15!.
 fn impulse(seconds: F64) -> F64 {
   (-seconds).exp() * (seconds.pow(5.0) / 120.0 - seconds.pow(15.0) / 1_307_674_368_000.0 / 6.0)

@@ -1,10 +1,12 @@
 // A run's start times, in the formats that presentation and analysis programs read.
+// An analysis never sees the discarded images, so its files count from the first that's kept, and
+// an earlier step has a negative time. All else counts from the first image taken.
 import csv
 import fields
 import unicode
 import ./design { Design }
 import ./run { Run }
-import ./signals { Signal }
+import ./signals { Scanner, Signal }
 import ./ticks { Seconds }
 import ./trial { Event }
 
@@ -46,6 +48,20 @@ spec fn describes(all: [Row], events: [Event], design: Design) -> Bool {
   }
 }
 
+fn analysis_rows(design: Design, run: Run) -> List<Row> {
+  // They're the same rows, each earlier by just the time of the discarded images.
+  claim if rows(design, run) returns taken {
+    result.size == taken.size and every i, row in result {
+      identical(row, Row { ..taken[i], onset: row.onset })
+        and row.onset.units
+          == taken[i].onset.units - design.scanner.discarded * design.scanner.interval
+    }
+  }
+
+  zero = Seconds.units(design.scanner.first_kept_time())
+  rows(design, run).map(row => Row { ..row, onset: row.onset - zero })
+}
+
 const headings: List<Text> = ["onset", "duration", "trial_type", "condition", "trial"]
 
 fn Row.cells(self) -> List<Text> {
@@ -56,7 +72,7 @@ fn Row.cells(self) -> List<Text> {
 pub fn bids(design: Design, run: Run) -> Text {
   var out = csv.Writer.for_programs('\t', line_ending: :lf)
   out.write_row(headings)
-  for row in rows(design, run) { out.write_row(row.cells()) }
+  for row in analysis_rows(design, run) { out.write_row(row.cells()) }
   out.take_text()
 }
 
@@ -74,12 +90,15 @@ pub fn spreadsheet(design: Design) -> Text {
 }
 
 // FSL takes a file for each signal, with a start, a length and a height on each line.
-pub fn fsl(run: Run, signal: Signal) -> Text {
+pub fn fsl(run: Run, scanner: Scanner, signal: Signal) -> Text {
   own = run.events().filter(event => signals.signal_of(event) == signal)
 
   // This line is how FSL is told that a signal never occurs.
   if own.is_empty() { return "0\t0\t0\n" }
-  own.map(event => "{ticks.decimal(event.start)}\t{ticks.decimal(event.length)}\t1\n").join("")
+  zero = scanner.first_kept_time()
+  own
+    .map(event => "{ticks.decimal(event.start - zero)}\t{ticks.decimal(event.length)}\t1\n")
+    .join("")
 }
 
 // Only its name says whose an FSL file is, so they're all numbered if two could be saved alike.

@@ -25,30 +25,48 @@ test "a name with a comma or a quote stays in its cell" {
 }
 
 test "an FSL file has only its own signal" {
-  expect fsl(sample().runs[0], Signal { condition: 0, kind: :picture })
+  expect fsl(sample().runs[0], Scanner {}, Signal { condition: 0, kind: :picture })
     == "0.5\t1.0\t1\n20.0\t2.5\t1\n"
-  expect fsl(sample().runs[0], Signal { condition: 1, kind: :cue }) == "10.0\t0.5\t1\n"
-  expect fsl(sample().runs[0], Signal { condition: 2, kind: :cue }) == "0\t0\t0\n"
+  expect fsl(sample().runs[0], Scanner {}, Signal { condition: 1, kind: :cue }) == "10.0\t0.5\t1\n"
+  expect fsl(sample().runs[0], Scanner {}, Signal { condition: 2, kind: :cue }) == "0\t0\t0\n"
 }
 
-// Reads a time such as "12.5" without the code that wrote it.
+test "BIDS and FSL count from the first kept image, and the CSV from the first taken" {
+  design = Design { ..sample(), scanner: Scanner { interval: 5, discarded: 2 } }
+  expect csv.rows(bids(design, design.runs[0]), '\t')[1..].map(row => row[0])
+    == ["-0.5", "9.0", "11.8", "19.0"]
+  expect fsl(design.runs[0], design.scanner, Signal { condition: 0, kind: :picture })
+    == "-0.5\t1.0\t1\n19.0\t2.5\t1\n"
+  expect fsl(design.runs[0], design.scanner, Signal { condition: 2, kind: :cue }) == "0\t0\t0\n"
+  expect spreadsheet(design) == spreadsheet(sample())
+}
+
+// Reads a time such as "12.5" or "-0.5" without the code that wrote it.
 fn tenths(written: Str) -> Int {
+  if written.strip_prefix("-") is some(size) { return -tenths(size) }
   (whole, some(tenth)) = written.cut('.') else panic("a time has a point")
   if tenth.size != 1 { panic("a time has one decimal") }
   10 * (whole.parse_digits(10) else panic("not a number"))
     + (tenth.parse_digits(10) else panic("not a digit"))
 }
 
-// What an analysis would learn from the design's FSL files.
-pub fn read_fsl(name: Str, file: Str) -> List<Showing> {
+// What an analysis would learn from the design's FSL files, put back on the timeline's clock.
+pub fn read_fsl(design: Design, name: Str, file: Str) -> List<Showing> {
   if file == "0\t0\t0\n" { return [] }
-  file.lines().map(line => {
+  analyzed = file.lines().map(line => {
     [onset, duration, "1"] = line.split('\t').list() else panic("a line has two times and a 1")
     Showing { name, is_rest: false, onset: tenths(onset), duration: tenths(duration), trial: 0 }
   })
+
+  model.from_first_taken(design, analyzed)
 }
 
-// What it would learn from a table. Whatever isn't one of the design's signals is a rest.
+// The same for a BIDS file.
+pub fn read_bids(design: Design, file: Str) -> List<Showing> {
+  model.from_first_taken(design, read_table(design, csv.rows(file, '\t')))
+}
+
+// What a table says, on its own clock. Whatever isn't one of the design's signals is a rest.
 pub fn read_table(design: Design, cells: [List<Text>]) -> List<Showing> {
   expect cells[0] == ["onset", "duration", "trial_type", "condition", "trial"]
   signal_names = design.signals().map(it => model.name_of(design, it.condition, it.kind))
@@ -65,19 +83,25 @@ pub fn read_table(design: Design, cells: [List<Text>]) -> List<Showing> {
 fn expect_faithful_files(design: Design, run: Run) {
   expected = model.showings(Design { ..design, runs: [run] })
   cells = csv.rows(bids(design, run), '\t')
-  from_bids = read_table(design, cells)
+  from_bids = read_bids(design, bids(design, run))
   expect from_bids == expected
   expect cells[1..].map(row => row[3]) == expected.map(it => {
     design.condition(run.trials[it.trial - 1].condition)?.name else "none"
   })
 
   sheet = csv.rows(spreadsheet(Design { ..design, runs: [run] }), ',')
-  expect sheet.map(row => row.map(cell => csv.unescape_formula(cell))) == cells
+  unescaped = sheet.map(row => row.map(cell => csv.unescape_formula(cell)))
+  expect read_table(design, unescaped) == expected
+  expect unescaped.map(row => row[1..].list()) == cells.map(row => row[1..].list())
 
   var from_fsl = List<Showing>()
   for signal in design.signals() {
     from_fsl.append(
-      read_fsl(model.name_of(design, signal.condition, signal.kind), fsl(run, signal))
+      read_fsl(
+        design,
+        model.name_of(design, signal.condition, signal.kind),
+        fsl(run, design.scanner, signal),
+      )
     )
   }
 

@@ -24,6 +24,6 @@ pub fn clock(time: Int) -> Text {
   "{seconds / 60}:{(seconds % 60).zero_pad(2)}"
 }
 
-expect [decimal(0), decimal(125), decimal(120)] == ["0.0", "12.5", "12.0"]
+expect [decimal(0), decimal(125), decimal(120), decimal(-5)] == ["0.0", "12.5", "12.0", "-0.5"]
 expect [label(5), label(120)] == ["0.5 s", "12 s"]
 expect [clock(0), clock(599), clock(1850)] == ["0:00", "0:59", "3:05"]

@@ -21,6 +21,7 @@ pub view ExportDialog(on.close) {
         if suggestion.has_improved { <untangler.Switch/> }
       </header>
       <p class="summary">{summary()}</p>
+      if studio.design.scanner.discarded > 0 { <p class="summary">{clocks()}</p> }
       if warning() is some(text) { <p class="alert warning">{text}</p> }
       <Times/>
       if studio.has_several_runs {
@@ -44,11 +45,23 @@ fn summary() -> Text {
   whose = if suggestion.is_showing { "The suggested arrangement" } else { "Your arrangement" }
   score = shown.report.overall().map(it => "a score of {wording.figure(it)}") else "no score"
   trials = "{shown.run.trials.size.with_noun("trial", "trials")} in {ticks.clock(shown.run.length)}"
-  if not studio.has_several_runs {
-    return "{whose} has {trials}, and {score}. Times are in seconds from the first image."
+  origin = if studio.has_several_runs { "each run's first image" } else { "the first image" }
+  clock = if studio.design.scanner.discarded == 0 {
+    " Times are in seconds from {origin}."
+  } else {
+    ""
   }
 
-  "{whose} has {shown.design.runs.size} runs, and {score}. The table shows run {studio.run_position + 1}, which has {trials}. Times are in seconds from each run's first image."
+  if not studio.has_several_runs { return "{whose} has {trials}, and {score}.{clock}" }
+
+  "{whose} has {shown.design.runs.size} runs, and {score}. The table shows run {studio.run_position + 1}, which has {trials}.{clock}"
+}
+
+fn clocks() -> Text {
+  zero = studio.design.scanner.first_kept_time()
+  both = "The CSV and this table count seconds from the first image taken. The BIDS and FSL files count from the first image kept, which is {ticks.label(zero)} later."
+  is_any_early = shown.design.runs.any(run => run.trials.any(trial => trial.start < zero))
+  if is_any_early { "{both} A step that starts before it has a negative time." } else { both }
 }
 
 fn warning() -> Text? {

@@ -5,8 +5,9 @@ import ../rules/design { Design }
 import ../rules/examples { Example }
 import ../rules/exports
 import ../rules/model { Showing }
-import ../rules/samples { largest_design, random_design }
-import ../rules/schedule { read_fsl, read_table }
+import ../rules/samples { cued, largest_design, random_design, run_of }
+import ../rules/schedule { read_bids, read_fsl, read_table }
+import ../rules/signals { Scanner }
 import ../rules/wording
 import ./driving {
   add_runs, answers, clips, enter, load, open_example, run_scores, score, search_briefly, set_count,
@@ -115,7 +116,7 @@ fn headlines(design: Design, shown: [Showing]) -> List<Text> {
 fn export_and_rescore(tab: BrowserTab, design: Design) -> List<Showing> {
   on_page = tab.texts(css(".answer strong, .answer.badge"))
   tab.click("BIDS events.tsv")
-  from_bids = read_table(design, csv.rows(last_download(tab), '\t'))
+  from_bids = read_bids(design, last_download(tab))
   expect headlines(design, from_bids) == on_page
   tab.click("CSV")
   expect read_table(design, csv.rows(last_download(tab), ',')) == from_bids
@@ -125,7 +126,7 @@ fn export_and_rescore(tab: BrowserTab, design: Design) -> List<Showing> {
     tab.click("FSL")
     tab.click("{name}.txt")
     expect tab.downloads().last()?.name == "Random {name}.txt".replace(" ", "_")
-    from_fsl.append(read_fsl(name, last_download(tab)))
+    from_fsl.append(read_fsl(design, name, last_download(tab)))
   }
 
   expect headlines(design, from_fsl) == on_page
@@ -142,6 +143,50 @@ test "the files that are downloaded get the scores that the page shows, whicheve
   tab.click("Export")
   if wants_own { tab.click(css("dialog button", text: "Mine")) }
   expect (export_and_rescore(tab, design) == model.showings(design)) == wants_own
+}
+
+const two_clocks = "The CSV and this table count seconds from the first image taken. The BIDS and FSL files count from the first image kept, which is 4 s later."
+
+test "with two images discarded, BIDS and FSL start 4 s later than the CSV and the table" {
+  tab = open_tab("/")
+  load(tab, Design { ..Example.faces_and_houses.design(), scanner: Scanner { discarded: 2 } })
+  tab.click("Export")
+  expect tab.texts(css(".summary"))
+    == ["Your arrangement has 25 trials in 3:30, and a score of 18.1.", two_clocks]
+  tab.click("BIDS events.tsv")
+  rows = csv.rows(last_download(tab), '\t')[1..].list()
+  expect rows.size == 49 and [rows[0][0], rows[48][0]] == ["0.1", "192.3"]
+  expect rows[24][..3] == ["92.0", "10.0", "Rest"]
+  tab.click("FSL")
+  tab.click("Faces.txt")
+  expect last_download(tab).starts_with("2.1\t1.5\t1\n")
+
+  tab.click("CSV")
+  sheet = csv.rows(last_download(tab), ',')[1..].list()
+  expect sheet[0][0] == "4.1" and sheet[24][..3] == ["96.0", "10.0", "Rest"]
+  expect tab.texts(css("dialog td[data-label], dialog td[role=cell]"))[2] == "4.1"
+  tab.scroll_by(css("dialog table"), 0.0, 700.0)
+  expect becomes_true(5s, () => tab.texts(css("dialog td")).join(" ").contains("Rest 96.0 10.0"))
+}
+
+test "the dialog names one clock if no image is discarded" {
+  tab = open_tab("/")
+  tab.click("Export")
+  expect tab.texts(css(".summary")) == [
+    "Your arrangement has 25 trials in 3:30, and a score of 18.4. Times are in seconds from the first image.",
+  ]
+}
+
+test "the dialog says if any run has a negative time, though another is showing" {
+  var design = Design { ..Example.faces_and_houses.design(), scanner: Scanner { discarded: 2 } }
+  start = each(39, 40)
+  design.runs.push(run_of(300, [cued(1, 0, start, 15)]))
+  tab = open_tab("/")
+  load(tab, design)
+  tab.click("Export")
+  expect tab.texts(css(".summary"))[1]
+    == two_clocks
+      + if start == 39 { " A step that starts before it has a negative time." } else { "" }
 }
 
 test "conditions whose names differ only by a space get FSL files of different names" {
@@ -199,7 +244,7 @@ test "the files are all hers or all suggested, and each run's gets the score on 
   wants_own = each(false, true)
   if wants_own { tab.click(css("dialog button", text: "Mine")) }
   tab.click("BIDS events.tsv")
-  runs = tab.downloads().map(it => read_table(design, csv.rows(it.text(), '\t')))
+  runs = tab.downloads().map(it => read_bids(design, it.text()))
   expect runs.all(shown => (shown == model.showings(design)) == wants_own)
   expect run_scores(tab) == runs.map(shown => {
     overall = model.overall(design.comparisons.map(it => model.answer(design, shown, it)))
