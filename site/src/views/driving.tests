@@ -60,6 +60,12 @@ pub fn search_briefly(tab: BrowserTab) {
   tab.click("Stop")
 }
 
+// This leaves the Scan tab open.
+pub fn discard(tab: BrowserTab, count: Int) {
+  tab.click("Scan")
+  enter(tab, "Images to discard", "{count}")
+}
+
 pub fn enter(tab: BrowserTab, field: Str, text: Str) {
   tab.type(field, text)
   tab.press("enter")

@@ -5,7 +5,7 @@ import ../rules/design { longest_name, tidy_name }
 import ../rules/edits
 import ../rules/limits { Limits, Range, Streak }
 import ../rules/run { shortest_run }
-import ../rules/signals { longest_interval, shortest_interval }
+import ../rules/signals { Discarded, longest_interval, most_discarded, shortest_interval }
 import ../rules/ticks
 import ../rules/trial { longest_wait }
 import ../rules/wording
@@ -135,6 +135,12 @@ view ScanFields() {
     "Length of the scan"
   }
 
+  live images = if @scanner.discarded == 0 {
+    "{@scanner.image_count(@length)} images"
+  } else {
+    "{@scanner.kept_count(@length)} of {@scanner.image_count(@length)} images kept,"
+  }
+
   fn set_title(typed: Str) {
     title =
       tidy_name(typed) else return toasts.show("Give the experiment a short name.", kind: :warning)
@@ -171,6 +177,13 @@ view ScanFields() {
       on.enter={studio.attempt(it => it.scanner.interval = value)}
     />
   </label>
+  <label class="setting">
+    "Images to discard"
+    <DiscardField
+      count={@scanner.discarded}
+      on.enter={studio.attempt(it => it.scanner.discarded = value)}
+    />
+  </label>
   <label>
     <input
       type="checkbox"
@@ -179,5 +192,26 @@ view ScanFields() {
     />
     "Allow for drift slower than {ticks.label(signals.drift_period)}"
   </label>
-  <small class="muted">"{@scanner.image_count(@length)} images in {ticks.clock(@length)}"</small>
+  <small class="muted">"{@images} in {ticks.clock(@length)}"</small>
+}
+
+view DiscardField(count: Discarded, on.enter: Discarded) {
+  // This is none while the field's text doesn't read as a whole number, as 1.5 doesn't.
+  var typed: Int? = Int(count)
+  var entries = 0
+
+  // Whether an entry was taken or refused, the field goes back to showing the design's number.
+  task show_count {
+    restart on count, @entries
+
+    @typed = Int(count)
+  }
+
+  fn enter() {
+    @entries += 1
+    if @typed is some(number) and Discarded.of(number) is some(entered) { return on.enter(entered) }
+    toasts.show("That has to be a whole number from 0 to {most_discarded}.", kind: :warning)
+  }
+
+  <input class="whole" inputmode="numeric" value={edit @typed} on.change={enter()}/>
 }

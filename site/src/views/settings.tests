@@ -1,5 +1,7 @@
-import test_tabs { css, open_blank_tab, open_tab }
-import ./driving { clips, enter, score, search_briefly }
+import test_tabs { css, open_blank_tab, open_tab, wait }
+import ./driving {
+  add_runs, answers, clips, discard, enter, open_example, run_scores, score, search_briefly,
+}
 
 with test_tabs
 
@@ -85,4 +87,98 @@ test "a new limit discards a suggestion that was made without it" {
   search_briefly(tab)
   enter(tab, "Longest gap", "5")
   expect clips(tab) == own and tab.is_visible("Untangle")
+}
+
+test "discarding images changes the scores and moves nothing, and one Undo takes it back" {
+  tab = open_tab("/")
+  own = clips(tab)
+  expect answers(tab)[1] == "Faces + Houses vs baseline: 18.8"
+  discard(tab, 2)
+  expect tab.is_visible("103 of 105 images kept, in 3:30")
+  expect clips(tab) == own and own[0] == "Faces at 4.1 s"
+  expect tab.value("Length of the scan") == "210.0"
+  expect answers(tab)[1] == "Faces + Houses vs baseline: 18.1" and score(tab) == "18.1"
+  tab.click("Undo")
+  expect tab.value("Images to discard") == "0" and score(tab) == "18.4" and tab.is_disabled("Undo")
+}
+
+test "any number to discard but a whole one from 0 to 20 is refused, with that range" {
+  tab = open_tab("/")
+  tab.click("Scan")
+  tab.type("Images to discard", each("21", "-1", "1.5", "", "two", "99999999999999999999"))
+  tab.press(each("enter", "tab"))
+  expect tab.value("Images to discard") == "0" and score(tab) == "18.4" and tab.is_disabled("Undo")
+  tab.click("Search limits")
+  expect tab.has_text(css(".toast"), "That has to be a whole number from 0 to 20.")
+  expect not tab.screen().contains("isn't valid") and tab.count(css("#notices")) == 0
+}
+
+test "the number to discard comes back from a reload and from a saved file" {
+  tab = open_tab("/")
+  discard(tab, 2)
+  tab.reload()
+  tab.click("Scan")
+  expect tab.value("Images to discard") == "2" and score(tab) == "18.1"
+  tab.click("Save the design")
+  saved = tab.downloads()[0]
+  open_example(tab, "Four kinds of picture")
+  expect tab.value("Images to discard") == "0"
+  tab.add_file(saved.name, "application/json", saved.body)
+  tab.type(css("input[type=file]"), saved.name)
+  wait(1s)
+  expect tab.value("Images to discard") == "2" and score(tab) == "18.1"
+}
+
+test "every run discards the same number, whatever the TR" {
+  tab = open_tab("/")
+  discard(tab, 2)
+  add_runs(tab, 1)
+  enter(tab, "Time per image", "1.5")
+  expect tab.value("Images to discard") == "2" and tab.is_visible("138 of 140 images kept, in 3:30")
+  expect run_scores(tab) == ["24.3", "24.3"] and score(tab) == "48.6"
+  tab.click("Export")
+  tab.click("BIDS events.tsv")
+  expect tab.downloads().map(it => it.text().lines()[1].starts_with("1.1\t")) == [true, true]
+  tab.click("Close")
+  discard(tab, 0)
+  expect run_scores(tab) == ["24.6", "24.6"]
+}
+
+test "Space evenly leaves the discarded images blank" {
+  tab = open_tab("/")
+  open_example(tab, "New experiment")
+  tab.click("Scan")
+  enter(tab, "Length of the scan", "130")
+  tab.click("Edit Faces")
+  tab.type("Trials", "3")
+  tab.click("Save")
+  discard(tab, 5)
+  tab.click("Space evenly")
+  expect clips(tab).sorted() == ["Faces at 37.2 s", "Faces at 65.5 s", "Faces at 93.7 s"]
+  expect score(tab) == "5.15"
+}
+
+test "a trial before the first kept image gets the warning about limits" {
+  tab = open_tab("/")
+  count = each(2, 3)
+  discard(tab, count)
+  tab.click("Search limits")
+  expect tab.texts(css(".broken")).join("")
+    == if count == 2 {
+      ""
+    } else {
+      "This arrangement is outside your limits on the blank start for discarded images. Untangle tries to meet them, but never at the cost of your score."
+    }
+}
+
+test "a run may have every image discarded, and then says so in place of a score" {
+  tab = open_tab("/")
+  open_example(tab, "New experiment")
+  discard(tab, 20)
+  enter(tab, "Length of the scan", "30")
+  tab.click("Add a trial to Faces")
+  expect tab.is_visible("0 of 15 images kept, in 0:30") and score(tab) == "No score"
+  expect tab.is_visible("Every image is discarded.")
+  search_briefly(tab)
+  expect score(tab) == "No score"
 }

@@ -1,8 +1,8 @@
 import test_tabs { BrowserTab, becomes_true, css, open_tab, wait }
 import ../rules/design
 import ./driving {
-  add_runs, answers, clips, open_example, run_scores, score, search_briefly, set_count, show_run,
-  tracks,
+  add_runs, answers, clips, discard, open_example, run_scores, score, search_briefly, set_count,
+  show_run, tracks,
 }
 
 with test_tabs
@@ -19,6 +19,17 @@ test "a whole round doubles the first example's score, with the same trials, loc
   expect tab.has_text(css(".meaning"), "It would take {(number(tab) / 18.45).to_fixed(1)} times")
   expect tracks(tab) == ["Faces 12", "Houses 12", "Rest 1"]
   expect clips(tab).has("Rest at 96 s, locked") and tab.is_visible("Whole scan, 3:30")
+}
+
+test "a whole round with two images discarded leaves their 4 s blank, and still scores 36" {
+  set_time_limit(120s)
+  tab = open_tab("/")
+  discard(tab, 2)
+  tab.click("Untangle")
+  expect becomes_true(60s, () => tab.is_visible("Use the suggestion"))
+  starts = clips(tab).map(clip => clip.words().list()[2].to_float() else panic("it has a start"))
+  expect starts.size == 25 and starts.all(start => start >= 4.0)
+  expect clips(tab).has("Rest at 96 s, locked") and number(tab) >= 36.0
 }
 
 test "a suggestion can be compared with her own design, taken, and undone" {
