@@ -21,6 +21,18 @@
 .time { position: relative; overflow: clip }
 .scrubber { cursor: col-resize; touch-action: pan-y }
 
+.shade {
+  position: absolute;
+  inset: 1.5rem auto 0 0;
+  container-type: inline-size;
+  background: repeating-linear-gradient(135deg, rgb(255 255 255 / 0.16) 0 2px, rgb(255 255 255 / 0.06) 2px 8px);
+  box-shadow: inset -1px 0 rgb(255 255 255 / 0.45);
+  pointer-events: none;
+}
+
+.shade span { display: block; padding: 0.4rem 0.1rem; font-size: 0.72rem; writing-mode: vertical-rl }
+@container (max-width: 1.3rem) { .shade span { display: none } }
+
 .playhead {
   position: absolute;
   inset-block: 0;
@@ -58,6 +70,8 @@
 
 .overview { margin-top: 0.6rem; cursor: grab; touch-action: pan-y }
 .overview svg { display: block; width: 100%; height: 1.6rem; border-radius: 5px; background: var(--well) }
+
+.discarded { fill: rgb(255 255 255 / 0.25) }
 
 .window {
   fill: rgb(255 255 255 / 0.09);

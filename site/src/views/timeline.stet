@@ -13,6 +13,9 @@ import ./track_names { TrackNames }
 import ./tracks
 import ./transport { Transport }
 
+// The time before the first kept image, which is the whole of a run that keeps none.
+live discarded_time = min(studio.design.scanner.first_kept_time(), shown.run.length)
+
 pub view Timeline() {
   <div class="timeline">
     <div class="toolbar"><Transport/><plot.ModeSwitch/><Zoom/></div>
@@ -20,6 +23,7 @@ pub view Timeline() {
     <div class="time" on.wheel={turn_wheel(event)}>
       <Scrubber><Ruler/><plot.Plot/></Scrubber>
       <tracks.Lanes/>
+      if @discarded_time > camera.viewport.start { <Shade/> }
       <div class="playhead" style.left="{camera.viewport.percent(playback.exact_time)}%"></div>
     </div>
     <small class="caption">"Whole scan, {ticks.clock(shown.run.length)}"</small>
@@ -84,6 +88,17 @@ view Scrubber(children: view()) {
   </div>
 }
 
+view Shade() {
+  <div
+    class="shade"
+    role="img"
+    aria-label="The images in the first {ticks.label(@discarded_time)} are discarded"
+    style.width="{min(100.0, camera.viewport.percent(F64(@discarded_time)))}%"
+  >
+    <span>"Discarded"</span>
+  </div>
+}
+
 view Ruler() {
   <div class="ruler">
     for time in camera.viewport.marks() {
@@ -125,6 +140,9 @@ view Overview() {
           height="5"
           style.fill={tone(studio.design, trial.condition)}
         />
+      }
+      if @discarded_time > 0 {
+        <rect class="discarded" width={@discarded_time} height="10"/>
       }
       <rect class="window" x={camera.viewport.start} width={camera.viewport.span} height="10"/>
     </svg>

@@ -1,4 +1,5 @@
 import test_tabs { css, open_tab }
+import ./driving { discard, enter, open_example }
 
 with test_tabs
 
@@ -50,4 +51,37 @@ test "a sideways turn of the wheel scrolls the timeline" {
   tab = open_tab("/")
   tab.scroll_by(css(".scrubber"), tab.bounding_box(css(".scrubber")).width / 2.0, 0.0)
   expect tab.texts(css(".ruler span"))[0] == "0:40"
+}
+
+test "the time before the first kept image is shaded, wherever the timeline is scrolled to" {
+  tab = open_tab("/")
+  expect tab.count(css(".shade, .discarded")) == 0
+  discard(tab, 2)
+  (lanes, shade) = (tab.bounding_box(css(".lanes")), tab.bounding_box(css(".shade")))
+  second = lanes.width / 70.0
+  expect shade.x.is_near(lanes.x, 0.5) and shade.width.is_near(4.0 * second, 0.5)
+  expect shade.overlaps(lanes) and shade.overlaps(tab.bounding_box(css(".plot")))
+  expect tab.attribute(css(".discarded"), "width") == "40"
+
+  tab.scroll_by(css(".scrubber"), 3.0 * second, 0.0)
+  expect tab.bounding_box(css(".shade")).width.is_near(second, 0.5)
+  tab.scroll_by(css(".scrubber"), 3.0 * second, 0.0)
+  expect tab.count(css(".shade")) == 0
+}
+
+test "a trial under the shade can still be selected" {
+  tab = open_tab("/")
+  discard(tab, 5)
+  tab.point_at(css(".lanes"), tab.bounding_box(css(".lanes")).width * 7.0 / 70.0, 20.0)
+  tab.pointer_down()
+  tab.pointer_up()
+  expect tab.value("Starts at") == "4.1"
+}
+
+test "the shade ends with a run that keeps no image" {
+  tab = open_tab("/")
+  open_example(tab, "New experiment")
+  discard(tab, 20)
+  enter(tab, "Length of the scan", "30")
+  expect tab.name_of(css(".shade")) == "The images in the first 30 s are discarded"
 }
