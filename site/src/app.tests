@@ -35,7 +35,7 @@ test "the help opens and closes" {
   tab = open_tab("/")
   tab.press("?")
   expect tab.has_text(role(:dialog), "Lock or unlock the trial")
-  expect tab.is_visible("Several runs")
+  expect tab.is_visible("Several runs") and tab.is_visible("Discarded images")
   tab.click("Close")
   expect not tab.is_visible(role(:dialog))
 }

@@ -4,6 +4,7 @@ import widgets/shortcuts
 import ../rules/design { most_runs }
 import ../rules/pile
 import ../rules/scoring
+import ../rules/signals { most_discarded }
 import ../rules/trial { Event }
 import ../state/commands
 
@@ -50,7 +51,18 @@ pub view HelpDialog(on.close) {
         "Add your runs before you untangle, since another order may not match the score of a run that's been untangled already."
       </p>
       <p>
-        "Export gives every run at once, each timed from its own first image: a BIDS file for each run, one CSV with a column for the run, or an FSL file for each run and signal."
+        "Export gives every run at once, each timed by itself: a BIDS file for each run, one CSV with a column for the run, or an FSL file for each run and signal."
+      </p>
+      <h3>"Discarded images"</h3>
+      <p>
+        "A scanner's first images are too bright to use. "
+        "“Images to discard”, on the Scan tab, drops up to {most_discarded} from the start of every run, and the scores and drift use only the rest. "
+        "It moves no trial. "
+        "The timeline shades the time before the first kept image. Untangle, Space evenly and a track's + button try to keep it blank, as they do the ending."
+      </p>
+      <p>
+        "The analysis never sees those images, so the BIDS and FSL files count time from the first image kept, and a step that starts earlier has a negative time. "
+        "Run your stimuli from the CSV, which counts from the first image taken, as the timeline and the table of start times do."
       </p>
       <h3>"What it assumes"</h3>
       <p>
