@@ -108,7 +108,8 @@ fn evenly(length: RunLength, order: [Condition]) -> Run {
 
   moves.make_fit(edit trials, length)
   packed = Run.of(length, trials) else panic("an example fits in its scan")
-  spaced = moves.space_evenly(packed, 0, Limits {}.ending) else panic("an example has room to spare")
+  spaced =
+    moves.space_evenly(packed, 0, Limits {}.ending) else panic("an example has room to spare")
   Run.of(length, spaced.trials.map(it => Trial { ..it, is_locked: it.condition == rest.id }))
     else panic("locking moves nothing")
 }

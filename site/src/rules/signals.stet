@@ -34,7 +34,13 @@ pub fn signal_of(event: Event) -> Signal? {
 pub fn Scanner.image_count(self, length: Int) -> Int { length.ceil_div(@interval) }
 
 // A short run of slow images may have none left.
-pub fn Scanner.kept_count(self, length: Int) -> Int { max(0, @image_count(length) - @discarded) }
+pub fn Scanner.kept_count(self, length: Int) -> Int {
+  claim result >= 0 and every i: Int {
+    if i >= 0 { (i < result) == ((@discarded + i) * @interval < length) }
+  }
+
+  max(0, @image_count(length) - @discarded)
+}
 
 // When the first kept image is taken.
 pub fn Scanner.first_kept_time(self) -> ticks.Ticks { @discarded * @interval }
@@ -48,17 +54,87 @@ pub fn Scanner.drifts(self, length: Int) -> List<List<F64>> {
 
 // The level of each signal in each kept image.
 pub fn Scanner.sample(self, events: [Event], length: Int) -> Map<Signal, List<F64>> {
-  images = @image_count(length)
+  // A score is fitted to these levels alone, so a discarded image adds nothing to it.
+  claim every signal, levels in result { @are_kept_levels(levels, signal, events, length) }
+
   var columns = Map<Signal, List<F64>>()
-  for event in events {
+  for i, event in events {
+    invariant every signal, levels in columns {
+      @are_kept_levels(levels, signal, events[..i], length)
+    }
+
+    invariant every earlier in events[..i] {
+      if signal_of(earlier) is some(signal) { columns.has(signal) }
+    }
+
+    proof level_takes_in(events, i)
     signal = signal_of(event) else continue
     if not columns.has(signal) { columns[signal] = List.filled(@kept_count(length), 0.0) }
     edit column = columns.get(signal) else panic("it was just added")
-    last = min(images, (event.end() + response.fade_time).ceil_div(@interval))
-    for image in max(@discarded, event.start.ceil_div(@interval))..last {
-      column[image - @discarded] += response.level(image * @interval - event.start, event.length)
-    }
+    prove @are_kept_levels(column, signal, events[..i], length)
+    @add_response(edit column, event)
+    prove @are_kept_levels(column, signal, events[..i + 1], length)
   }
 
   columns
+}
+
+fn Scanner.add_response(self, edit levels: [F64], event: Event) {
+  claim every i, level in levels {
+    time = (@discarded + i) * @interval
+    identical(
+      level,
+      if is_felt(event, time) {
+        (old levels)[i] + response.level(time - event.start, event.length)
+      } else {
+        (old levels)[i]
+      },
+    )
+  }
+
+  first = max(0, event.start.ceil_div(@interval) - @discarded)
+  end = min(levels.size, (event.end() + response.fade_time).ceil_div(@interval) - @discarded)
+  for i in first..end {
+    levels[i] += response.level((@discarded + i) * @interval - event.start, event.length)
+  }
+}
+
+spec fn Scanner.are_kept_levels(
+  self,
+  levels: [F64],
+  signal: Signal,
+  events: [Event],
+  length: Int,
+) -> Bool {
+  levels.size == @kept_count(length) and every i, level in levels {
+    identical(level, level_at((@discarded + i) * @interval, signal, events))
+  }
+}
+
+spec fn level_at(time: Int, signal: Signal, events: [Event]) -> F64 {
+  events
+    .filter(it => signal_of(it) == signal and is_felt(it, time))
+    .sum(it => response_at(time, it))
+}
+
+spec fn is_felt(event: Event, time: Int) -> Bool {
+  0 <= time - event.start < event.length + response.fade_time
+}
+
+spec fn response_at(time: Int, event: Event) -> F64 {
+  if is_felt(event, time) { response.level(time - event.start, event.length) } else { 0.0 }
+}
+
+proof fn level_takes_in(events: [Event], i: Int) {
+  require 0 <= i < events.size
+  claim every signal: Signal {
+    every time: Int {
+      before = level_at(time, signal, events[..i])
+      is_added = signal_of(events[i]) == signal and is_felt(events[i], time)
+      identical(
+        level_at(time, signal, events[..i + 1]),
+        if is_added { before + response_at(time, events[i]) } else { before },
+      )
+    }
+  }
 }
