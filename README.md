@@ -29,14 +29,14 @@ opens the help, which lists the keys.
 ## The score
 
 Each condition has one signal for its pictures and one for its cues, and a rest counts as baseline.
-The model is SPM's canonical response, sampled at the start of each image, with a constant and
+The model is SPM's canonical response, sampled at the start of each kept image, with a constant and
 optional cosines for drift slower than 128 seconds. A comparison *c* scores 1 / cᵀ(XᵀX)⁻¹c, and the
 overall score is the harmonic mean of those. Noise is taken to be independent from one image to the
 next, so the score is for comparing timings, and isn't a power analysis.
 
 A comparison gets a reason in place of a score in two cases:
 
-- **No data:** the images haven't caught one of its signals. A signal is caught if its sum of
+- **No data:** the kept images haven't caught one of its signals. A signal is caught if its sum of
   squares about its mean is at least 0.001, where the response to one second peaks at 1. Below that,
   its standard error would be over 30 times the noise. It's still fitted, so it can tangle another.
 - **Tangled:** overlap with other signals or with drift multiplies its variance by more than 10.
@@ -49,10 +49,10 @@ score, or call it tangled. That has been seen only in a scan with about as many 
 
 ## Several runs
 
-A design has 1 to 8 runs. They share the conditions, comparisons, TR, drift and search limits, and
-each has its own trials, locks and length. The timeline, trial edits and numbers of trials are for
-the run that's showing. A condition's steps change in every run, or in none if one has no room.
-A design that was saved before there were runs opens as one run.
+A design has 1 to 8 runs. They share the conditions, comparisons, TR, images to discard, drift and
+search limits, and each has its own trials, locks and length. The timeline, trial edits and numbers
+of trials are for the run that's showing. A condition's steps change in every run, or in none if one
+has no room. A design that was saved before there were runs opens as one run.
 
 - **Scores.** Each run is scored alone. A comparison's score for the experiment is the sum over the
   runs that score it. If none does, it's "Tangled" if it's tangled in any, and otherwise "No data".
@@ -64,7 +64,7 @@ A design that was saved before there were runs opens as one run.
   two conditions in it. The page names them. The search tries to part them, as it tries to meet a
   limit, and never makes a pair repeat that didn't. Add your runs before you untangle. No run may
   score worse, so copies of one that's been untangled already often can't all be parted.
-- **Export.** One press gives every run's files of one kind, each timed from its own first image,
+- **Export.** One press gives every run's files of one kind, each on that run's own clock,
   and all yours or all suggested. BIDS has a file for each run, the CSV has a first column `run`,
   and FSL has a file for each run and signal. A design with one run has no run numbers in its files.
 
@@ -77,7 +77,8 @@ the number. The examples have 0, and so does a design that was saved before ther
 - **Scores,** reasons and drift use only the images that are kept.
 - **The blank start** is the time before the first kept image, which the timeline shades. Untangle,
   Space evenly and adding a trial to the widest gap try to keep it blank, as they do the blank
-  ending, and the warning about your limits names it.
+  ending, and the warning about your limits names it. Set the number before you untangle. No run may
+  score worse, so one that's been untangled already often can't be cleared.
 - **There are two clocks.** The BIDS and FSL files count from the first kept image. The CSV, the
   timeline and the dialog's table count from the first image taken.
 
@@ -90,9 +91,13 @@ the number. The examples have 0, and so does a design that was saved before ther
   keeps its start and its waits.
 - **With "Vary waits" off, a suggestion keeps every wait.** Only the trials' starts can change.
   That's always so for a drag and for Space evenly.
-- **A suggested run keeps your limits if your own does.** If yours doesn't, no gap, wait, streak or
-  ending in it is further past a limit than the worst in that run of yours, and it's no further
-  outside them in total. Listing those times, and adding up that total, are only tested.
+- **A suggested run keeps your limits if your own does.** If yours doesn't, no gap, wait, streak,
+  start or ending in it is further past a limit than the worst in that run of yours, and it's no
+  further outside them in total. Listing those times, and adding up that total, are only tested.
+- **A suggestion puts no trial before the first kept image of a run that had none there,** even if
+  that run breaks your other limits.
+- **A discarded image adds nothing to a score.** The levels that a signal is fitted by are those at
+  the times of the kept images, one for each. The fit itself, and its drift, are only tested.
 - **A suggestion never scores worse, in any run or in all together.** Where yours has an overall
   score, the suggestion's is at least as high, and no comparison that had a score loses it. Where
   yours has none, the mean of the scores that it has can fall only if another comparison gains one.
@@ -112,7 +117,8 @@ the number. The examples have 0, and so does a design that was saved before ther
   only if it's under the limit of 0.001. Working out a signal's sum of squares is only tested.
 - **There's no overall score unless every comparison has one.**
 - **The rows behind the table, the BIDS file and the CSV are the run's steps,** one for one, with
-  their starts and lengths. Naming them, and writing any file's text, are only tested.
+  their starts and lengths. The BIDS rows are earlier by just the time of the discarded images.
+  Naming them, and writing any file's text, are only tested. So is the FSL files' clock.
 - **Each run has its BIDS file and its FSL files, made from that run and named with its number.**
   The CSV's column of run numbers is only tested.
 
@@ -124,7 +130,10 @@ design and run is only tested, and so is that they return.
 - The scores, and which comparisons are tangled. Differences, averages and the overall scores are
   compared on generated designs with a model that shares none of their code (`model.tests`), and on
   fixed ones with separate calculations. Some of those stand just on either side of each limit.
-- Which signals the reason for a tangle names.
+- Which signals the reason for a tangle names, and whether "No data" blames the discarded images.
+- That with none discarded, scores and exports are as they were. Two designs that earlier versions
+  saved are opened, and their files are compared byte for byte.
+- That Space evenly and adding a trial keep the blank start, and that the search can clear it.
 - That the exported files hold exactly the arrangement that was scored. Each kind is read back for
   generated designs and names, and scored again by the model. So are the page's own downloads, for
   a few designs and their suggestions.

@@ -58,7 +58,8 @@ pub view HelpDialog(on.close) {
         "A scanner's first images are too bright to use. "
         "“Images to discard”, on the Scan tab, drops up to {most_discarded} from the start of every run, and the scores and drift use only the rest. "
         "It moves no trial. "
-        "The timeline shades the time before the first kept image. Untangle, Space evenly and a track's + button try to keep it blank, as they do the ending."
+        "The timeline shades the time before the first kept image. Untangle, Space evenly and a track's + button try to keep it blank, as they do the ending. "
+        "Set the number before you untangle, since clearing that time may not match the score of a run that's been untangled already."
       </p>
       <p>
         "The analysis never sees those images, so the BIDS and FSL files count time from the first image kept, and a step that starts earlier has a negative time. "
