@@ -86,44 +86,46 @@ the number. The examples have 0, and so does a design that was saved before ther
 
 **Proved,** for every design and every search, of the calls that return:
 
-- **Rearranging keeps the trials.** Each run of a suggestion has its own trials, with the same steps
-  in each, in the same order and of the same lengths, and the same total length. A locked trial
-  keeps its start and its waits.
+- **Rearranging keeps the trials.** Each run of a suggestion has the same trials and the same total
+  length as yours. Each trial has the same steps, in the same order and of the same lengths. A
+  locked trial keeps its start and its waits.
 - **With "Vary waits" off, a suggestion keeps every wait.** Only the trials' starts can change.
   That's always so for a drag and for Space evenly.
-- **A suggested run keeps your limits if your own does.** If yours doesn't, no gap, wait, streak,
-  start or ending in it is further past a limit than the worst in that run of yours, and it's no
-  further outside them in total. Listing those times, and adding up that total, are only tested.
+- **A suggested run keeps your limits if your own run does.** If yours breaks some, the suggestion
+  goes no further past any limit than yours does at its worst, and no further past them all in
+  total. Measuring how far past them a run goes is only tested.
 - **A suggestion puts no trial before the first kept image of a run that had none there,** even if
   that run breaks your other limits.
-- **A discarded image adds nothing to a score.** The levels that a signal is fitted by are those at
-  the times of the kept images, one for each. The fit itself, and its drift, are only tested.
-- **A suggestion never scores worse, in any run or in all together.** Where yours has an overall
-  score, the suggestion's is at least as high, and no comparison that had a score loses it. Where
-  yours has none, the mean of the scores that it has can fall only if another comparison gains one.
-  The search checks this of each arrangement that it keeps. That the scores and their mean are right
-  is only tested.
+- **The responses are read only at the kept images.** That the rest of the scoring, such as drift,
+  leaves out the discarded images too is only tested.
+- **A suggestion never lowers an overall score,** a run's or the experiment's. One comparison's
+  score may fall, but never becomes "Tangled" or "No data". If yours has no overall score, the mean
+  of the scores that it does have can fall only if another comparison gains a score. The search
+  checks this of each arrangement that it keeps.
 - **A suggestion never makes two runs repeat that didn't.**
-- **A run that can't estimate a comparison adds nothing to its score,** which is the sum over those
-  that can. If none can, it's "Tangled" exactly when it's tangled in one of them.
+- **A run that can't estimate a comparison adds nothing to its score,** which is the sum over the
+  runs that can. If none can, it's "Tangled" exactly when it's tangled in one of them.
 - **Adding or deleting a run leaves the others as they were,** and is refused only for a ninth run
   or the last one.
 - **Trials never overlap,** or run past the end of the scan. Every arrangement is checked for this
   as it's made, and the proof is that none can skip the check.
-- **A lock holds.** Adding, moving, retiming or deleting a trial, giving it another condition, and
-  changing the scan's length leave every locked trial as it was. An edit that's refused changes
-  nothing.
-- **A comparison has no score if one of its signals wasn't caught,** and a signal is blamed for that
-  only if it's under the limit of 0.001. Working out a signal's sum of squares is only tested.
+- **A lock holds against edits to trials.** Adding, moving, retiming or deleting a trial, giving it
+  another condition, and changing the scan's length leave every locked trial as it was. Changing or
+  deleting a whole condition does reach its locked trials.
+- **An edit that's refused changes nothing.**
+- **A run doesn't score a comparison if it hasn't caught one of its signals,** and "No data" blames
+  a signal only if it's under the limit of 0.001. Measuring a signal against that limit is only
+  tested.
 - **There's no overall score unless every comparison has one.**
-- **The rows behind the table, the BIDS file and the CSV are the run's steps,** one for one, with
-  their starts and lengths. The BIDS rows are earlier by just the time of the discarded images.
-  Naming them, and writing any file's text, are only tested. So is the FSL files' clock.
-- **Each run has its BIDS file and its FSL files, made from that run and named with its number.**
-  The CSV's column of run numbers is only tested.
+- **The list of start times has one row for each step of the run,** with its start and length. On
+  the clock of the first kept image, each row is earlier by just the time of the discarded images.
+- **An export has a BIDS file for each run, or an FSL file for each run and signal.** With several
+  runs, each file's name has its run's number. What's written in any file is only tested: that it
+  has the right run's times, the right names and the right clock.
 
-These proofs are about the functions in `site/src/rules/`. That the page calls them with the right
-design and run is only tested, and so is that they return.
+These proofs are about the functions in `site/src/rules/`, and take the scores as they're worked
+out. That the scores and their mean are right is only tested. So is that the page calls those
+functions with the right design and run, and that they return.
 
 **Only tested:**
 
