@@ -53,3 +53,62 @@ I saw each of these. They look deliberate, or README.md allows them, but they co
    run and untangle. The repeat stays, and the page names it.
 
 README.md's gap about near copies didn't show in any of the 460 designs.
+
+## 2027-01-09, of aadf758
+
+The code is as it was in the review above, so I looked elsewhere: at locks that meet the limits, and
+at the controls. I drove the built page in Chromium. These all held:
+
+- About 4,800 random clicks, drags, keys and entries, with keys pressed during drags. Nothing
+  panicked, and the tracks always matched the saved design. In each of the 44 sessions, Undo led
+  back to the start, Redo to the end, and the design opened again.
+- All 400 rows of the export table matched the CSV, while switching between Mine and Suggested.
+- Six browser languages, with decimal commas. The CSV and BIDS files kept their decimal points.
+- Untangling and exporting once the network had gone, and closing the tab straight after an edit.
+- Double clicks on the search's buttons, double taps, and a phone held sideways.
+- The reasons for tangles, in about 300 designs whose cues were close to their pictures. None
+  blamed drift.
+
+### Bug
+
+1. **With a locked trial in the blank start, Untangle moves other trials into it.**
+   - **Input:** in "Faces and houses", discard 5 images, which is 10 s. Add a trial to Rest, make it
+     2 s long, start it at 0 and lock it, as for a "get ready" screen. Press Space evenly, which
+     puts the first cue at 13.3 s. Then press Untangle.
+   - **Right answer:** no unlocked trial starts before 10 s. The ticket and README.md say that
+     Untangle tries to keep that time blank, and she had no cue or picture in it. There's room, and
+     it needn't cost any score: this design, with the Rest and its first cue at 10 s, can score
+     38.3 against her 17.6. Without the Rest, six searches out of six kept the time blank.
+   - **What it did:** seven searches out of seven put a trial at 4.7 to 5.6 s, and scored 38.3 to
+     38.7. One BIDS file had "Houses cue" at -4.5. Nothing new warns her: the warning about the
+     blank start and the dialog's note on negative times both apply to her Rest already. In "Four
+     kinds of picture", the same steps put one or two pictures before 10 s in three searches of six.
+   - **The blank ending goes the same way.** In "Faces and houses", lock a 2 s Rest at 208 s. Her
+     last picture ends at 197.8 s, and the ending starts at 202 s. Five suggestions out of five
+     ended it at 202.4 to 203.4 s, and none of five did without the Rest.
+
+### For the owner to decide
+
+I saw each of these too.
+
+1. **Untangle never changes how many trials come before a lock,** so it can miss limits that the
+   scan has room for. In "Faces and houses", make the scan 400 s long and the shortest gap 6 s.
+   After 96,000 moves there are still 12 trials before the Rest, with gaps as short as 4.1 s, and
+   the last 80 s are empty. With two trials moved past the Rest first, one search meets every limit
+   and scores 33.5, up from 30.9. Likewise, lock the trial at 11.8 s and discard 5: a trial stays at
+   7.8 s. Should trials cross locks, or should README.md and the help say that they don't?
+2. **A suggestion can break her limits in a run that isn't showing, with no warning in sight.** In
+   "Faces and houses", add a run, make it 160 s long, and make the shortest gap 3 s. Show run 1,
+   untangle and export. Run 2 is outside the gaps and the ending, but that's said only while run 2
+   and "Search limits" are both showing. The export dialog warns of other runs' tangles, but not of
+   this.
+3. **A name that's typed in a comparison but not picked is dropped.** Choose Houses, type "Faces"
+   under "Minus the average response to", and press Save. It adds "Houses vs baseline", with no
+   notice. And typing "Houses" and pressing Enter picks "Houses cue", though "Houses" is offered.
+4. **Adding a step to a condition resets the waits that Untangle found.** Take a suggestion for
+   "Faces and houses", and add a rest to Faces. All 12 of its waits go back to 1.5 s, and the score
+   falls from 39.6 to 23.2. The form only hints at this, and there's no notice.
+5. **Holding a key can use up Undo.** It keeps 200 steps, which README.md doesn't say, and each
+   repeat of "." is one. Delete a run, and hold "." until a trial has moved 21 s. The run can't be
+   brought back, though the page had said "Undo brings it back."
+6. **A double click on "Delete run 3" deletes runs 3 and 2.** Each gets its own notice.
