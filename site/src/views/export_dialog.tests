@@ -65,6 +65,16 @@ test "after a search, the export is the best arrangement found, unless she picks
   expect last_download(tab).lines()[1].starts_with("4.1\t")
 }
 
+test "the dialog says that a suggestion isn't kept yet, for as long as it shows one" {
+  tab = open_tab("/")
+  search_briefly(tab)
+  tab.click("Export")
+  expect tab.texts(css("dialog .alert"))
+    == ["This suggestion isn't kept until you use it or save the design."]
+  tab.click(css("dialog button", text: "Mine"))
+  expect tab.count(css("dialog .alert")) == 0
+}
+
 test "opening the export stops a search, so that its times hold still" {
   tab = open_tab("/")
   tab.click("Untangle")

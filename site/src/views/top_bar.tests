@@ -1,7 +1,7 @@
 import json
-import test_tabs { BrowserTab, css, open_blank_tab, open_tab, wait }
+import test_tabs { BrowserTab, TestFile, css, open_blank_tab, open_tab, wait }
 import ../rules/examples { Example }
-import ./driving { open_example, tracks }
+import ./driving { add_runs, enter, open_example, run_scores, score, search_briefly, tracks }
 
 with test_tabs
 
@@ -99,4 +99,66 @@ test "work that she has just saved as a file is replaced without a question" {
   tab.click("Save the design")
   open_glued_cues_each_way(tab)
   expect tracks(tab) == glued_tracks and not tab.is_visible(question)
+}
+
+fn save(tab: BrowserTab) -> TestFile {
+  tab.click("Save the design")
+  tab.downloads().last() else panic("nothing was saved")
+}
+
+// Opens a file, and agrees to replace her work if the page asks.
+fn open_file(tab: BrowserTab, file: TestFile) {
+  tab.add_file(file.name, "application/json", file.body)
+  tab.type(css("input[type=file]"), file.name)
+  wait(1s)
+  if tab.is_visible("Replace") { tab.click("Replace") }
+}
+
+fn open_elsewhere(file: TestFile) -> BrowserTab {
+  tab = open_tab("/", browser: "fresh")
+  open_file(tab, file)
+  tab
+}
+
+fn exported_csv(tab: BrowserTab) -> List<u8> {
+  for button in ["Export", "CSV", "Close"] { tab.click(button) }
+  tab.downloads().last()?.body else panic("nothing was exported")
+}
+
+test "saving while the suggestion is showing writes it, and neither takes nor discards it" {
+  set_time_limit(120s)
+  tab = open_tab("/")
+  add_runs(tab, 1)
+  search_briefly(tab)
+  (promised, sheet) = (score(tab), exported_csv(tab))
+  file = save(tab)
+  notices = tab.texts(css(".toast"))
+  expect promised != "36.9" and score(tab) == promised and tab.is_visible("Use the suggestion")
+  tab.click("Undo")
+  expect run_scores(tab) == ["18.4"] and tab.is_disabled("Undo")
+
+  fresh = open_elsewhere(file)
+  expect score(fresh) == promised and exported_csv(fresh) == sheet
+  expect notices == ["The suggestion was saved."]
+}
+
+test "saving while her own arrangement is showing writes that, and the suggestion is still offered" {
+  tab = open_tab("/")
+  search_briefly(tab)
+  tab.click("Mine")
+  file = save(tab)
+  expect tab.texts(css(".toast")) == ["Your own arrangement was saved."]
+  expect tab.is_visible("Use the suggestion") and score(open_elsewhere(file)) == "18.4"
+}
+
+test "saving the suggestion leaves her own arrangement in no file, unless she then takes it" {
+  tab = open_tab("/")
+  tab.click("Scan")
+  enter(tab, "Experiment's name", "Pilot")
+  search_briefly(tab)
+  tab.click("Save the design")
+  takes_it = each(false, true)
+  if takes_it { tab.click("Use the suggestion") }
+  open_example(tab, "Cues glued to pictures")
+  expect tab.is_visible("Replace “Pilot”?") == not takes_it
 }
