@@ -1,7 +1,11 @@
 import json
 import test_tabs { BrowserTab, TestFile, css, open_blank_tab, open_tab, wait }
+import ../rules/design { Design }
 import ../rules/examples { Example }
-import ./driving { add_runs, enter, open_example, run_scores, score, search_briefly, tracks }
+import ../rules/samples { cued, run_of }
+import ./driving {
+  add_runs, clips, enter, load, open_example, run_scores, score, search_briefly, show_run, tracks,
+}
 
 with test_tabs
 
@@ -161,4 +165,36 @@ test "saving the suggestion leaves her own arrangement in no file, unless she th
   if takes_it { tab.click("Use the suggestion") }
   open_example(tab, "Cues glued to pictures")
   expect tab.is_visible("Replace “Pilot”?") == not takes_it
+}
+
+// Each run's score and trials.
+fn arrangement(tab: BrowserTab) -> List<(Text, List<Text>)> {
+  scores = run_scores(tab)
+  List.filled_by(scores.size, i => {
+    show_run(tab, i + 1)
+    (scores[i], clips(tab))
+  })
+}
+
+// Tries each button that can change which arrangement is showing, if it's offered.
+fn change_what_shows(tab: BrowserTab) {
+  button = each("Suggested", "Mine", "Search more", "Use the suggestion", "Keep mine", "Undo")
+  if not tab.is_visible(button) or tab.is_disabled(button) { return }
+  tab.click(button)
+  wait(15ms)
+  if tab.is_visible("Stop") { tab.click("Stop") }
+}
+
+test "a file opens as what was showing when it was saved, whatever she pressed before or after" {
+  set_time_limit(120s)
+  run = run_of(300, [cued(1, 0, 20, 15), cued(2, 1, 70, 15), cued(3, 0, 120, 15)])
+  tab = open_tab("/")
+  load(tab, Design { ..Example.faces_and_houses.design(), runs: [run] })
+  add_runs(tab, 1)
+  search_briefly(tab)
+  change_what_shows(tab)
+  (showing, file) = (arrangement(tab), save(tab))
+  change_what_shows(tab)
+  open_file(tab, file)
+  expect arrangement(tab) == showing
 }
