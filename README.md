@@ -26,6 +26,11 @@ The design is saved in the browser and can be saved as a file, and changes can b
 browser keeps one design, so the page asks before another replaces work that may be in no file. `?`
 opens the help, which lists the keys.
 
+**Save the design** writes the arrangement that's showing, in every run, as Export does, and the
+file opens as that arrangement. While there's a suggestion, a notice says which of the two was
+saved. Saving doesn't take the suggestion, discard it or stop a search. The browser keeps only your
+own arrangement, so a suggestion isn't kept until it's used or saved, as the export dialog says.
+
 ## The score
 
 Each condition has one signal for its pictures and one for its cues, and a rest counts as baseline.
@@ -147,6 +152,7 @@ functions with the right design and run, and that they return.
   reaches every run, and that a design opens again after any edits, or from before there were runs.
 - That a suggestion is shown and applied only for the design that it was made from, even if another
   tab changes it.
+- That a saved file opens as the arrangement that was showing, yours or the suggested one.
 - That the page asks before it replaces your work, that a form can't overwrite another tab's, and
   that no two FSL files get one name.
 - That no number is cut off in a field or in the table of start times. The widest are tried in four
@@ -170,6 +176,8 @@ functions with the right design and run, and that they return.
   spaces or punctuation other than + and -.
 - Any change to the design discards a suggestion that hasn't been taken. So a run that's added while
   one is showing is a copy of your own arrangement.
+- Only the last file that was opened or saved counts as a copy of your work, since it may have
+  replaced an earlier one. So after you save a suggestion, the page asks before it replaces your own.
 - A new condition has trials only in the run that's showing.
 - A rest counts as a condition when two runs' orders are compared.
 - Getting a run within the limits comes before parting it from another. A run gains less than it

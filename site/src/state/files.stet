@@ -7,7 +7,9 @@ import ../rules/design { Design }
 import ../rules/examples { Example }
 import ./playback
 import ./selection
+import ./shown
 import ./studio
+import ./suggestion
 
 // A design with every run and trial that it may have is well under this.
 const largest_file = design.most_runs * 1_000_000
@@ -33,6 +35,9 @@ fn open(opened: Design) {
 
   @filed = opened
   studio.replace_with(opened)
+
+  // If it's the design that was open already, a suggestion for it may still be on offer.
+  suggestion.show(false)
   studio.show_run(0)
   selection.select(none)
   playback.seek(0)
@@ -56,9 +61,17 @@ pub action open_file(file: File) {
   }
 }
 
+// Saves the arrangement that's showing, which may be a suggestion that she hasn't taken.
 pub fn save() {
-  @filed = studio.design
-  download("{studio.design.title}.json", json.pretty(json.encode(studio.design)))
+  @filed = shown.design
+  download("{shown.design.title}.json", json.pretty(json.encode(shown.design)))
+  if suggestion.has_improved { toasts.show(what_was_saved()) }
+}
+
+fn what_was_saved() -> Str {
+  if not suggestion.is_showing { return "Your own arrangement was saved." }
+  if not suggestion.is_searching { return "The suggestion was saved." }
+  "The suggestion was saved as it is now. The search is still going, and may change it."
 }
 
 pub fn download(name: Str, text: Str) { Files.download(File([text], name)) }

@@ -42,6 +42,11 @@ pub fn set_count(tab: BrowserTab, condition: Str, count: Int) {
 
 pub fn score(tab: BrowserTab) -> Text { tab.texts(css(".figures strong")).join("") }
 
+// What each toast says, without the button that dismisses it.
+pub fn notices(tab: BrowserTab) -> List<Text> {
+  tab.texts(css(".toast")).map(text => text.replace(" ×", ""))
+}
+
 // Each comparison's name, and its score or what's said in place of one.
 pub fn answers(tab: BrowserTab) -> List<Text> {
   (names, figures) = (tab.texts(css(".question")), tab.texts(css(".answer")))

@@ -22,6 +22,9 @@ pub view ExportDialog(on.close) {
       </header>
       <p class="summary">{summary()}</p>
       if studio.design.scanner.discarded > 0 { <p class="summary">{clocks()}</p> }
+      if suggestion.is_showing {
+        <p class="alert">"This suggestion isn't kept until you use it or save the design."</p>
+      }
       if warning() is some(text) { <p class="alert warning">{text}</p> }
       <Times/>
       if studio.has_several_runs {

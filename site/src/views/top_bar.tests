@@ -4,7 +4,8 @@ import ../rules/design { Design }
 import ../rules/examples { Example }
 import ../rules/samples { cued, run_of }
 import ./driving {
-  add_runs, clips, enter, load, open_example, run_scores, score, search_briefly, show_run, tracks,
+  add_runs, clips, enter, load, notices, open_example, run_scores, score, search_briefly, show_run,
+  tracks,
 }
 
 with test_tabs
@@ -28,7 +29,7 @@ test "a saved file opens again, and any other file is refused" {
   tab = open_tab("/")
   tab.click("Save the design")
   saved = tab.downloads()[0]
-  expect saved.name == "Faces and houses.json"
+  expect saved.name == "Faces and houses.json" and notices(tab).is_empty()
   open_example(tab, "Cues glued to pictures")
 
   tab.add_file("notes.json", "application/json", `{"title": "Notes"}`.bytes)
@@ -136,14 +137,14 @@ test "saving while the suggestion is showing writes it, and neither takes nor di
   search_briefly(tab)
   (promised, sheet) = (score(tab), exported_csv(tab))
   file = save(tab)
-  notices = tab.texts(css(".toast"))
+  told = notices(tab)
   expect promised != "36.9" and score(tab) == promised and tab.is_visible("Use the suggestion")
   tab.click("Undo")
   expect run_scores(tab) == ["18.4"] and tab.is_disabled("Undo")
 
   fresh = open_elsewhere(file)
   expect score(fresh) == promised and exported_csv(fresh) == sheet
-  expect notices == ["The suggestion was saved."]
+  expect told == ["The suggestion was saved."]
 }
 
 test "saving while her own arrangement is showing writes that, and the suggestion is still offered" {
@@ -151,8 +152,19 @@ test "saving while her own arrangement is showing writes that, and the suggestio
   search_briefly(tab)
   tab.click("Mine")
   file = save(tab)
-  expect tab.texts(css(".toast")) == ["Your own arrangement was saved."]
+  expect notices(tab) == ["Your own arrangement was saved."]
   expect tab.is_visible("Use the suggestion") and score(open_elsewhere(file)) == "18.4"
+}
+
+test "saving during a search writes the best so far, and says that the search may change it" {
+  tab = open_tab("/")
+  tab.click("Untangle")
+  wait(25ms)
+  (so_far, file) = (score(tab), save(tab))
+  expect notices(tab)
+    == ["The suggestion was saved as it is now. The search is still going, and may change it."]
+  tab.click("Stop")
+  expect score(open_elsewhere(file)) == so_far
 }
 
 test "saving the suggestion leaves her own arrangement in no file, unless she then takes it" {
@@ -176,10 +188,11 @@ fn arrangement(tab: BrowserTab) -> List<(Text, List<Text>)> {
   })
 }
 
-// Tries each button that can change which arrangement is showing, if it's offered.
-fn change_what_shows(tab: BrowserTab) {
-  button = each("Suggested", "Mine", "Search more", "Use the suggestion", "Keep mine", "Undo")
-  if not tab.is_visible(button) or tab.is_disabled(button) { return }
+// The buttons that can change which arrangement is showing.
+const switches = ["Suggested", "Mine", "Search more", "Use the suggestion", "Keep mine"]
+
+fn press_if_offered(tab: BrowserTab, button: Str) {
+  if not tab.is_visible(button) { return }
   tab.click(button)
   wait(15ms)
   if tab.is_visible("Stop") { tab.click("Stop") }
@@ -188,13 +201,14 @@ fn change_what_shows(tab: BrowserTab) {
 test "a file opens as what was showing when it was saved, whatever she pressed before or after" {
   set_time_limit(120s)
   run = run_of(300, [cued(1, 0, 20, 15), cued(2, 1, 70, 15), cued(3, 0, 120, 15)])
-  tab = open_tab("/")
-  load(tab, Design { ..Example.faces_and_houses.design(), runs: [run] })
-  add_runs(tab, 1)
-  search_briefly(tab)
-  change_what_shows(tab)
-  (showing, file) = (arrangement(tab), save(tab))
-  change_what_shows(tab)
-  open_file(tab, file)
-  expect arrangement(tab) == showing
+  (tab, before) = (open_tab("/"), each(switches))
+  for after in switches {
+    load(tab, Design { ..Example.faces_and_houses.design(), runs: [run, run] })
+    search_briefly(tab)
+    press_if_offered(tab, before)
+    (showing, file) = (arrangement(tab), save(tab))
+    press_if_offered(tab, after)
+    open_file(tab, file)
+    expect arrangement(tab) == showing
+  }
 }
