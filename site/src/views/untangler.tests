@@ -1,8 +1,9 @@
 import test_tabs { BrowserTab, becomes_true, css, open_tab, wait }
 import ../rules/design
+import ../rules/run { Run }
 import ./driving {
-  add_runs, answers, clips, discard, open_example, run_scores, score, search_briefly, set_count,
-  show_run, tracks,
+  add_runs, answers, clips, discard, enter, open_example, run_scores, score, search_briefly,
+  set_count, show_run, tracks,
 }
 
 with test_tabs
@@ -30,6 +31,56 @@ test "a whole round with two images discarded leaves their 4 s blank, and still 
   starts = clips(tab).map(clip => clip.words().list()[2].to_float() else panic("it has a start"))
   expect starts.size == 25 and starts.all(start => start >= 4.0)
   expect clips(tab).has("Rest at 96 s, locked") and number(tab) >= 36.0
+}
+
+// Adds a Rest of 2 s, and locks it at this time.
+fn lock_short_rest(tab: BrowserTab, start: Int) {
+  tab.click("Add a trial to Rest")
+  enter(tab, "Rest length in step 1", "2")
+  enter(tab, "Starts at", "{start}")
+  tab.click("Lock")
+  tab.press("escape")
+}
+
+// Runs a whole round, and takes what it finds.
+fn untangled(tab: BrowserTab) -> Run {
+  tab.click("Untangle")
+  expect becomes_true(60s, () => tab.is_visible("Use the suggestion"))
+  tab.click("Use the suggestion")
+  stored_run(tab)
+}
+
+fn stored_run(tab: BrowserTab) -> Run {
+  (design.read(tab.stored(:local, "design") else "") else panic("it was saved")).runs[0]
+}
+
+test "a Rest that's locked in the blank start is left alone there, and still gets the warning" {
+  set_time_limit(120s)
+  tab = open_tab("/")
+  lock_short_rest(tab, 0)
+  discard(tab, 5)
+  is_spaced = each(true, false)
+  if is_spaced { tab.click("Space evenly") }
+  expect (Int(stored_run(tab).trials[1].start), score(tab))
+    == if is_spaced { (133, Text("17.6")) } else { (41, Text("16.9")) }
+
+  run = untangled(tab)
+  expect clips(tab).has("Rest at 0 s, locked") and run.trials[1].start >= 100
+  expect number(tab) >= 35.0
+  tab.click("Search limits")
+  expect tab.has_text(css(".broken"), "your limits on the blank start for discarded images.")
+}
+
+test "a Rest that's locked in the blank ending is left alone there, and still gets the warning" {
+  set_time_limit(120s)
+  tab = open_tab("/")
+  lock_short_rest(tab, 208)
+  expect stored_run(tab).trials[24].end() == 1978
+
+  run = untangled(tab)
+  expect clips(tab).has("Rest at 208 s, locked") and run.trials[24].end() <= 2020
+  expect number(tab) >= 35.0
+  expect tab.has_text(css(".broken"), "your limits on the blank ending.")
 }
 
 test "a suggestion can be compared with her own design, taken, and undone" {
