@@ -119,6 +119,21 @@ pub fn Search.suggestion(self) -> Design {
     }
   }
 
+  // Nor into a blank start or ending that held only locked trials.
+  claim every i, own in @design.runs {
+    first_kept = @design.scanner.discarded * @design.scanner.interval
+    if own.trials.all(it => it.is_locked or it.start >= first_kept) {
+      every trial in result.runs[i].trials { trial.is_locked or trial.start >= first_kept }
+    }
+  }
+
+  claim every i, own in @design.runs {
+    last_end = own.length - @design.limits.ending
+    if own.trials.all(it => it.is_locked or it.end() <= last_end) {
+      every trial in result.runs[i].trials { trial.is_locked or trial.end() <= last_end }
+    }
+  }
+
   // Taking the suggestion never lowers an overall score, or takes away a comparison's score, in any
   // run or in all together. If there's no overall score, the mean of the others falls only to give
   // one more a score.

@@ -107,6 +107,44 @@ test "a locked trial stays in the blank start, and the rest of its run still gai
   expect search.report.combined > 1.5 * search.baseline.combined
 }
 
+// Locks each trial that's in the blank start or the blank ending.
+fn with_blank_time_locked(run: Run, design: Design) -> Run {
+  run_of(run.length, run.trials.map(it => if is_in_blank_time(it, run, design) {
+    locked(it)
+  } else {
+    it
+  }))
+}
+
+fn is_in_blank_time(it: trial.Trial, run: Run, design: Design) -> Bool {
+  it.start < design.scanner.discarded * design.scanner.interval
+    or it.end() > run.length - design.limits.ending
+}
+
+test "whatever is locked in the blank start or ending, no other trial joins it" (seed: u32) {
+  var design = random_experiment(seed)
+  design.runs = design.runs.map(run => with_blank_time_locked(run, design))
+  for run in Search(design, seed).advanced(150).best {
+    expect run.trials.all(it => it.is_locked or not is_in_blank_time(it, run, design))
+  }
+}
+
+test "the search clears blank time behind a lock, even if a trial is stuck on its other side" {
+  is_stuck = each(false, true)
+  var trials = [locked(picture(1, 0, 20)), picture(2, 0, 40), picture(3, 1, 150)].list()
+  trials.extend([picture(4, 1, 250), picture(5, 0, 340), locked(picture(6, 1, 370))])
+  if is_stuck { trials = [picture(7, 1, 0)] + trials + [picture(8, 0, 390)] }
+  design = Design {
+    ..pairs([0]),
+    runs: [run_of(400, trials)],
+    scanner: signals.Scanner { discarded: 5 },
+  }
+
+  best = Search(design, each(0..3)).advanced(3000).best[0]
+  between_locks = best.trials.filter(it => 20 < it.start < 370)
+  expect between_locks.size == 4 and between_locks.all(it => not is_in_blank_time(it, best, design))
+}
+
 test "there's nothing to suggest if every trial is locked, or there are none" {
   example = Example.faces_and_houses.design()
   for run in [run_of(2100, example.runs[0].trials.map(locked)), Run.empty(2100)] {
