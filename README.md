@@ -84,6 +84,10 @@ the number. The examples have 0, and so does a design that was saved before ther
   Space evenly and adding a trial to the widest gap try to keep it blank, as they do the blank
   ending, and the warning about your limits names it. Set the number before you untangle. No run may
   score worse, so one that's been untangled already often can't be cleared.
+- **A locked trial may stand in the blank start or ending,** as a "get ready" screen does. Untangle
+  still tries to keep the unlocked trials out of both, and the warning about your limits still
+  counts the locked one. The gap beside it is limited like any other, so clearing a long blank start
+  may take a longer "Longest gap", or Space evenly first.
 - **There are two clocks.** The BIDS and FSL files count from the first kept image. The CSV, the
   timeline and the dialog's table count from the first image taken.
 
@@ -99,8 +103,8 @@ the number. The examples have 0, and so does a design that was saved before ther
 - **A suggested run keeps your limits if your own run does.** If yours breaks some, the suggestion
   goes no further past any limit than yours does at its worst, and no further past them all in
   total. Measuring how far past them a run goes is only tested.
-- **A suggestion puts no trial before the first kept image of a run that had none there,** even if
-  that run breaks your other limits.
+- **A suggestion moves no trial into a blank start or ending that held no trials, or only locked
+  ones,** even if that run breaks your other limits.
 - **The responses are read only at the kept images.** That the rest of the scoring, such as drift,
   leaves out the discarded images too is only tested.
 - **A suggestion never lowers an overall score,** a run's or the experiment's. One comparison's
@@ -140,7 +144,8 @@ functions with the right design and run, and that they return.
 - Which signals the reason for a tangle names, and whether "No data" blames the discarded images.
 - That with none discarded, scores and exports are as they were. Two designs that earlier versions
   saved are opened, and their files are compared byte for byte.
-- That Space evenly and adding a trial keep the blank start, and that the search can clear it.
+- That Space evenly and adding a trial keep the blank start, and that the search can clear it and
+  the blank ending of unlocked trials.
 - That the exported files hold exactly the arrangement that was scored. Each kind is read back for
   generated designs and names, and scored again by the model. So are the page's own downloads, for
   a few designs and their suggestions.

@@ -1,6 +1,7 @@
 // The researcher's limits on what the search may do. Her own design is free to break them.
 // The blank start is the one that she sets on the scanner, as a number of images to discard.
 import json { Json }
+import ./moves { is_rearrangement }
 import ./run { Run }
 import ./signals { Scanner }
 import ./ticks
@@ -62,7 +63,8 @@ spec fn keeps(run: Run, limits: Limits, scanner: Scanner, limit: Limit) -> Bool 
   }
 }
 
-// Wherever `run` is past a limit, her own run is at least as far past it somewhere.
+// Wherever `run` is past a limit, her own run is at least as far past it somewhere. For the blank
+// start and ending, that's between their unlocked trials.
 pub spec fn goes_no_further(run: Run, own: Run, limits: Limits, scanner: Scanner) -> Bool {
   is_covered(gaps_in(run), gaps_in(own), limits.gaps.low, limits.gaps.high)
     and is_covered(waits_in(run), waits_in(own), limits.waits.low, limits.waits.high)
@@ -75,6 +77,40 @@ spec fn is_covered(values: [Int], own: [Int], low: Int, high: Int) -> Bool {
   every value in values {
     (value >= low or any hers in own { hers <= value })
       and (value <= high or any hers in own { hers >= value })
+  }
+}
+
+// A trial that's in the blank start or ending is no further in than one of her own, which is locked
+// only if that trial is.
+pub spec fn intrudes_no_further(run: Run, own: Run, limits: Limits, scanner: Scanner) -> Bool {
+  every trial in run.trials {
+    (trial.start >= scanner.discarded * scanner.interval or any hers in own.trials {
+      hers.is_locked == trial.is_locked and hers.start <= trial.start
+    })
+      and (trial.end() + limits.ending <= own.length or any hers in own.trials {
+        hers.is_locked == trial.is_locked and hers.end() >= trial.end()
+      })
+  }
+}
+
+// The limits hold back the unlocked trials, and the locked ones stay where she put them.
+pub proof fn blank_time_is_kept(run: Run, own: Run, limits: Limits, scanner: Scanner) {
+  require is_rearrangement(own, run) and goes_no_further(run, own, limits, scanner)
+  claim intrudes_no_further(run, own, limits, scanner)
+
+  moves.rearranging_keeps(run, own)
+  prove every trial in run.trials {
+    if not trial.is_locked {
+      starts_in(run).has(trial.start) and endings_in(run).has(run.length - trial.end())
+    }
+  }
+
+  prove every start in starts_in(own) {
+    any hers in own.trials { not hers.is_locked and hers.start == start }
+  }
+
+  prove every ending in endings_in(own) {
+    any hers in own.trials { not hers.is_locked and own.length - hers.end() == ending }
   }
 }
 
@@ -108,10 +144,14 @@ fn streaks_in(run: Run) -> List<Int> {
   run.trials.chunks_by(trial => trial.condition).map(streak => Int(streak.size))
 }
 
-fn starts_in(run: Run) -> List<Int> { run.trials.map(trial => Int(trial.start)) }
+// These two leave out locked trials, since one that she has put in blank time is no leave for
+// others.
+fn starts_in(run: Run) -> List<Int> { unlocked_in(run).map(trial => Int(trial.start)) }
 
 // The time that's left in the scan after each trial.
-fn endings_in(run: Run) -> List<Int> { run.trials.map(trial => run.length - trial.end()) }
+fn endings_in(run: Run) -> List<Int> { unlocked_in(run).map(trial => run.length - trial.end()) }
+
+fn unlocked_in(run: Run) -> List<Trial> { run.trials.filter(trial => not trial.is_locked) }
 
 // How far a run is outside all the limits.
 pub fn Limits.strain(self, run: Run, scanner: Scanner) -> Int {
@@ -133,15 +173,38 @@ fn Limits.strain_on(self, limit: Limit, run: Run, scanner: Scanner) -> Int {
     :gaps => @strain_on_gaps(run.trials)
     :waits => if @varies_waits { run.trials.sum(trial => @strain_on_waits(trial)) } else { 0 }
     :most_in_a_row => streak_strain * @count_past_streak(run.trials)
-    :start => {
-      first = run.trials.first() else return 0
-      max(0, scanner.first_kept_time() - first.start)
-    }
-    :ending => {
-      last = run.trials.last() else return 0
-      max(0, last.end() + @ending - run.length)
-    }
+    :start => strain_on_start(run.trials, scanner.first_kept_time())
+    :ending => strain_on_ending(run.trials, run.length - @ending)
   }
+}
+
+// How early the first trial is, and the first after each lock. A lock and those before it may be
+// stuck in the blank start, and the search should still gain by moving the rest out.
+fn strain_on_start(trials: [Trial], first_start: Int) -> Int {
+  claim result >= 0
+  claim if trials.all(trial => trial.start >= first_start) { result == 0 }
+  claim if result == 0 and trials.first() is some(first) { first.start >= first_start }
+
+  var total = 0
+  for i, trial in trials {
+    if i == 0 or trials[i - 1].is_locked { total += max(0, first_start - trial.start) }
+  }
+
+  total
+}
+
+// Likewise, how late the last trial is, and the last before each lock.
+fn strain_on_ending(trials: [Trial], last_end: Int) -> Int {
+  claim result >= 0
+  claim if trials.all(trial => trial.end() <= last_end) { result == 0 }
+  claim if result == 0 and trials.last() is some(last) { last.end() <= last_end }
+
+  var total = 0
+  for i, trial in trials {
+    if i + 1 == trials.size or trials[i + 1].is_locked { total += max(0, trial.end() - last_end) }
+  }
+
+  total
 }
 
 fn Limits.strain_on_gaps(self, trials: [Trial]) -> Int {

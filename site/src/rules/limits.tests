@@ -1,4 +1,4 @@
-import ./samples { cued, picture, run_of }
+import ./samples { cued, locked, picture, run_of }
 
 const tight = Limits {
   gaps: Range { low: 10, high: 30 },
@@ -60,6 +60,20 @@ test "a trial of her own in the blank start lets through one as early, but none 
   })
 
   expect allowed == [false, true]
+}
+
+test "a locked trial in blank time breaks the limit, and doesn't hide the trial next to it" {
+  roomy = Limits { ..tight, gaps: Range { low: 0, high: 300 } }
+  (first, last) = (locked(picture(1, 0, 5)), locked(picture(4, 1, 280)))
+  (clear, crowded) = (
+    run_of(300, [first, picture(2, 1, 45), picture(3, 0, 190), last]),
+    run_of(300, [first, picture(2, 1, 42), picture(3, 0, 194), last]),
+  )
+
+  expect roomy.broken_by(clear, discards_three) == [:start, :ending]
+  expect [clear, crowded].map(run => roomy.strain(run, discards_three))
+    == [40 + 90, 40 + 3 + 4 + 90]
+  expect not roomy.allows(crowded, clear, discards_three)
 }
 
 test "a run's gaps, waits, streaks, starts and endings are all listed" {

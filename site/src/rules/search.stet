@@ -4,7 +4,7 @@
 import random { Rng }
 import ./design { Design, Runs }
 import ./experiment { together }
-import ./limits { goes_no_further, keeps_limits }
+import ./limits { goes_no_further, intrudes_no_further, keeps_limits }
 import ./moves { is_rearrangement, moves_whole_trials }
 import ./proposals
 import ./repeats { have_one_order, order_is_mutual, repeats }
@@ -107,6 +107,7 @@ pub fn Search.suggestion(self) -> Design {
         keeps_limits(result.runs[i], @design.limits, @design.scanner)
       })
       and goes_no_further(result.runs[i], own, @design.limits, @design.scanner)
+      and intrudes_no_further(result.runs[i], own, @design.limits, @design.scanner)
   }
 
   claim adds_no_repeat(@design.runs, result.runs)
@@ -145,6 +146,12 @@ pub fn Search.suggestion(self) -> Design {
 
   claim if together(@design.assess_runs()) returns before {
     if together(result.assess_runs()) returns after { loses_nothing(before, after) }
+  }
+
+  prove every i, own in @design.runs {
+    intrudes_no_further(@best[i], own, @design.limits, @design.scanner)
+  } by {
+    limits.blank_time_is_kept(@best[i], own, @design.limits, @design.scanner)
   }
 
   suggested = Design { ..@design, runs: @best }

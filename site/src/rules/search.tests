@@ -104,6 +104,7 @@ test "a locked trial stays in the blank start, and the rest of its run still gai
     run_of(2100, design.runs[0].trials.map(it => if it.id == 1 { locked(it) } else { it }))
   search = searched(design, 2000)
   expect search.best[0].trials[0] == design.runs[0].trials[0]
+  expect search.best[0].trials[1].start >= 100
   expect search.report.combined > 1.5 * search.baseline.combined
 }
 

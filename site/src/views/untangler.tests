@@ -1,8 +1,12 @@
 import test_tabs { BrowserTab, becomes_true, css, open_tab, wait }
 import ../rules/design
+import ../rules/examples { Example }
 import ../rules/run { Run }
+import ../rules/samples { locked, run_of }
+import ../rules/ticks { Ticks }
+import ../rules/trial { Step, Trial }
 import ./driving {
-  add_runs, answers, clips, discard, enter, open_example, run_scores, score, search_briefly,
+  add_runs, answers, clips, discard, load, open_example, run_scores, score, search_briefly,
   set_count, show_run, tracks,
 }
 
@@ -33,13 +37,15 @@ test "a whole round with two images discarded leaves their 4 s blank, and still 
   expect clips(tab).has("Rest at 96 s, locked") and number(tab) >= 36.0
 }
 
-// Adds a Rest of 2 s, and locks it at this time.
-fn lock_short_rest(tab: BrowserTab, start: Int) {
-  tab.click("Add a trial to Rest")
-  enter(tab, "Rest length in step 1", "2")
-  enter(tab, "Starts at", "{start}")
-  tab.click("Lock")
-  tab.press("escape")
+// Opens the first example at its own times, with one more Rest, of 2 s, that's locked at `start`.
+fn open_with_short_rest(start: Ticks) -> BrowserTab {
+  var example = Example.faces_and_houses.design()
+  rest = Trial { id: 26, condition: 7, start, steps: [Step { kind: :rest, length: 20 }] }
+  example.runs[0] =
+    run_of(2100, (example.runs[0].trials + [locked(rest)]).sorted_by(it => it.start))
+  tab = open_tab("/")
+  load(tab, example)
+  tab
 }
 
 // Runs a whole round, and takes what it finds.
@@ -56,8 +62,7 @@ fn stored_run(tab: BrowserTab) -> Run {
 
 test "a Rest that's locked in the blank start is left alone there, and still gets the warning" {
   set_time_limit(120s)
-  tab = open_tab("/")
-  lock_short_rest(tab, 0)
+  tab = open_with_short_rest(0)
   discard(tab, 5)
   is_spaced = each(true, false)
   if is_spaced { tab.click("Space evenly") }
@@ -73,8 +78,7 @@ test "a Rest that's locked in the blank start is left alone there, and still get
 
 test "a Rest that's locked in the blank ending is left alone there, and still gets the warning" {
   set_time_limit(120s)
-  tab = open_tab("/")
-  lock_short_rest(tab, 208)
+  tab = open_with_short_rest(2080)
   expect stored_run(tab).trials[24].end() == 1978
 
   run = untangled(tab)
