@@ -58,6 +58,11 @@ test "even spacing leaves the opening blank, on either side of a lock" {
   expect space_evenly(three_with_a_lock(), 100, 0).map(starts) == [(1, 40), (2, 50), (3, 195)]
 }
 
+test "even spacing leaves the ending blank, though a trial is locked in it" {
+  run = run_of(300, [picture(1, 0, 20), picture(2, 1, 50), locked(picture(3, 0, 290))])
+  expect space_evenly(run, 0, 130).map(starts) == [(1, 50), (2, 110), (3, 290)]
+}
+
 test "with too little room, the ending gives way and then the opening" {
   expect space_evenly(three(), 230, 50).map(starts) == [(1, 230), (2, 240), (3, 270)]
   expect space_evenly(three(), 1000, 50).map(starts) == [(1, 250), (2, 260), (3, 290)]
