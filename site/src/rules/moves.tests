@@ -1,4 +1,5 @@
-import ./samples { Sketch, cued, drawn, locked, picture, run_of, starts }
+import random
+import ./samples { Sketch, cued, drawn, locked, picture, random_design, run_of, starts }
 
 fn three() -> Run {
   run_of(300, [picture(1, 0, 20), picture(2, 1, 50, 30), picture(3, 0, 100)])
@@ -87,4 +88,21 @@ test "even spacing is never refused, and keeps any opening and ending that were 
       expect spaced.trials.all(it => it.end() + ending <= run.length)
     }
   }
+}
+
+test "even spacing moves no trial into an opening or an ending that held only locked ones" (
+  seed: u32,
+) {
+  loose = random_design(seed).runs[0]
+  var rng = random.new(seed)
+  (opening, ending) = (rng.below(300), rng.below(300))
+  last_end = loose.length - ending
+  run = run_of(loose.length, loose.trials.map(it => if it.start < opening or it.end() > last_end {
+    locked(it)
+  } else {
+    it
+  }))
+
+  spaced = space_evenly(run, opening, ending) else panic("it was refused")
+  expect spaced.trials.all(it => it.is_locked or (it.start >= opening and it.end() <= last_end))
 }
