@@ -85,9 +85,9 @@ the number. The examples have 0, and so does a design that was saved before ther
   ending, and the warning about your limits names it. Set the number before you untangle. No run may
   score worse, so one that's been untangled already often can't be cleared.
 - **A locked trial may stand in the blank start or ending,** as a "get ready" screen does. Untangle
-  still tries to keep the unlocked trials out of both, and the warning about your limits still
-  counts the locked one. The gap beside it is limited like any other, so clearing a long blank start
-  may take a longer "Longest gap", or Space evenly first.
+  and Space evenly still try to keep the unlocked trials out of both, and the warning about your
+  limits still counts the locked one. Untangle limits the gap beside it like any other, so clearing
+  a long blank start may take a longer limit on gaps, or Space evenly first.
 - **There are two clocks.** The BIDS and FSL files count from the first kept image. The CSV, the
   timeline and the dialog's table count from the first image taken.
 
@@ -144,8 +144,8 @@ functions with the right design and run, and that they return.
 - Which signals the reason for a tangle names, and whether "No data" blames the discarded images.
 - That with none discarded, scores and exports are as they were. Two designs that earlier versions
   saved are opened, and their files are compared byte for byte.
-- That Space evenly and adding a trial keep the blank start, and that the search can clear it and
-  the blank ending of unlocked trials.
+- That Space evenly and adding a trial keep the blank start and ending, and that the search can
+  clear both of unlocked trials.
 - That the exported files hold exactly the arrangement that was scored. Each kind is read back for
   generated designs and names, and scored again by the model. So are the page's own downloads, for
   a few designs and their suggestions.

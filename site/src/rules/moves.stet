@@ -198,7 +198,7 @@ pub fn space_evenly(run: Run, opening: Ticks, ending: Ticks) -> Run? {
   for i, trial in run.trials {
     if not trial.is_locked { continue }
     from = max(from, min(opening, latest_start(run.trials[first..i], trial.start)))
-    spread(edit trials, first, i, from, trial.start)
+    spread(edit trials, first, i, from, min(trial.start, run.length - ending))
     (first, from) = (i + 1, trial.end())
   }
 
