@@ -19,6 +19,31 @@ test "a new comparison is scored, and counts toward the overall score" {
   expect answers(tab)[2] == "Faces cue vs Houses cue: 2.08" and score(tab) == "5.09"
 }
 
+test "Save is refused while a name is typed but not picked, and Enter in its box then picks it" {
+  tab = open_tab("/")
+  tab.click("Add a comparison")
+  choose(tab, "these", "Houses")
+  tab.type(css("#those"), "Faces")
+  tab.click("Save")
+  expect tab.texts(css("dialog .alert"))
+    == ["“Faces” is typed but not picked. Pick a response from the list, or clear the text."]
+  expect answers(tab).size == 2
+
+  tab.press_in(css("#those"), "enter")
+  tab.click("Save")
+  expect answers(tab)[2] == "Houses vs Faces: 18.1" and score(tab) == "18.3"
+}
+
+test "Enter picks the name that's typed in full, or else the first that has the text" {
+  (typed, name) = each(("Houses", "Houses"), ("houses", "Houses"), ("Houses c", "Houses cue"))
+  tab = open_tab("/")
+  tab.click("Add a comparison")
+  tab.type(css("#these"), typed)
+  tab.press("enter")
+  tab.click("Save")
+  expect answers(tab)[2].starts_with("{name} vs baseline: ")
+}
+
 test "a signal that's on one side isn't offered for the other" {
   tab = open_tab("/")
   tab.click("Edit Faces vs Houses")
