@@ -1,5 +1,8 @@
 import test_tabs { BrowserTab, css, open_tab, role }
-import ./driving { answers, score }
+import unicode
+import ../rules/design { Design }
+import ../rules/examples { Example }
+import ./driving { answers, load, score }
 
 with test_tabs
 
@@ -42,6 +45,59 @@ test "Enter picks the name that's typed in full, or else the first that has the 
   tab.press("enter")
   tab.click("Save")
   expect answers(tab)[2].starts_with("{name} vs baseline: ")
+}
+
+test "no text in either box is dropped by a save, unless it's only spaces" {
+  (side, text) = (each("these", "those"), each("Faces cue", " cu ", "no such name", "  "))
+  tab = open_tab("/")
+  tab.click("Edit Faces vs Houses")
+  choose(tab, "those", "Houses cue")
+  tab.type(css("#{side}"), text)
+  tab.focus("Save")
+  tab.press("enter")
+  if text.is_blank() {
+    expect answers(tab)[0].starts_with("Faces vs Houses cue + Houses: ")
+  } else {
+    expect tab.has_text(css("dialog .alert"), "“{text.trim()}”") and tab.is_disabled("Undo")
+    expect tab.value(css("#{side}")) == text
+  }
+}
+
+// Each of these is part of one that the design lists before it.
+const nested_names = ["Alte Häuser", "Häuser cue", "Häuser"]
+
+fn open_with_nested_names() -> BrowserTab {
+  var design = Design { ..Example.faces_and_houses.design(), comparisons: [] }
+  (design.conditions[0].name, design.conditions[1].name) = ("Alte Häuser", "Häuser")
+  tab = open_tab("/")
+  load(tab, design)
+  tab
+}
+
+test "Enter picks any name that's typed in full, in any case, even after she has left its box" {
+  (tab, leaves) = (open_with_nested_names(), each(false, true))
+  for name in nested_names {
+    for typed in [Text(name), unicode.lower(name), " {unicode.upper(name)} "] {
+      tab.click("Add a comparison")
+      tab.type(css("#these"), typed)
+      if leaves { tab.focus("Cancel") }
+      tab.press_in(css("#these"), "enter")
+      expect tab.value(css("#these")) == "" and tab.is_focused(css("#these"))
+      tab.click("Save")
+      expect tab.texts(css(".question")) == ["{name} vs baseline"]
+      tab.click("Undo")
+    }
+  }
+}
+
+test "Enter picks no other name in place of one that's typed in full but is in use" {
+  tab = open_with_nested_names()
+  tab.click("Add a comparison")
+  choose(tab, "these", "Häuser")
+  side = css("#{each("these", "those")}")
+  tab.type(side, "häuser")
+  tab.press("enter")
+  expect tab.value(side) == "häuser" and tab.has_text(css("dialog .alert"), "“häuser”")
 }
 
 test "a signal that's on one side isn't offered for the other" {
