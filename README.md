@@ -176,6 +176,9 @@ functions with the right design and run, and that they return.
   doesn't apply if every trial has the same condition.
 - A lock stops a trial from being moved or edited by itself. Changing or deleting its condition
   still applies to it.
+- A comparison isn't saved while either box holds text that hasn't been picked, spaces aside. Enter
+  picks a name that's typed in full, in any case, or else the first that has the text in it. If the
+  full name is in the comparison already, nothing is offered in its place.
 - Removing a condition's last cue or picture deletes the comparisons that use it, with a notice.
 - FSL files are named after their signals, and numbered too if two names differ only in case,
   spaces or punctuation other than + and -.

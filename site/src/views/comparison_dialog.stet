@@ -1,4 +1,5 @@
 // The form for a comparison, which has a list of signals on each side.
+import unicode
 import widgets/combobox { MultiSelect, Option }
 import widgets/dialog
 import ../rules/conditions
@@ -10,10 +11,19 @@ import ../state/studio
 pub view ComparisonDialog(existing: Comparison?, on.close) {
   var these: List<Signal> = existing?.these else []
   var those: List<Signal> = existing?.those else []
+  var typed_in_these = ""
+  var typed_in_those = ""
   var problem: Text? = none
   live unused = studio.design.signals().filter(it => not @these.has(it) and not @those.has(it))
 
   fn save() {
+    unpicked = [@typed_in_these, @typed_in_those].map(it => Text(unicode.trim(it)))
+    if unpicked.first_where(it => not it.is_empty()) is some(text) {
+      return complain(
+        "“{text}” is typed but not picked. Pick a response from the list, or clear the text."
+      )
+    }
+
     if @these.is_empty() { return complain("Choose at least one response to measure.") }
     comparison = Comparison { these: @these, those: @those }
     studio.change(
@@ -41,12 +51,14 @@ pub view ComparisonDialog(existing: Comparison?, on.close) {
         id="these"
         label="Measure the average response to"
         signals={edit @these}
+        typed={edit @typed_in_these}
         unused={@unused}
       />
       <Side
         id="those"
         label="Minus the average response to"
         signals={edit @those}
+        typed={edit @typed_in_those}
         unused={@unused}
       />
       <small class="muted">
@@ -66,21 +78,44 @@ pub view ComparisonDialog(existing: Comparison?, on.close) {
   </dialog.Dialog>
 }
 
-view Side(id: HtmlName, label: Str, edit signals: List<Signal>, unused: [Signal]) {
-  var typed = ""
-  live options =
-    unused.map(option_for).filter(it => it.label.lower_ascii().contains(@typed.lower_ascii()))
+view Side(
+  id: HtmlName,
+  label: Str,
+  edit signals: List<Signal>,
+  edit typed: Text,
+  unused: [Signal],
+) {
+  // The box keeps its own text, so it's drawn afresh to empty it.
+  var times_emptied = 0
+  live matches = matching(studio.design.signals(), @typed)
+
+  // Enter picks the first option, so a whole name that's in use mustn't give its place to another.
+  live is_in_use =
+    @matches.first() is some(best) and is_named(best, @typed) and not unused.has(best)
+  live options = if @is_in_use { [] } else { @matches.filter(it => unused.has(it)).map(option_for) }
 
   // The design's own order makes two comparisons equal if they have the same signals.
   fn choose(chosen: [Option]) {
     @signals = studio.design.signals().filter(it => chosen.has(option_for(it)))
   }
 
-  <div class="side-field">
+  // The list takes Enter only while it's open, and it closes when she leaves the box.
+  fn pick_from_closed_list(key: KeyEvent) {
+    if not key.in_text_field or unicode.trim(@typed).is_empty() { return }
+    first = @options.first() else return
+    key.prevent_default()
+    choose(@signals.map(option_for) + [first])
+    (@typed, @times_emptied) = ("", @times_emptied + 1)
+  }
+
+  <div class="side-field" on.keydown.enter={pick_from_closed_list(event)}>
     <label for={id}>{label}</label>
     <MultiSelect
+      key={@times_emptied}
       id={id}
+      autofocus={@times_emptied > 0}
       placeholder="Choose…"
+      no_options={if @is_in_use { "Already in this comparison" } else { none }}
       chosen={@signals.map(option_for)}
       options={@options}
       on.search={@typed = value}
@@ -88,6 +123,20 @@ view Side(id: HtmlName, label: Str, edit signals: List<Signal>, unused: [Signal]
     />
   </div>
 }
+
+// Those whose names have the text in them, beginning with one that has it as its whole name. Two
+// names in an old file may differ only in case, and then the one that's typed exactly comes first.
+fn matching(signals: [Signal], typed: Str) -> List<Signal> {
+  signals
+    .filter(it => key_of(it).contains(unicode.name_key(typed)))
+    .sorted_by(
+      it => (not is_named(it, typed), studio.design.signal_name(it) != unicode.trim(typed))
+    )
+}
+
+fn is_named(signal: Signal, typed: Str) -> Bool { key_of(signal) == unicode.name_key(typed) }
+
+fn key_of(signal: Signal) -> Text { unicode.name_key(studio.design.signal_name(signal)) }
 
 fn option_for(signal: Signal) -> Option {
   Option {

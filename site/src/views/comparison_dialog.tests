@@ -96,6 +96,7 @@ test "Enter picks no other name in place of one that's typed in full but is in u
   choose(tab, "these", "Häuser")
   side = css("#{each("these", "those")}")
   tab.type(side, "häuser")
+  expect tab.is_visible("Already in this comparison")
   tab.press("enter")
   expect tab.value(side) == "häuser" and tab.has_text(css("dialog .alert"), "“häuser”")
 }
