@@ -1,5 +1,5 @@
-import test_tabs { css, open_tab }
-import ./driving { clips, enter, tracks }
+import test_tabs { BrowserTab, css, open_blank_tab, open_tab, wait }
+import ./driving { clips, enter, notices, score, tracks }
 
 with test_tabs
 
@@ -63,4 +63,63 @@ test "the whole run can be unlocked, and spaced evenly again" {
   expect tab.count(css(".clip.locked")) == 0 and tab.is_disabled("Unlock all")
   tab.click("Space evenly")
   expect clips(tab)[..12] == even
+}
+
+// Opens the page on a touch screen, and taps the Houses trial at 11.8 s.
+fn touch_second_trial(width: Int) -> BrowserTab {
+  tab = open_blank_tab()
+  tab.add_touch_screen()
+  tab.resize(width, 1100)
+  tab.visit("/")
+  tab.tap("Houses at 11.8 s")
+  tab
+}
+
+fn type_by_touch(tab: BrowserTab, field: Str, text: Str) {
+  tab.tap(field)
+  tab.type(field, text)
+}
+
+const empty_track = css(".lane:nth-child(3)")
+
+// Holds a trial of 3.5 s by a point 2 s into it, and drags it to start a second later.
+fn hold_and_drag(tab: BrowserTab, clip: Str) {
+  (lanes, held) = (tab.bounding_box(css(".lanes")), tab.bounding_box(clip))
+  second = held.width / 3.5
+  (x, y) = (held.x - lanes.x + 2.0 * second, held.y - lanes.y + held.height / 2.0)
+  tab.finger_down(css(".lanes"), x, y)
+  wait(1s)
+  tab.finger_move(css(".lanes"), x + second, y)
+  tab.finger_up()
+}
+
+test "a time that's typed is entered or refused when she taps an empty part of the tracks" {
+  set_time_limit(120s)
+  tab = touch_second_trial(each(390, 1024))
+  type_by_touch(tab, "Starts at", "14")
+  tab.tap(empty_track)
+  expect clips(tab)[1] == "Houses at 14 s" and score(tab) == "18.6"
+  expect tab.is_visible("Space evenly")
+  tab.tap("Undo")
+  expect clips(tab)[1] == "Houses at 11.8 s" and tab.is_disabled("Undo")
+
+  wait(1s)
+  tab.tap("Houses at 11.8 s")
+  type_by_touch(tab, "Picture length in step 2", "3")
+  tab.tap(empty_track)
+  expect score(tab) == "22.0"
+  tab.tap("Undo")
+
+  tab.tap("Houses at 11.8 s")
+  type_by_touch(tab, "Starts at", "14.25")
+  tab.tap(empty_track)
+  expect clips(tab)[1] == "Houses at 11.8 s" and tab.is_disabled("Undo")
+  expect notices(tab) == ["Times are in tenths of a second, such as 0.7 or 1.5."]
+}
+
+test "a start that's typed is entered for its own trial when she holds and drags another" {
+  tab = touch_second_trial(each(390, 1024))
+  type_by_touch(tab, "Starts at", "14")
+  hold_and_drag(tab, "Faces at 19.4 s")
+  expect clips(tab)[..3] == ["Faces at 4.1 s", "Houses at 14 s", "Faces at 20.4 s"]
 }
