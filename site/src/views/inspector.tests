@@ -1,5 +1,7 @@
 import test_tabs { BrowserTab, css, open_blank_tab, open_tab, wait }
-import ./driving { clips, enter, notices, score, tracks }
+import ../rules/design
+import ../rules/examples { Example }
+import ./driving { clips, enter, load, notices, score, tracks }
 
 with test_tabs
 
@@ -122,4 +124,63 @@ test "a start that's typed is entered for its own trial when she holds and drags
   type_by_touch(tab, "Starts at", "14")
   hold_and_drag(tab, "Faces at 19.4 s")
   expect clips(tab)[..3] == ["Faces at 4.1 s", "Houses at 14 s", "Faces at 20.4 s"]
+}
+
+// The ways that a finger can leave a field of the Houses trial at 11.8 s.
+type Exit = tap(Text) | hold(Text) | drag(Text)
+
+const exits: List<Exit> = [
+  :tap(empty_track),
+  :hold(empty_track),
+  :tap("Faces at 4.1 s"),
+  :hold("Faces at 4.1 s"),
+  :drag("Faces at 4.1 s"),
+  :drag("Houses at 11.8 s"),
+  :tap(css(".ruler")),
+  :tap(css(".overview")),
+  :tap("Starts at"),
+  :tap("Next trial"),
+  :tap("Lock"),
+  :tap("Add a trial to Faces"),
+  :tap("Edit Faces"),
+  :tap(css(".run-name", text: "Run 2")),
+  :tap("Add a run"),
+  :tap("Untangle"),
+  :tap("Export"),
+]
+
+fn leave(tab: BrowserTab, exit: Exit) {
+  match exit {
+    :tap(target) => tab.tap(target)
+    :drag(clip) => hold_and_drag(tab, clip)
+    :hold(target) => {
+      tab.finger_down(target, 10.0, 10.0)
+      wait(1s)
+      tab.finger_up()
+    }
+  }
+}
+
+test "however she leaves a trial's field by touch, its text is entered for that trial or refused" {
+  set_time_limit(240s)
+  example = Example.faces_and_houses.design()
+  (tab, typed) = (touch_second_trial(1024), each("3", "3.25"))
+  var lost_at = List<Exit>()
+  for exit in exits {
+    load(tab, design.Design { ..example, runs: [example.runs[0], example.runs[0]] })
+    tab.tap("Houses at 11.8 s")
+    type_by_touch(tab, "Picture length in step 2", typed)
+    leave(tab, exit)
+    saved = design.read(tab.stored(:local, "design") else "") else panic("it was saved")
+    retimed = saved.runs[..2].map(run => {
+      run.trials.filter(it => it.steps.any(step => step.length == 30)).map(it => Int(it.id))
+    })
+
+    is_refused = notices(tab).has("Times are in tenths of a second, such as 0.7 or 1.5.")
+    if is_refused != (typed == "3.25") or retimed != [if is_refused { [] } else { [2] }, []] {
+      lost_at.push(exit)
+    }
+  }
+
+  expect lost_at == []
 }
