@@ -160,6 +160,8 @@ functions with the right design and run, and that they return.
 - That a saved file opens as the arrangement that was showing, yours or the suggested one.
 - That the page asks before it replaces your work, that a form can't overwrite another tab's, and
   that no two FSL files get one name.
+- That what's typed for a comparison or a trial isn't dropped. Touch is tried only as Chromium
+  emulates it.
 - That no number is cut off in a field or in the table of start times. The widest are tried in four
   windows, from 360 to 1440 pixels wide, in Chromium with the fonts that it finds.
 - All else that the page draws.
@@ -176,6 +178,8 @@ functions with the right design and run, and that they return.
   doesn't apply if every trial has the same condition.
 - A lock stops a trial from being moved or edited by itself. Changing or deleting its condition
   still applies to it.
+- What's typed in a trial's field is entered for that trial, or refused with a notice, however you
+  leave the field. Any touch on the tracks leaves it, as a mouse's press does.
 - A comparison isn't saved while either box holds text that hasn't been picked, spaces aside. Enter
   picks a name that's typed in full, in any case, or else the first that has the text in it. If the
   full name is in the comparison already, nothing is offered in its place.

@@ -119,11 +119,12 @@ test "a time that's typed is entered or refused when she taps an empty part of t
   expect notices(tab) == ["Times are in tenths of a second, such as 0.7 or 1.5."]
 }
 
+// The timeline follows a trial to 114 s, which mustn't carry the dragged one along.
 test "a start that's typed is entered for its own trial when she holds and drags another" {
-  tab = touch_second_trial(each(390, 1024))
-  type_by_touch(tab, "Starts at", "14")
+  (tab, start) = (touch_second_trial(each(390, 1024)), each(14, 114))
+  type_by_touch(tab, "Starts at", "{start}")
   hold_and_drag(tab, "Faces at 19.4 s")
-  expect clips(tab)[..3] == ["Faces at 4.1 s", "Houses at 14 s", "Faces at 20.4 s"]
+  expect clips(tab)[..3] == ["Faces at 4.1 s", "Houses at {start} s", "Faces at 20.4 s"]
 }
 
 // The ways that a finger can leave a field of the Houses trial at 11.8 s.

@@ -1,4 +1,5 @@
 // A track for each condition, on which trials are added, selected and dragged.
+import browser
 import page
 import extra/gestures
 import extra/sortable/dragging
@@ -14,6 +15,9 @@ import ./clip { Clip }
 pub view Lanes() {
   // How far into the dragged trial it was taken hold of.
   var grip = 0
+
+  // Where the timeline began at the press, before it followed any trial that was given a new start.
+  var pressed_view = 0
   live drag = dragging.drag<TrialId>(
     on.lift: lift(value),
     on.follow: follow(),
@@ -23,6 +27,8 @@ pub view Lanes() {
 
   // A press doesn't select, or it would take away a field whose text hasn't been entered yet.
   fn press(trial: Trial, event: PointerEvent) {
+    @pressed_view = camera.viewport.start
+    leave_field(event)
     if event.button != 0 or suggestion.is_showing { return }
     @grip = (F64(trial.length()) * event.x / max(event.width, 1.0)).round()
       .to_int_clamped(0, trial.length())
@@ -31,6 +37,7 @@ pub view Lanes() {
 
   fn lift(id: TrialId) {
     suggestion.stop()
+    camera.scroll_to(@pressed_view)
     selection.select(id)
     if selection.selected?.is_locked == true { studio.tell(Refusal.locked) }
   }
@@ -74,6 +81,13 @@ pub view Lanes() {
   </div>
 }
 
+// A field is entered as it loses the focus, which a mouse takes as it presses. A finger takes it
+// late or never, by when the tracks may have selected another trial and removed the field.
+fn leave_field(press: PointerEvent) {
+  if not press.touch and not press.pen { return }
+  if document.active_element?.as<HTMLInputElement>() is some(field) { field.blur() }
+}
+
 // The empty part of the tracks, which is dragged to scroll, pinched to zoom, and double-clicked to
 // add a trial.
 view Background() {
@@ -89,7 +103,10 @@ view Background() {
   <div
     class="background"
     role="presentation"
-    on.pointerdown={if event.button == 0 { @pointers.press(event) }}
+    on.pointerdown={
+      leave_field(event)
+      if event.button == 0 { @pointers.press(event) }
+    }
     on.pointermove={if @pointers.move(event) is some(motion) { camera.follow(motion, event.width) }}
     on.pointerup={if @pointers.lift(event) { selection.select(none) }}
     on.pointercancel={@pointers.cancel(event)}
