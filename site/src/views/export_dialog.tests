@@ -1,7 +1,7 @@
 import csv
 import json
 import test_tabs { BrowserTab, becomes_true, css, open_tab, wait }
-import ../rules/design { Design }
+import ../rules/design { Design, Name }
 import ../rules/examples { Example }
 import ../rules/exports
 import ../rules/model { Showing }
@@ -212,6 +212,34 @@ test "conditions whose names differ only by a space get FSL files of different n
 
   expect tab.downloads().map(it => it.name)
     == ["Faces_and_houses_2_a_b.txt", "Faces_and_houses_4_a_b.txt"]
+}
+
+fn open_export_with_names(one: Name, other: Name) -> BrowserTab {
+  var design = Example.faces_and_houses.design()
+  (design.conditions[0].name, design.conditions[1].name) = (one, other)
+  tab = open_tab("/")
+  load(tab, design)
+  tab.click("Export")
+  tab
+}
+
+test "the dialog warns of names that the CSV changes or BIDS takes as missing, and keeps the files" {
+  tab = open_export_with_names("+Reward", "n/a")
+  expect tab.texts(css("dialog .alert")) == [
+    "The CSV has “'+Reward cue” and “'+Reward”, so that a spreadsheet won't run a name as a formula. A script won't find a name that's changed, so consider renaming it.",
+    "BIDS reads “n/a” as a missing value, so consider renaming that condition.",
+  ]
+
+  tab.click("CSV")
+  expect last_download(tab).lines()[2] == "6.1,1.5,'+Reward,'+Reward,1"
+  tab.click("BIDS events.tsv")
+  expect last_download(tab).lines()[2] == "6.1\t1.5\t+Reward\t+Reward\t1"
+  expect last_download(tab).lines()[4] == "13.8\t1.5\tn/a\tn/a\t2"
+}
+
+test "names that the files keep as they are get no warning" {
+  tab = open_export_with_names("CS+", "CS-")
+  expect tab.is_visible("CSV") and tab.count(css("dialog .alert")) == 0
 }
 
 test "one press gives every run's files of one kind, under the numbers that the runs now have" {
