@@ -1,13 +1,14 @@
 import csv
 import json
 import test_tabs { BrowserTab, becomes_true, css, open_tab, wait }
-import ../rules/design { Design, Name }
+import ../rules/design { Condition, Design, Name }
 import ../rules/examples { Example }
 import ../rules/exports
 import ../rules/model { Showing }
-import ../rules/samples { cued, largest_design, random_design, run_of }
+import ../rules/samples { cued, design_of, largest_design, random_design, run_of }
 import ../rules/schedule { read_bids, read_fsl, read_table }
 import ../rules/signals { Scanner }
+import ../rules/trial { Step, Steps, Trial }
 import ../rules/wording
 import ./driving {
   add_runs, answers, clips, enter, load, open_example, run_scores, score, search_briefly, set_count,
@@ -240,6 +241,40 @@ test "the dialog warns of names that the CSV changes or BIDS takes as missing, a
 test "names that the files keep as they are get no warning" {
   tab = open_export_with_names("CS+", "CS-")
   expect tab.is_visible("CSV") and tab.count(css("dialog .alert")) == 0
+}
+
+fn quoted_in(text: Str) -> List<Text> {
+  text.split_text("“").list()[1..].map(part => Text(part.cut_text("”").0))
+}
+
+test "the dialog quotes just the names that a reader of the files would lose, from any run" {
+  names = each(
+    ["=1+1", "@home", "-1", "+1", "a,=b", "'=1", "a;-b", "N/A"],
+    ["n/a", "-", "a-b", "a@b", `"Old"`, "'a", "007", "-5%"],
+  )
+
+  (cue, picture) = (Step { kind: :cue, length: 5 }, Step { kind: :picture, length: 10 })
+  choices: List<Steps> = [[cue], [picture], [cue, picture]]
+
+  // Each has a cue or a picture or both, and trials only in the second run. The last has none.
+  var design = Design { ..design_of([]), conditions: [] }, trials = List<Trial>()
+  for id, name in names {
+    steps = choices[id % 3]
+    design.conditions.push(Condition { id, name, subject: :food, steps })
+    if id < 7 {
+      trials.push(Trial { id: u32(id), condition: id, start: 40 * id, steps })
+    }
+  }
+
+  design.runs.push(run_of(300, trials))
+  tab = open_tab("/")
+  load(tab, design)
+  for button in ["Export", "CSV", "BIDS events.tsv"] { tab.click(button) }
+  sheet = csv.rows(tab.downloads()[0].text(), ',')[1..].flat_map(row => row[3..5].list())
+  meant = csv.rows(last_download(tab), '\t')[1..].flat_map(row => row[2..4].list())
+  lost = List.filled_by(sheet.size, i => i).filter(i => sheet[i] != meant[i] or meant[i] == "n/a")
+  expect quoted_in(tab.texts(css("dialog .alert")).join("")).sorted()
+    == Set.of(lost.map(i => sheet[i])).keys().sorted()
 }
 
 test "one press gives every run's files of one kind, under the numbers that the runs now have" {
