@@ -91,6 +91,16 @@ the number. The examples have 0, and so does a design that was saved before ther
 - **There are two clocks.** The BIDS and FSL files count from the first kept image. The CSV, the
   timeline and the dialog's table count from the first image taken.
 
+## Names in the files
+
+A spreadsheet mustn't run a name as a formula, so the CSV puts a `'` before an `=`, `@`, `+` or `-`
+that starts a name, or that follows a comma or a semicolon in one. "+Reward" is written `'+Reward`,
+and "CS+" as it is. A signed number such as "-1" is left alone too, though "-1 cue" isn't. The BIDS
+file changes no name, but BIDS reads "n/a" as a missing value.
+
+The export dialog quotes each name that the CSV changes, as it's written there, warns of "n/a", and
+suggests renaming. Other names get no warning, and nor does a condition with no trials in any run.
+
 ## The rules that it keeps
 
 **Proved,** for every design and every search, of the calls that return:
@@ -149,6 +159,7 @@ functions with the right design and run, and that they return.
 - That the exported files hold exactly the arrangement that was scored. Each kind is read back for
   generated designs and names, and scored again by the model. So are the page's own downloads, for
   a few designs and their suggestions.
+- Which names the export dialog warns of.
 - That the search finds anything better. It's a random search, so it may miss the best, and may find
   nothing if the scan has no room to meet your limits.
 - That each run gains about as much as it would alone, that the search parts repeats, and which runs

@@ -79,7 +79,7 @@ pub fn bids(design: Design, run: Run) -> Text {
 // One table of all the runs, with a first column that says which if there are several.
 pub fn spreadsheet(design: Design) -> Text {
   first_column = if design.runs.size == 1 { 1 } else { 0 }
-  var out = csv.Writer.for_people(',')
+  var out = spreadsheet_writer()
   out.write_row((["run"] + headings)[first_column..])
   for i, run in design.runs {
     for row in rows(design, run) { out.write_row((["{i + 1}"] + row.cells())[first_column..]) }
@@ -87,6 +87,28 @@ pub fn spreadsheet(design: Design) -> Text {
 
   // Without the byte-order mark, Excel garbles names that aren't ASCII.
   "\u{feff}" + out.take_text()
+}
+
+// It puts a ' in any cell that a spreadsheet could run as a formula.
+fn spreadsheet_writer() -> csv.Writer { csv.Writer.for_people(',') }
+
+// The names that the CSV changes, as they're written there.
+pub fn changed_names(design: Design) -> List<Text> {
+  exported_names(design).filter_map(name => {
+    // A name is never the first cell, where a reader would skip a byte-order mark.
+    var out = spreadsheet_writer()
+    out.write_row(["0", name])
+    cells = csv.rows(out.take_text(), ',') catch _ { panic("it was just written") }
+    if cells[0][1] == name { none } else { cells[0][1] }
+  })
+}
+
+pub const missing_in_bids = "n/a"
+
+// Each name that's in a row of some run, once.
+pub fn exported_names(design: Design) -> List<Text> {
+  all = design.runs.flat_map(run => rows(design, run))
+  Set.of(all.flat_map(row => [row.trial_type, row.condition])).keys()
 }
 
 // FSL takes a file for each signal, with a start, a length and a height on each line.

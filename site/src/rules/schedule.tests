@@ -93,6 +93,8 @@ fn expect_faithful_files(design: Design, run: Run) {
   unescaped = sheet.map(row => row.map(cell => csv.unescape_formula(cell)))
   expect read_table(design, unescaped) == expected
   expect unescaped.map(row => row[1..].list()) == cells.map(row => row[1..].list())
+  marked = sheet.flat_map(row => row.filter(cell => cell != csv.unescape_formula(cell)))
+  expect changed_names(Design { ..design, runs: [run] }) == Set.of(marked).keys()
 
   var from_fsl = List<Showing>()
   for signal in design.signals() {

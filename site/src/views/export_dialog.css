@@ -2,6 +2,7 @@
 header { display: flex; align-items: center; justify-content: space-between; gap: 1rem }
 h2, p { margin: 0 }
 .summary { color: var(--muted-foreground); font-size: 0.875rem }
+.alert { overflow-wrap: anywhere }
 footer { display: flex; flex-wrap: wrap; justify-content: end; gap: 0.5rem }
 
 @media (max-width: 40rem) {

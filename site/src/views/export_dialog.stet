@@ -26,6 +26,7 @@ pub view ExportDialog(on.close) {
         <p class="alert">"This suggestion isn't kept until you use it or save the design."</p>
       }
       if warning() is some(text) { <p class="alert warning">{text}</p> }
+      <NameWarnings/>
       <Times/>
       if studio.has_several_runs {
         <small class="muted">
@@ -77,6 +78,26 @@ fn warning() -> Text? {
   }
 
   "{wording.runs_at(lacking)} can't estimate every comparison with these times."
+}
+
+view NameWarnings() {
+  live changed = schedule.changed_names(studio.design)
+  live has_missing = schedule.exported_names(studio.design).has(schedule.missing_in_bids)
+
+  if not @changed.is_empty() {
+    <p class="alert warning">
+      <span>
+        "The CSV has "
+        for name in @changed { "“" <code>{name}</code> "”, " }
+        "so that a spreadsheet won't run a name as a formula. A script won't find a name that's changed, so consider renaming it."
+      </span>
+    </p>
+  }
+  if @has_missing {
+    <p class="alert warning">
+      "BIDS reads “{schedule.missing_in_bids}” as a missing value, so consider renaming that condition."
+    </p>
+  }
 }
 
 fn download(all: [Export]) {

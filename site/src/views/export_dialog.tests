@@ -227,12 +227,12 @@ fn open_export_with_names(one: Name, other: Name) -> BrowserTab {
 test "the dialog warns of names that the CSV changes or BIDS takes as missing, and keeps the files" {
   tab = open_export_with_names("+Reward", "n/a")
   expect tab.texts(css("dialog .alert")) == [
-    "The CSV has “'+Reward cue” and “'+Reward”, so that a spreadsheet won't run a name as a formula. A script won't find a name that's changed, so consider renaming it.",
+    "The CSV has “'+Reward cue”, “'+Reward”, so that a spreadsheet won't run a name as a formula. A script won't find a name that's changed, so consider renaming it.",
     "BIDS reads “n/a” as a missing value, so consider renaming that condition.",
   ]
 
   tab.click("CSV")
-  expect last_download(tab).lines()[2] == "6.1,1.5,'+Reward,'+Reward,1"
+  expect last_download(tab).lines()[2] == `"6.1","1.5","'+Reward","'+Reward","1"`
   tab.click("BIDS events.tsv")
   expect last_download(tab).lines()[2] == "6.1\t1.5\t+Reward\t+Reward\t1"
   expect last_download(tab).lines()[4] == "13.8\t1.5\tn/a\tn/a\t2"
@@ -241,6 +241,12 @@ test "the dialog warns of names that the CSV changes or BIDS takes as missing, a
 test "names that the files keep as they are get no warning" {
   tab = open_export_with_names("CS+", "CS-")
   expect tab.is_visible("CSV") and tab.count(css("dialog .alert")) == 0
+}
+
+test "the warning about the longest name fits a phone" {
+  tab = open_export_with_names("=" + "W".repeat(39), "Houses")
+  tab.resize(360, 740)
+  expect tab.count(css("dialog .alert")) == 1 and not tab.overflows_horizontally(css("dialog"))
 }
 
 fn quoted_in(text: Str) -> List<Text> {
