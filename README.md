@@ -22,9 +22,9 @@ It's written in Stet, whose pages are experimental. It has been tried only in Ch
 5. Press **Untangle**. Switch between your arrangement and the suggestion, and keep either.
 6. **Export** the start times of the one that's showing, for BIDS, a spreadsheet or FSL.
 
-The design is saved in the browser and can be saved as a file, and changes can be undone. The
-browser keeps one design, so the page asks before another replaces work that may be in no file. `?`
-opens the help, which lists the keys.
+The design is saved in the browser and can be saved as a file. Undo keeps the last 200 steps, and
+each repeat of a held key is one. The browser keeps one design, so the page asks before another
+replaces work that may be in no file. `?` opens the help, which lists the keys.
 
 **Save the design** writes the arrangement that's showing, in every run, as Export does, and the
 file opens as that arrangement. While there's a suggestion, a notice says which of the two was
@@ -160,6 +160,7 @@ functions with the right design and run, and that they return.
   generated designs and names, and scored again by the model. So are the page's own downloads, for
   a few designs and their suggestions.
 - Which names the export dialog warns of.
+- That a suggestion has as many trials before each lock as your own run.
 - That the search finds anything better. It's a random search, so it may miss the best, and may find
   nothing if the scan has no room to meet your limits.
 - That each run gains about as much as it would alone, that the search parts repeats, and which runs
@@ -189,6 +190,13 @@ functions with the right design and run, and that they return.
   doesn't apply if every trial has the same condition.
 - A lock stops a trial from being moved or edited by itself. Changing or deleting its condition
   still applies to it.
+- Untangle never changes how many trials come before a lock, so it can miss limits that the scan has
+  room for. Drag trials past the lock to change that.
+- A trial that's given another condition keeps its own lengths and waits if that condition has the
+  same kinds of step in the same order. Otherwise it takes the condition's.
+- If a condition's steps keep their kinds and order, its trials take only the lengths and waits that
+  you changed, and keep the rest of their own. Otherwise, as when a step is added or removed, they
+  take all of the condition's times, and lose any waits that Untangle found.
 - What's typed in a trial's field is entered for that trial, or refused with a notice, however you
   leave the field. Any touch on the tracks leaves it, as a mouse's press does.
 - A comparison isn't saved while either box holds text that hasn't been picked, spaces aside. Enter

@@ -1,5 +1,9 @@
 # Reviews
 
+Nothing below is open. Both bugs are fixed, and so are the owner's choices from the questions: what
+Save writes, the names that the CSV changes, and unpicked text in a comparison. On the others, the
+owner has kept the page's behavior.
+
 ## 2027-01-09, of 48d3f3e
 
 I drove the built page in Chromium, with a mouse and with emulated touch. These all held:

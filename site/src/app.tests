@@ -16,6 +16,15 @@ test "a trial can be selected, moved, locked and deleted with the keys" {
   expect tab.is_visible("Space evenly")
 }
 
+test "Undo keeps the last 200 steps" {
+  set_time_limit(120s)
+  tab = open_tab("/")
+  tab.press("]")
+  for _ in 0..201 { tab.press(".") }
+  for _ in 0..201 { tab.press("control+z") }
+  expect clips(tab)[0] == "Faces at 4.2 s" and tab.is_disabled("Undo")
+}
+
 test "the keys are left to a field that's being typed in" {
   tab = open_tab("/")
   tab.click("Houses at 11.8 s")

@@ -168,6 +168,12 @@ test "whatever the design, a suggestion keeps its trials and scores no worse" (
   }
 }
 
+test "as many trials come before each lock as in her own run" (seed: u32) {
+  design = random_design(seed)
+  best = Search(design, seed).advanced(150).best[0]
+  expect best.trials.map(it => it.is_locked) == design.runs[0].trials.map(it => it.is_locked)
+}
+
 fn copies(design: Design, count: Int) -> Design {
   Design { ..design, runs: List.filled(count, design.runs[0]) }
 }
