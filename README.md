@@ -208,7 +208,8 @@ functions with the right design and run, and that they return.
 - Any change to the design discards a suggestion that hasn't been taken. So a run that's added while
   one is showing is a copy of your own arrangement.
 - Only the last file that was opened or saved counts as a copy of your work, since it may have
-  replaced an earlier one. So after you save a suggestion, the page asks before it replaces your own.
+  replaced an earlier one. So after you save a suggestion, the page asks before it replaces your
+  own arrangement.
 - A new condition has trials only in the run that's showing.
 - A rest counts as a condition when two runs' orders are compared.
 - Getting a run within the limits comes before parting it from another. A run gains less than it

@@ -80,8 +80,8 @@ spec fn is_covered(values: [Int], own: [Int], low: Int, high: Int) -> Bool {
   }
 }
 
-// A trial that's in the blank start or ending is no further in than one of her own, which is locked
-// only if that trial is.
+// A trial that's in the blank start or ending is no further in than one of her own. Locked trials
+// are compared with locked, and unlocked with unlocked.
 pub spec fn intrudes_no_further(run: Run, own: Run, limits: Limits, scanner: Scanner) -> Bool {
   every trial in run.trials {
     (trial.start >= scanner.discarded * scanner.interval or any hers in own.trials {
@@ -144,8 +144,7 @@ fn streaks_in(run: Run) -> List<Int> {
   run.trials.chunks_by(trial => trial.condition).map(streak => Int(streak.size))
 }
 
-// These two leave out locked trials, since one that she has put in blank time is no leave for
-// others.
+// These two leave out locked trials, since a lock in blank time doesn't open it to the others.
 fn starts_in(run: Run) -> List<Int> { unlocked_in(run).map(trial => Int(trial.start)) }
 
 // The time that's left in the scan after each trial.
