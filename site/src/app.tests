@@ -1,5 +1,5 @@
 import test_tabs { css, open_tab, role }
-import ./views/driving { add_runs, clips, tracks }
+import ./views/driving { add_runs, clips, score, tracks }
 
 with test_tabs
 
@@ -14,6 +14,15 @@ test "a trial can be selected, moved, locked and deleted with the keys" {
   tab.press("]")
   tab.press("escape")
   expect tab.is_visible("Space evenly")
+}
+
+test "Backspace deletes the selected trial too, and one Undo brings it back" {
+  tab = open_tab("/")
+  for key in ["]", "]", "backspace"] { tab.press(key) }
+  expect not clips(tab).has("Houses at 11.8 s")
+  expect tracks(tab)[1] == "Houses 11" and score(tab) == "18.1"
+  tab.click("Undo")
+  expect tracks(tab)[1] == "Houses 12" and score(tab) == "18.4"
 }
 
 test "Undo keeps the last 200 steps" {

@@ -2,7 +2,7 @@ import test_tabs { BrowserTab, css, open_tab, role }
 import unicode
 import ../rules/design { Design }
 import ../rules/examples { Example }
-import ./driving { answers, load, score }
+import ./driving { answers, load, score, tracks }
 
 with test_tabs
 
@@ -117,6 +117,38 @@ test "a comparison can't be empty, or repeat another" {
   choose(tab, "these", "Faces")
   tab.click("Save")
   expect tab.is_visible("You already have that comparison.") and tab.is_disabled("Undo")
+}
+
+test "a design takes eight conditions and eight comparisons, and then offers no more" {
+  set_time_limit(120s)
+  tab = open_tab("/")
+  for _ in 0..5 {
+    tab.click("New condition")
+    tab.type("Trials", "0")
+    tab.click("Save")
+  }
+
+  expect tracks(tab)[3..] == ["Tools 0", "Animals 0", "Food 0", "Vehicles 0", "Money 0"]
+  expect tab.is_disabled("New condition") and score(tab) == "18.4"
+
+  for name in ["Faces", "Houses", "Faces cue", "Houses cue"] {
+    tab.click("Add a comparison")
+    choose(tab, "these", name)
+    tab.click("Save")
+  }
+
+  for name in ["Faces", "Houses"] {
+    tab.click("Add a comparison")
+    choose(tab, "these", name)
+    choose(tab, "those", "{name} cue")
+    tab.click("Save")
+  }
+
+  expect answers(tab)[2..] == [
+    "Faces vs baseline: 15.2", "Houses vs baseline: 14.6", "Faces cue vs baseline: 1.77",
+    "Houses cue vs baseline: 1.80", "Faces vs Faces cue: 1.32", "Houses vs Houses cue: 1.34",
+  ]
+  expect tab.is_disabled("Add a comparison")
 }
 
 test "a comparison can be changed, and with none left there's no score" {

@@ -11,8 +11,8 @@ import ../rules/signals { Scanner }
 import ../rules/trial { Step, Steps, Trial }
 import ../rules/wording
 import ./driving {
-  add_runs, answers, clips, enter, load, open_example, run_scores, score, search_briefly, set_count,
-  show_run,
+  add_runs, answers, clips, discard, enter, load, open_example, run_scores, score, search_briefly,
+  set_count, show_run,
 }
 
 with test_tabs
@@ -185,6 +185,23 @@ test "the dialog names one clock if no image is discarded" {
   tab.click("Export")
   expect tab.texts(css(".summary")) == [
     "Your arrangement has 25 trials in 3:30, and a score of 18.4. Times are in seconds from the first image.",
+  ]
+}
+
+test "with two runs, the dialog names each run's own clock, or both clocks if images are discarded" {
+  tab = open_tab("/")
+  add_runs(tab, 1)
+  tab.click("Export")
+  expect tab.texts(css(".summary")) == [
+    "Your arrangement has 2 runs, and a score of 36.9. The table shows run 2, which has 25 trials in 3:30. Times are in seconds from each run's first image.",
+  ]
+
+  tab.click("Close")
+  discard(tab, 3)
+  tab.click("Export")
+  expect tab.texts(css(".summary")) == [
+    "Your arrangement has 2 runs, and a score of 35.7. The table shows run 2, which has 25 trials in 3:30.",
+    "The CSV and this table count seconds from the first image taken. The BIDS and FSL files count from the first image kept, which is 6 s later. A step that starts before it has a negative time.",
   ]
 }
 

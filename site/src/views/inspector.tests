@@ -46,6 +46,18 @@ test "a trial can change its condition, or be deleted" {
   expect clips(tab)[..2] == ["Houses at 4.1 s", "Faces at 19.4 s"]
 }
 
+test "a trial keeps its own wait in another condition, until that condition gets another step" {
+  tab = open_tab("/")
+  tab.click("Houses at 11.8 s")
+  enter(tab, "Wait before step 2", "4")
+  tab.type("Condition", "Faces")
+  expect tab.value("Wait before step 2").to_float() == 4.0 and score(tab) == "18.5"
+
+  for button in ["Edit Faces", "Add a rest", "Save"] { tab.click(button) }
+  expect tab.value("Wait before step 2") == "1.5" and clips(tab)[1] == "Faces at 11.8 s"
+  expect score(tab) == "17.8"
+}
+
 test "a locked trial has to be unlocked before it's edited" {
   tab = open_tab("/")
   tab.click("Next trial")

@@ -1,6 +1,7 @@
 import test_tabs { css, open_blank_tab, open_tab, wait }
 import ./driving {
-  add_runs, answers, clips, discard, enter, open_example, run_scores, score, search_briefly,
+  add_runs, answers, clips, discard, enter, notices, open_example, run_scores, score,
+  search_briefly,
 }
 
 with test_tabs
@@ -28,6 +29,21 @@ test "a TR of 0.72 is refused, with the reason that times are in tenths" {
   expect tab.has_text(css(".toast"), "Times are in tenths of a second")
   expect not tab.screen().contains("isn't valid") and tab.count(css("#notices")) == 0
   expect tab.value("Time per image") == "2.0" and tab.is_disabled("Undo")
+}
+
+test "a TR or a length that's out of range is refused, with its range" {
+  tab = open_tab("/")
+  tab.click("Scan")
+  enter(tab, "Time per image", "5.1")
+  enter(tab, "Length of the scan", "29.9")
+  expect notices(tab).sorted()
+    == ["That has to be from 0.5 s to 5 s.", "That has to be from 30 s to 1800 s."]
+  expect tab.value("Time per image") == "2.0" and tab.value("Length of the scan") == "210.0"
+  expect tab.is_disabled("Undo")
+
+  enter(tab, "Time per image", "5")
+  discard(tab, 20)
+  expect tab.is_visible("22 of 42 images kept, in 3:30") and score(tab) == "1.84"
 }
 
 test "a time can be typed with the decimal mark of her language" {
@@ -65,10 +81,32 @@ test "limits that the design breaks are named, and one end of a range takes the 
   expect tab.has_text(css(".broken"), "limits on the gaps between trials and the blank ending.")
 }
 
+const streak_field = "Most of a kind in a row"
+
+test "the most in a row can be 99, and a number past either end is refused with the range" {
+  tab = open_tab("/")
+  enter(tab, streak_field, "99")
+  expect notices(tab).is_empty() and tab.is_enabled("Undo")
+  for typed in ["100", "0"] {
+    enter(tab, streak_field, typed)
+    expect notices(tab) == ["That has to be from 1 to 99."] and tab.value(streak_field) == "99"
+    tab.click(css(".toast button"))
+    wait(1s)
+  }
+}
+
+test "text that isn't a whole number leaves the most in a row as it was, with Stet's own notice" {
+  (tab, typed) = (open_tab("/"), each("1.5", "two", ""))
+  enter(tab, streak_field, typed)
+  tab.press("tab")
+  expect tab.value(streak_field) == "3" and tab.is_disabled("Undo") and notices(tab).is_empty()
+  expect tab.screen().contains("{streak_field}: This isn't valid.") == (typed != "")
+}
+
 test "the search keeps to the limits on waits and on streaks" {
   tab = open_tab("/")
   tab.click("Vary the waits inside trials")
-  enter(tab, "Most of a kind in a row", "1")
+  enter(tab, streak_field, "1")
   expect tab.is_disabled("Longest wait")
   search_briefly(tab)
   tab.click("Use the suggestion")

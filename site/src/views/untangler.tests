@@ -161,6 +161,35 @@ test "there's nothing to untangle without trials" {
   expect tab.is_disabled("Untangle") and tab.is_visible("Add some trials first.")
 }
 
+fn open_with_one_trial() -> BrowserTab {
+  tab = open_tab("/")
+  open_example(tab, "New experiment")
+  tab.click("Add a trial to Faces")
+  tab
+}
+
+test "there's nothing to untangle if every trial is locked" {
+  tab = open_with_one_trial()
+  tab.click("Lock")
+  expect tab.is_disabled("Untangle")
+  expect tab.is_visible("Every trial is locked, so none can be moved.")
+}
+
+test "a small gain is given as a percentage, and a search that gains nothing says so" {
+  set_time_limit(120s)
+  tab = open_with_one_trial()
+  expect clips(tab) == ["Faces at 55.5 s"] and score(tab) == "1.91"
+  tab.click("Untangle")
+  expect becomes_true(60s, () => tab.is_visible("Use the suggestion"))
+  expect clips(tab) == ["Faces at 54 s"] and tab.is_visible("That's 0.2% more precise than yours.")
+
+  tab.click("Use the suggestion")
+  tab.click("Untangle")
+  expect becomes_true(60s, () => tab.is_visible("Search more"))
+  expect tab.is_visible("None of 24,000 moves beat your design. Try wider limits, or fewer locks.")
+  expect not tab.is_visible("Use the suggestion") and not tab.is_visible("Suggested")
+}
+
 test "a suggestion is drawn just as it will be once it's taken" {
   tab = open_tab("/")
   own = tab.attribute(css(".total"), "d")
