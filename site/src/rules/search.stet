@@ -21,6 +21,19 @@ const harm_weight = 5.0
 // A run that a walk has reached, with how far it's outside the limits, and how it scores.
 data Place { run: Run, strain: Int, report: Report }
 
+// What's wrong with a run, apart from its score.
+data Faults {
+  // The other runs that it repeats, though her own run didn't.
+  new_repeats: Int,
+  strain: Int,
+  // Those that it repeats as her own run did.
+  old_repeats: Int,
+}
+
+// They're compared field by field, so any new repeat is graver than any strain, and any strain is
+// graver than an old repeat.
+Faults is Ordered
+
 // Each list has one item for each of the design's runs.
 pub type Search {
   pub readonly design: Design,
@@ -62,8 +75,16 @@ pub type Search {
       keeps_limits(@best[i], @design.limits, @design.scanner)
     }
   }
-  claim every walker in @walkers { walker.strain == @design.strain(walker.run) }
   claim adds_no_repeat(@design.runs, @best)
+  // A walker is measured as a best run is, and is no further outside the limits at its worst.
+  claim every walker in @walkers { walker.strain == @design.strain(walker.run) }
+  claim every walker in @walkers {
+    (walker.strain == 0) == keeps_limits(walker.run, @design.limits, @design.scanner)
+  }
+  claim every walker in @walkers { identical(walker.report, @design.assess(walker.run)) }
+  claim every i, own in @design.runs {
+    goes_no_further(@walkers[i].run, own, @design.limits, @design.scanner)
+  }
 
 spec fn adds_no_repeat(before: [Run], after: [Run]) -> Bool {
   every i in 0..before.size {
@@ -181,6 +202,7 @@ pub fn Search.advanced(take self, count: Int) -> Search {
   search
 }
 
+// Offers one move to the walk whose turn it is.
 fn Search.try_move(edit self) {
   claim identical(@design, old @design)
 
@@ -188,37 +210,51 @@ fn Search.try_move(edit self) {
   heat = temperature(@tried / @best.size, @best[at].trials.size)
   @tried += 1
   run = proposals.propose(@walkers[at].run, @design.limits, edit @rng) else return
+  place = @accepted(at, run, heat) else return
+  @walkers[at] = place
+  @keep_if_best(at)
+}
+
+// Where the walk at `at` would be if it took this run, or none if it won't. It takes fewer faults
+// at any cost, and never takes more. Otherwise it bears a higher cost by chance, more so in heat.
+fn Search.accepted(edit self, at: Int, take run: Run, heat: F64) -> Place? {
   strain = @design.strain(run)
   faults = @faults(at, run, strain)
   walker_faults = @faults(at, @walkers[at].run, @walkers[at].strain)
   if faults > walker_faults or not @design.limits.allows(run, @design.runs[at], @design.scanner) {
-    return
+    return none
   }
 
   report = @design.assess(run)
   if faults == walker_faults {
     tolerated = @cost(at, @walkers[at].report) - heat * (1.0 - @rng.float()).ln()
-    if @cost(at, report) > tolerated { return }
+    if @cost(at, report) > tolerated { return none }
   }
 
-  @walkers[at] = Place { run, strain, report }
+  Place { run, strain, report }
+}
 
-  // Having fewer faults comes first, but never at the price of a worse score than hers.
-  best_faults = @faults(at, @best[at], @design.strain(@best[at]))
-  is_better = faults < best_faults
-    or (faults == best_faults
-      and not is_no_worse(@reports[at], report)
-      and is_no_worse(report, @reports[at]))
-  if not is_better or not is_no_worse(report, @baselines[at]) { return }
-  reports = @reports_with(at, report)
-  whole = together(reports)
-  if not is_no_worse(whole, @baseline) { return }
+fn Search.keep_if_best(edit self, at: Int) {
+  claim identical(@design, old @design)
 
-  // The best run had no new repeat, so one with no more faults has none either.
+  if not @is_best_so_far(at) { return }
   spec before = @best
-  prove best_faults.0 == 0
-  (@best[at], @reports, @report) = (run, reports, whole)
+  reports = @reports_with(at, @walkers[at].report)
+  (@best[at], @report, @reports) = (@walkers[at].run, together(reports), reports)
   proof replacing_adds_no_repeat(@design.runs, before, @best, at)
+}
+
+// Whether the walk at `at` has just beaten its best. Having fewer faults comes first, but never at
+// the price of a worse score than hers, for that run or for the experiment.
+fn Search.is_best_so_far(self, at: Int) -> Bool {
+  walker = @walkers[at]
+  faults = @faults(at, walker.run, walker.strain)
+  best_faults = @faults(at, @best[at], @design.strain(@best[at]))
+  beats_best =
+    faults < best_faults or (faults == best_faults and is_better(walker.report, @reports[at]))
+  beats_best
+    and is_no_worse(walker.report, @baselines[at])
+    and is_no_worse(together(@reports_with(at, walker.report)), @baseline)
 }
 
 proof fn replacing_adds_no_repeat(own: [Run], before: [Run], after: [Run], at: Int) {
@@ -240,11 +276,10 @@ proof fn replacing_adds_no_repeat(own: [Run], before: [Run], after: [Run], at: I
   }
 }
 
-// What would be wrong with this as the run at `at`, with the gravest first: the other runs that it
-// would newly repeat, its strain, and those that it would still repeat.
-fn Search.faults(self, at: Int, run: Run, strain: Int) -> (Int, Int, Int) {
-  claim result.0 >= 0 and result.1 == strain
-  claim (result.0 == 0) == every i, other in @best {
+// What would be wrong with this as the run at `at`.
+fn Search.faults(self, at: Int, run: Run, strain: Int) -> Faults {
+  claim result.new_repeats >= 0 and result.strain == strain
+  claim (result.new_repeats == 0) == every i, other in @best {
     if i != at and have_one_order(run, other) { have_one_order(@design.runs[at], @design.runs[i]) }
   }
 
@@ -254,7 +289,7 @@ fn Search.faults(self, at: Int, run: Run, strain: Int) -> (Int, Int, Int) {
     if repeats(@design.runs[at], @design.runs[i]) { old_repeats += 1 } else { new_repeats += 1 }
   }
 
-  (new_repeats, strain, old_repeats)
+  Faults { new_repeats, strain, old_repeats }
 }
 
 fn Search.reports_with(self, at: Int, report: Report) -> List<Report> {
@@ -278,12 +313,24 @@ fn loss(report: Report, own: Report) -> F64 {
 
 // No comparison has lost its score, and either more have one, or those that do are as precise.
 pub fn is_no_worse(report: Report, other: Report) -> Bool {
+  keeps_scores(report, other)
+    and (report.scored_count() > other.scored_count() or report.combined >= other.combined)
+}
+
+// The same, but a tie isn't enough.
+fn is_better(report: Report, other: Report) -> Bool {
+  keeps_scores(report, other)
+    and (report.scored_count() > other.scored_count() or report.combined > other.combined)
+}
+
+// Each comparison that has a score in `other` has one in `report`.
+fn keeps_scores(report: Report, other: Report) -> Bool {
   if report.verdicts.size != other.verdicts.size { return false }
   for i, verdict in other.verdicts {
     if verdict is :scored(_) and report.verdicts[i] is not :scored(_) { return false }
   }
 
-  report.scored_count() > other.scored_count() or report.combined >= other.combined
+  true
 }
 
 // How badly a report scores. A comparison with no score costs more than any score could, and

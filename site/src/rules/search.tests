@@ -10,6 +10,19 @@ import ./trial { Steps }
 
 fn searched(design: Design, count: Int) -> Search { Search(design, 1).advanced(count) }
 
+test "a new repeat is graver than any strain, and strain is graver than any old repeats" {
+  strained = Faults { new_repeats: 0, strain: 1, old_repeats: 0 }
+  expect Faults { new_repeats: 1, strain: 0, old_repeats: 0 } > Faults { ..strained, strain: 9000 }
+  expect strained > Faults { new_repeats: 0, strain: 0, old_repeats: 7 }
+}
+
+test "a report is better just when it's no worse than the other, and the other is worse" {
+  verdicts: List<scoring.Verdict> = [:empty, :scored(1.0), :scored(2.0)]
+  report = Report.of([each(verdicts), each(verdicts)])
+  other = Report.of([each(verdicts), each(verdicts)])
+  expect is_better(report, other) == (is_no_worse(report, other) and not is_no_worse(other, report))
+}
+
 test "strict turns at a steady beat can be made much more precise, within the limits" {
   design = Example.faces_and_houses.design()
   search = searched(design, 3000)
