@@ -93,8 +93,24 @@ pub spec fn intrudes_no_further(run: Run, own: Run, limits: Limits, scanner: Sca
   }
 }
 
+// What that means for the researcher. No trial is moved into a blank start or ending that held no
+// trials, or only locked ones.
+pub proof fn blank_time_stays_blank(run: Run, own: Run, limits: Limits, scanner: Scanner) {
+  require intrudes_no_further(run, own, limits, scanner)
+
+  spec blank_start = scanner.discarded * scanner.interval
+  claim if own.trials.all(it => it.is_locked or it.start >= blank_start) {
+    every trial in run.trials { trial.is_locked or trial.start >= blank_start }
+  }
+
+  spec ending_begins = own.length - limits.ending
+  claim if own.trials.all(it => it.is_locked or it.end() <= ending_begins) {
+    every trial in run.trials { trial.is_locked or trial.end() <= ending_begins }
+  }
+}
+
 // The limits hold back the unlocked trials, and the locked ones stay where she put them.
-pub proof fn blank_time_is_kept(run: Run, own: Run, limits: Limits, scanner: Scanner) {
+pub proof fn rearranging_intrudes_no_further(run: Run, own: Run, limits: Limits, scanner: Scanner) {
   require is_rearrangement(own, run) and goes_no_further(run, own, limits, scanner)
   claim intrudes_no_further(run, own, limits, scanner)
 

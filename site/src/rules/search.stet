@@ -121,39 +121,25 @@ pub fn Search.new(design: Design, seed: Int) -> Search {
 pub fn Search.suggestion(self) -> Design {
   claim identical(result, Design { ..@design, runs: @best })
   claim result.runs.size == @design.runs.size
+  claim adds_no_repeat(@design.runs, result.runs)
+
+  // Each run has her trials, and her waits too unless she lets those vary.
   claim every i, own in @design.runs {
     is_rearrangement(own, result.runs[i])
       and (if not @design.limits.varies_waits { moves_whole_trials(own, result.runs[i]) })
-      and (if keeps_limits(own, @design.limits, @design.scanner) {
-        keeps_limits(result.runs[i], @design.limits, @design.scanner)
-      })
-      and goes_no_further(result.runs[i], own, @design.limits, @design.scanner)
-      and intrudes_no_further(result.runs[i], own, @design.limits, @design.scanner)
   }
 
-  claim adds_no_repeat(@design.runs, result.runs)
-
-  // No trial is moved into the discarded images of a run that had none there.
+  // It keeps her limits if her own run does, and otherwise goes no further past them.
   claim every i, own in @design.runs {
-    first_kept = @design.scanner.discarded * @design.scanner.interval
-    if own.trials.all(it => it.start >= first_kept) {
-      every trial in result.runs[i].trials { trial.start >= first_kept }
-    }
+    (if keeps_limits(own, @design.limits, @design.scanner) {
+      keeps_limits(result.runs[i], @design.limits, @design.scanner)
+    }) and goes_no_further(result.runs[i], own, @design.limits, @design.scanner)
   }
 
-  // Nor into a blank start or ending that held only locked trials.
+  // This is the rule for the blank start and ending. `limits.blank_time_stays_blank` follows from
+  // it.
   claim every i, own in @design.runs {
-    first_kept = @design.scanner.discarded * @design.scanner.interval
-    if own.trials.all(it => it.is_locked or it.start >= first_kept) {
-      every trial in result.runs[i].trials { trial.is_locked or trial.start >= first_kept }
-    }
-  }
-
-  claim every i, own in @design.runs {
-    last_end = own.length - @design.limits.ending
-    if own.trials.all(it => it.is_locked or it.end() <= last_end) {
-      every trial in result.runs[i].trials { trial.is_locked or trial.end() <= last_end }
-    }
+    intrudes_no_further(result.runs[i], own, @design.limits, @design.scanner)
   }
 
   // Taking the suggestion never lowers an overall score, or takes away a comparison's score, in any
@@ -172,7 +158,7 @@ pub fn Search.suggestion(self) -> Design {
   prove every i, own in @design.runs {
     intrudes_no_further(@best[i], own, @design.limits, @design.scanner)
   } by {
-    limits.blank_time_is_kept(@best[i], own, @design.limits, @design.scanner)
+    limits.rearranging_intrudes_no_further(@best[i], own, @design.limits, @design.scanner)
   }
 
   suggested = Design { ..@design, runs: @best }
@@ -313,6 +299,8 @@ fn loss(report: Report, own: Report) -> F64 {
 
 // No comparison has lost its score, and either more have one, or those that do are as precise.
 pub fn is_no_worse(report: Report, other: Report) -> Bool {
+  claim if result { loses_nothing(other, report) }
+
   keeps_scores(report, other)
     and (report.scored_count() > other.scored_count() or report.combined >= other.combined)
 }
