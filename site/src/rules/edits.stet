@@ -78,10 +78,11 @@ pub fn add_trial(edit run: Run, design: Design, condition: ConditionId) -> Trial
   claim keeps_locks(old run.trials, run.trials)
 
   length = trial.length_of(steps_of(design, condition))
-  (first_start, last_end) = (design.scanner.first_kept_time(), run.length - design.limits.ending)
+  blank_start = design.scanner.blank_start()
+  ending_begins = run.ending_begins(design.limits.ending)
   gaps = List.filled_by(run.trials.size + 1, position => {
     (from, to) = run.gap_before(position)
-    (position, max(from, first_start), min(to, last_end))
+    (position, max(from, blank_start), min(to, ending_begins))
   })
 
   for (position, from, to) in gaps.sorted_by(((_, from, to)) => from - to) {
@@ -90,7 +91,7 @@ pub fn add_trial(edit run: Run, design: Design, condition: ConditionId) -> Trial
       design,
       condition,
       position,
-      max(first_start, (from + to - length) / 2),
+      max(blank_start, (from + to - length) / 2),
     ) catch :no_room {
       continue
     }
@@ -188,7 +189,7 @@ pub fn space_evenly(edit run: Run, design: Design) {
   claim keeps_locks(old run.trials, run.trials)
   claim moves_whole_trials(old run, run)
 
-  run = moves.space_evenly(run, design.scanner.first_kept_time(), design.limits.ending)
+  run = moves.space_evenly(run, design.scanner.blank_start(), design.limits.ending)
     else fail Refusal.no_room
 }
 

@@ -19,7 +19,7 @@ pub data Limits {
   varies_waits: Bool = true,
   // A volunteer starts to expect a condition that keeps coming.
   most_in_a_row: Streak = 3,
-  // The blank time that the last response needs before the scanner stops.
+  // The blank ending, which the last response needs before the scanner stops.
   ending: Wait = 80,
 }
 
@@ -32,8 +32,8 @@ pub table Limit | label: Str {
   gaps          | "the gaps between trials"
   waits         | "the waits inside trials"
   most_in_a_row | "the number in a row"
-  start         | "the blank start for discarded images"
-  ending        | "the blank ending"
+  blank_start   | "the blank start for discarded images"
+  blank_ending  | "the blank ending"
 }
 
 fn Range.distance_to(self, time: Int) -> Int { max(0, max(@low - time, time - @high)) }
@@ -58,8 +58,8 @@ spec fn keeps(run: Run, limits: Limits, scanner: Scanner, limit: Limit) -> Bool 
       streaks = trials.chunks_by(trial => trial.condition)
       streaks.size <= 1 or every streak in streaks { streak.size <= limits.most_in_a_row }
     }
-    :start => every trial in trials { trial.start >= scanner.discarded * scanner.interval }
-    :ending => every trial in trials { trial.end() + limits.ending <= run.length }
+    :blank_start => every trial in trials { trial.start >= scanner.discarded * scanner.interval }
+    :blank_ending => every trial in trials { trial.end() + limits.ending <= run.length }
   }
 }
 
@@ -69,8 +69,13 @@ pub spec fn goes_no_further(run: Run, own: Run, limits: Limits, scanner: Scanner
   is_covered(gaps_in(run), gaps_in(own), limits.gaps.low, limits.gaps.high)
     and is_covered(waits_in(run), waits_in(own), limits.waits.low, limits.waits.high)
     and is_covered(streaks_in(run), streaks_in(own), 0, limits.most_in_a_row)
-    and is_covered(starts_in(run), starts_in(own), scanner.discarded * scanner.interval, ticks.most)
-    and is_covered(endings_in(run), endings_in(own), limits.ending, ticks.most)
+    and is_covered(
+      unlocked_starts_in(run),
+      unlocked_starts_in(own),
+      scanner.discarded * scanner.interval,
+      ticks.most,
+    )
+    and is_covered(unlocked_endings_in(run), unlocked_endings_in(own), limits.ending, ticks.most)
 }
 
 spec fn is_covered(values: [Int], own: [Int], low: Int, high: Int) -> Bool {
@@ -117,15 +122,16 @@ pub proof fn rearranging_intrudes_no_further(run: Run, own: Run, limits: Limits,
   moves.rearranging_keeps(run, own)
   prove every trial in run.trials {
     if not trial.is_locked {
-      starts_in(run).has(trial.start) and endings_in(run).has(run.length - trial.end())
+      unlocked_starts_in(run).has(trial.start)
+        and unlocked_endings_in(run).has(run.length - trial.end())
     }
   }
 
-  prove every start in starts_in(own) {
+  prove every start in unlocked_starts_in(own) {
     any hers in own.trials { not hers.is_locked and hers.start == start }
   }
 
-  prove every ending in endings_in(own) {
+  prove every ending in unlocked_endings_in(own) {
     any hers in own.trials { not hers.is_locked and own.length - hers.end() == ending }
   }
 }
@@ -137,8 +143,13 @@ pub fn Limits.allows(self, run: Run, own: Run, scanner: Scanner) -> Bool {
   are_within(gaps_in(run), gaps_in(own), @gaps.low, @gaps.high)
     and are_within(waits_in(run), waits_in(own), @waits.low, @waits.high)
     and are_within(streaks_in(run), streaks_in(own), 0, @most_in_a_row)
-    and are_within(starts_in(run), starts_in(own), scanner.first_kept_time(), ticks.most)
-    and are_within(endings_in(run), endings_in(own), @ending, ticks.most)
+    and are_within(
+      unlocked_starts_in(run),
+      unlocked_starts_in(own),
+      scanner.blank_start(),
+      ticks.most,
+    )
+    and are_within(unlocked_endings_in(run), unlocked_endings_in(own), @ending, ticks.most)
 }
 
 fn are_within(values: [Int], own: [Int], low: Int, high: Int) -> Bool {
@@ -160,11 +171,13 @@ fn streaks_in(run: Run) -> List<Int> {
   run.trials.chunks_by(trial => trial.condition).map(streak => Int(streak.size))
 }
 
-// These two leave out locked trials, since a lock in blank time doesn't open it to the others.
-fn starts_in(run: Run) -> List<Int> { unlocked_in(run).map(trial => Int(trial.start)) }
+// A lock in blank time doesn't open it to other trials, so only the unlocked ones are compared.
+fn unlocked_starts_in(run: Run) -> List<Int> { unlocked_in(run).map(trial => Int(trial.start)) }
 
-// The time that's left in the scan after each trial.
-fn endings_in(run: Run) -> List<Int> { unlocked_in(run).map(trial => run.length - trial.end()) }
+// The time that's left in the scan after each unlocked trial.
+fn unlocked_endings_in(run: Run) -> List<Int> {
+  unlocked_in(run).map(trial => run.length - trial.end())
+}
 
 fn unlocked_in(run: Run) -> List<Trial> { run.trials.filter(trial => not trial.is_locked) }
 
@@ -188,35 +201,37 @@ fn Limits.strain_on(self, limit: Limit, run: Run, scanner: Scanner) -> Int {
     :gaps => @strain_on_gaps(run.trials)
     :waits => if @varies_waits { run.trials.sum(trial => @strain_on_waits(trial)) } else { 0 }
     :most_in_a_row => streak_strain * @count_past_streak(run.trials)
-    :start => strain_on_start(run.trials, scanner.first_kept_time())
-    :ending => strain_on_ending(run.trials, run.length - @ending)
+    :blank_start => strain_on_blank_start(run.trials, scanner.blank_start())
+    :blank_ending => strain_on_blank_ending(run.trials, run.ending_begins(@ending))
   }
 }
 
 // How early the first trial is, and the first after each lock. A lock and those before it may be
 // stuck in the blank start, and the search should still gain by moving the rest out.
-fn strain_on_start(trials: [Trial], first_start: Int) -> Int {
+fn strain_on_blank_start(trials: [Trial], blank_start: Int) -> Int {
   claim result >= 0
-  claim if trials.all(trial => trial.start >= first_start) { result == 0 }
-  claim if result == 0 and trials.first() is some(first) { first.start >= first_start }
+  claim if trials.all(trial => trial.start >= blank_start) { result == 0 }
+  claim if result == 0 and trials.first() is some(first) { first.start >= blank_start }
 
   var total = 0
   for i, trial in trials {
-    if i == 0 or trials[i - 1].is_locked { total += max(0, first_start - trial.start) }
+    if i == 0 or trials[i - 1].is_locked { total += max(0, blank_start - trial.start) }
   }
 
   total
 }
 
 // Likewise, how late the last trial is, and the last before each lock.
-fn strain_on_ending(trials: [Trial], last_end: Int) -> Int {
+fn strain_on_blank_ending(trials: [Trial], ending_begins: Int) -> Int {
   claim result >= 0
-  claim if trials.all(trial => trial.end() <= last_end) { result == 0 }
-  claim if result == 0 and trials.last() is some(last) { last.end() <= last_end }
+  claim if trials.all(trial => trial.end() <= ending_begins) { result == 0 }
+  claim if result == 0 and trials.last() is some(last) { last.end() <= ending_begins }
 
   var total = 0
   for i, trial in trials {
-    if i + 1 == trials.size or trials[i + 1].is_locked { total += max(0, trial.end() - last_end) }
+    if i + 1 == trials.size or trials[i + 1].is_locked {
+      total += max(0, trial.end() - ending_begins)
+    }
   }
 
   total

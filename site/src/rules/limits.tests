@@ -39,12 +39,13 @@ test "each trial past the longest streak counts, unless there's only one conditi
 
 test "the last trial has to leave the ending blank" {
   run = run_of(300, [picture(1, 0, 194)])
-  expect tight.strain(run, keeps_all) == 4 and tight.broken_by(run, keeps_all) == [:ending]
+  expect tight.strain(run, keeps_all) == 4 and tight.broken_by(run, keeps_all) == [:blank_ending]
 }
 
 test "the first trial has to wait for the first kept image" {
   run = run_of(300, [picture(1, 0, 41)])
-  expect tight.strain(run, discards_three) == 4 and tight.broken_by(run, discards_three) == [:start]
+  expect tight.strain(run, discards_three) == 4
+    and tight.broken_by(run, discards_three) == [:blank_start]
   expect tight.strain(run_of(300, [picture(1, 0, 45)]), discards_three) == 0
   expect tight.strain(Run.empty(300), discards_three) == 0
 }
@@ -70,17 +71,20 @@ test "a locked trial in blank time breaks the limit, and doesn't hide the trial 
     run_of(300, [first, picture(2, 1, 42), picture(3, 0, 194), last]),
   )
 
-  expect roomy.broken_by(clear, discards_three) == [:start, :ending]
+  expect roomy.broken_by(clear, discards_three) == [:blank_start, :blank_ending]
   expect [clear, crowded].map(run => roomy.strain(run, discards_three))
     == [40 + 90, 40 + 3 + 4 + 90]
   expect not roomy.allows(crowded, clear, discards_three)
 }
 
-test "a run's gaps, waits, streaks, starts and endings are all listed" {
-  run = run_of(300, [cued(1, 0, 10, 20), cued(2, 0, 50, 3), picture(3, 1, 100)])
-  expect gaps_in(run) == [5, 32] and waits_in(run) == [20, 3]
-  expect streaks_in(run) == [2, 1] and endings_in(run) == [255, 232, 190]
-  expect starts_in(run) == [10, 50, 100]
+test "a run's gaps, waits and streaks are all listed, and its unlocked trials' starts and endings" {
+  trials: List<Trial> = [cued(1, 0, 10, 20), cued(2, 0, 50, 3), picture(3, 1, 100)]
+  run = run_of(300, trials)
+  expect gaps_in(run) == [5, 32] and waits_in(run) == [20, 3] and streaks_in(run) == [2, 1]
+  expect unlocked_starts_in(run) == [10, 50, 100] and unlocked_endings_in(run) == [255, 232, 190]
+
+  held = run_of(300, [trials[0], locked(trials[1]), trials[2]])
+  expect unlocked_starts_in(held) == [10, 100] and unlocked_endings_in(held) == [255, 190]
 }
 
 test "a gap of her own that's too long lets through one as long, but none that's too short" {

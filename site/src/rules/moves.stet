@@ -190,20 +190,21 @@ fn push_earlier(edit trials: [Trial], count: Int, deadline: Int) {
 }
 
 // Keeps the order, and shares out the blank time equally between one locked trial and the next.
-// The scan's first `opening` is left blank if there's room, and then so is its last `ending`.
-pub fn space_evenly(run: Run, opening: Ticks, ending: Ticks) -> Run? {
+// The blank start is left blank if there's room, and then so is the blank ending.
+pub fn space_evenly(run: Run, blank_start: Ticks, blank_ending: Ticks) -> Run? {
   claim if result is some(spaced) { moves_whole_trials(run, spaced) }
 
-  var trials = copy run.trials, first = 0, from = 0
-  for i, trial in run.trials {
-    if not trial.is_locked { continue }
-    from = max(from, min(opening, latest_start(run.trials[first..i], trial.start)))
-    spread(edit trials, first, i, from, min(trial.start, run.length - ending))
-    (first, from) = (i + 1, trial.end())
+  // Each stretch of unlocked trials, at `first..end`, stops at a lock or at the end of the scan.
+  var trials = copy run.trials, first = 0
+  for end in 0..=run.trials.size {
+    if end < run.trials.size and not run.trials[end].is_locked { continue }
+    (earliest, _) = run.gap_before(first)
+    (_, deadline) = run.gap_before(end)
+    from = max(earliest, min(blank_start, latest_start(run.trials[first..end], deadline)))
+    spread(edit trials, first, end, from, min(deadline, run.ending_begins(blank_ending)))
+    first = end + 1
   }
 
-  from = max(from, min(opening, latest_start(run.trials[first..], run.length)))
-  spread(edit trials, first, trials.size, from, run.length - ending)
   Run.of(run.length, trials)
 }
 

@@ -53,7 +53,7 @@ test "even spacing shares out the blank time on each side of a lock" {
   expect space_evenly(Run.empty(300), 0, 50) == Run.empty(300)
 }
 
-test "even spacing leaves the opening blank, on either side of a lock" {
+test "even spacing leaves the start blank, on either side of a lock" {
   expect space_evenly(three(), 40, 50).map(starts) == [(1, 80), (2, 130), (3, 200)]
   expect space_evenly(three_with_a_lock(), 20, 0).map(starts) == [(1, 30), (2, 50), (3, 185)]
   expect space_evenly(three_with_a_lock(), 100, 0).map(starts) == [(1, 40), (2, 50), (3, 195)]
@@ -64,15 +64,15 @@ test "even spacing leaves the ending blank, though a trial is locked in it" {
   expect space_evenly(run, 0, 130).map(starts) == [(1, 50), (2, 110), (3, 290)]
 }
 
-test "with too little room, the ending gives way and then the opening" {
+test "with too little room, the blank ending gives way and then the blank start" {
   expect space_evenly(three(), 230, 50).map(starts) == [(1, 230), (2, 240), (3, 270)]
   expect space_evenly(three(), 1000, 50).map(starts) == [(1, 250), (2, 260), (3, 290)]
 }
 
-test "even spacing is never refused, and keeps any opening and ending that were blank" (
+test "even spacing is never refused, and keeps any start and ending that were blank" (
   sketches: List<Sketch>,
-  opening: u8,
-  ending: u8,
+  blank_start: u8,
+  blank_ending: u8,
   delay: u8,
 ) {
   early = drawn(sketches, 0)
@@ -81,28 +81,33 @@ test "even spacing is never refused, and keeps any opening and ending that were 
     start: it.start + delay,
   }))
 
-  spaced = space_evenly(run, opening, ending) else panic("it was refused")
-  if run.trials.all(it => it.start >= opening) {
-    expect spaced.trials.all(it => it.start >= opening)
-    if run.trials.all(it => it.end() + ending <= run.length) {
-      expect spaced.trials.all(it => it.end() + ending <= run.length)
+  spaced = space_evenly(run, blank_start, blank_ending) else panic("it was refused")
+  if run.trials.all(it => it.start >= blank_start) {
+    expect spaced.trials.all(it => it.start >= blank_start)
+    if run.trials.all(it => it.end() + blank_ending <= run.length) {
+      expect spaced.trials.all(it => it.end() + blank_ending <= run.length)
     }
   }
 }
 
-test "even spacing moves no trial into an opening or an ending that held only locked ones" (
+test "even spacing moves no trial into a blank start or ending that held only locked ones" (
   seed: u32,
 ) {
   loose = random_design(seed).runs[0]
   var rng = random.new(seed)
-  (opening, ending) = (rng.below(300), rng.below(300))
-  last_end = loose.length - ending
-  run = run_of(loose.length, loose.trials.map(it => if it.start < opening or it.end() > last_end {
-    locked(it)
-  } else {
-    it
-  }))
+  (blank_start, blank_ending) = (rng.below(300), rng.below(300))
+  ending_begins = loose.length - blank_ending
+  run = run_of(
+    loose.length,
+    loose.trials.map(it => if it.start < blank_start or it.end() > ending_begins {
+      locked(it)
+    } else {
+      it
+    }),
+  )
 
-  spaced = space_evenly(run, opening, ending) else panic("it was refused")
-  expect spaced.trials.all(it => it.is_locked or (it.start >= opening and it.end() <= last_end))
+  spaced = space_evenly(run, blank_start, blank_ending) else panic("it was refused")
+  expect spaced.trials.all(
+    it => it.is_locked or (it.start >= blank_start and it.end() <= ending_begins)
+  )
 }

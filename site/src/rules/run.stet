@@ -52,6 +52,9 @@ pub fn Run.event_at(self, time: Int) -> Event? {
   trial.events().first_where(event => event.start <= time < event.end())
 }
 
+// A scan's blank ending is its last `blank_ending`, which the last response needs.
+pub fn Run.ending_begins(self, blank_ending: ticks.Ticks) -> Int { @length - blank_ending }
+
 // The blank time before the trial at this position. The last gap, at `trials.size`, ends the scan.
 pub fn Run.gap_before(self, position: Int) -> (Int, Int) {
   require 0 <= position <= @trials.size

@@ -58,8 +58,8 @@ fn analysis_rows(design: Design, run: Run) -> List<Row> {
     }
   }
 
-  zero = Seconds.units(design.scanner.first_kept_time())
-  rows(design, run).map(row => Row { ..row, onset: row.onset - zero })
+  blank_start = Seconds.units(design.scanner.blank_start())
+  rows(design, run).map(row => Row { ..row, onset: row.onset - blank_start })
 }
 
 const headings: List<Text> = ["onset", "duration", "trial_type", "condition", "trial"]
@@ -117,9 +117,9 @@ pub fn fsl(run: Run, scanner: Scanner, signal: Signal) -> Text {
 
   // This line is how FSL is told that a signal never occurs.
   if own.is_empty() { return "0\t0\t0\n" }
-  zero = scanner.first_kept_time()
+  blank_start = scanner.blank_start()
   own
-    .map(event => "{ticks.decimal(event.start - zero)}\t{ticks.decimal(event.length)}\t1\n")
+    .map(event => "{ticks.decimal(event.start - blank_start)}\t{ticks.decimal(event.length)}\t1\n")
     .join("")
 }
 

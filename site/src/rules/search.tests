@@ -103,11 +103,11 @@ fn discarding(count: signals.Discarded) -> Design {
 }
 
 test "the search keeps the blank start, and clears it of trials that were there" {
-  (count, first_kept) = each((2, 40), (5, 100), (10, 200))
+  (count, blank_start) = each((2, 40), (5, 100), (10, 200))
   design = discarding(count)
-  expect design.broken_limits(design.runs[0]).has(:start) == (count > 2)
+  expect design.broken_limits(design.runs[0]).has(:blank_start) == (count > 2)
   search = searched(design, 6000)
-  expect search.best[0].trials[0].start >= first_kept and design.strain(search.best[0]) == 0
+  expect search.best[0].trials[0].start >= blank_start and design.strain(search.best[0]) == 0
   expect search.report.combined > 1.5 * search.baseline.combined
 }
 

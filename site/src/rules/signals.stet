@@ -42,8 +42,8 @@ pub fn Scanner.kept_count(self, length: Int) -> Int {
   max(0, @image_count(length) - @discarded)
 }
 
-// When the first kept image is taken.
-pub fn Scanner.first_kept_time(self) -> ticks.Ticks { @discarded * @interval }
+// The time that the discarded images take, which ends as the first kept image is taken.
+pub fn Scanner.blank_start(self) -> ticks.Ticks { @discarded * @interval }
 
 // The shapes that drift can take over the kept images, from the slowest up.
 pub fn Scanner.drifts(self, length: Int) -> List<List<F64>> {

@@ -62,9 +62,9 @@ fn summary() -> Text {
 }
 
 fn clocks() -> Text {
-  zero = studio.design.scanner.first_kept_time()
-  both = "The CSV and this table count seconds from the first image taken. The BIDS and FSL files count from the first image kept, which is {ticks.label(zero)} later."
-  is_any_early = shown.design.runs.any(run => run.trials.any(trial => trial.start < zero))
+  blank_start = studio.design.scanner.blank_start()
+  both = "The CSV and this table count seconds from the first image taken. The BIDS and FSL files count from the first image kept, which is {ticks.label(blank_start)} later."
+  is_any_early = shown.design.runs.any(run => run.trials.any(trial => trial.start < blank_start))
   if is_any_early { "{both} A step that starts before it has a negative time." } else { both }
 }
 

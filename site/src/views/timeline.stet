@@ -14,7 +14,7 @@ import ./tracks
 import ./transport { Transport }
 
 // The time before the first kept image, which is the whole of a run that keeps none.
-live discarded_time = min(studio.design.scanner.first_kept_time(), shown.run.length)
+live blank_start = min(studio.design.scanner.blank_start(), shown.run.length)
 
 pub view Timeline() {
   <div class="timeline">
@@ -23,7 +23,7 @@ pub view Timeline() {
     <div class="time" on.wheel={turn_wheel(event)}>
       <Scrubber><Ruler/><plot.Plot/></Scrubber>
       <tracks.Lanes/>
-      if @discarded_time > camera.viewport.start { <Shade/> }
+      if @blank_start > camera.viewport.start { <Shade/> }
       <div class="playhead" style.left="{camera.viewport.percent(playback.exact_time)}%"></div>
     </div>
     <small class="caption">"Whole scan, {ticks.clock(shown.run.length)}"</small>
@@ -92,8 +92,8 @@ view Shade() {
   <div
     class="shade"
     role="img"
-    aria-label="The images in the first {ticks.label(@discarded_time)} are discarded"
-    style.width="{min(100.0, camera.viewport.percent(F64(@discarded_time)))}%"
+    aria-label="The images in the first {ticks.label(@blank_start)} are discarded"
+    style.width="{min(100.0, camera.viewport.percent(F64(@blank_start)))}%"
   >
     <span>"Discarded"</span>
   </div>
@@ -141,8 +141,8 @@ view Overview() {
           style.fill={tone(studio.design, trial.condition)}
         />
       }
-      if @discarded_time > 0 {
-        <rect class="discarded" width={@discarded_time} height="10"/>
+      if @blank_start > 0 {
+        <rect class="discarded" width={@blank_start} height="10"/>
       }
       <rect class="window" x={camera.viewport.start} width={camera.viewport.span} height="10"/>
     </svg>
