@@ -3,7 +3,7 @@ import ./design { Name }
 import ./examples { Example }
 import ./model { Showing }
 import ./run { Run }
-import ./samples { random_experiment }
+import ./samples { design_of, random_experiment }
 import ./schedule { read_bids, read_fsl }
 import ./search { Search }
 
@@ -18,14 +18,14 @@ test "the BIDS label is the title's ASCII letters and digits" {
     ("Häuser_2-b (v1.5)", "Huser2bv15"),
     ("顔と家 ２", "experiment"),
   )
-  expect bids(two_runs(title)).map(it => it.name)
+  expect bids_files(two_runs(title)).map(it => it.name)
     == ["task-{label}_run-01_events.tsv", "task-{label}_run-02_events.tsv"]
 }
 
 test "a run with no trials still has its files" {
   design = two_runs("A b")
-  expect bids(design)[1].text == "onset\tduration\ttrial_type\tcondition\ttrial\n"
-  expect fsl(design)[4..].map(it => (it.name, it.text))
+  expect bids_files(design)[1].text == "onset\tduration\ttrial_type\tcondition\ttrial\n"
+  expect fsl_files(design)[4..].map(it => (it.name, it.text))
     == ["Faces_cue", "Faces", "Houses_cue", "Houses"].map(
       name => ("A_b_run-02_{name}.txt", Text("0\t0\t0\n"))
     )
@@ -34,8 +34,38 @@ test "a run with no trials still has its files" {
 test "signals whose names could be saved alike are numbered in each run" {
   var design = two_runs("T")
   (design.conditions[0].name, design.conditions[1].name) = ("a b", "a_b")
-  names = fsl(design).map(it => it.name)
+  names = fsl_files(design).map(it => it.name)
   expect Set.of(names).size == 8 and names[5] == "T_run-02_2_a_b.txt"
+}
+
+// A piece of a name, and what's left of it once the page, a browser and a disk have had their way.
+table Piece  | typed: Str | saved: Str {
+  letter     | "a"        | "a"
+  digit      | "1"        | "1"
+  space      | " "        | "_"
+  underscore | "_"        | "_"
+  slash      | "/"        | "_"
+  greater    | ">"        | "_"
+  umlaut     | "ä"        | "ä"
+  capital    | "Ä"        | "ä"
+  combined   | "a\u{308}" | "ä"
+}
+
+test "no two of a design's FSL files are saved under one name" (pieces: List<Piece>, at: u8) {
+  one = pieces.first_items(8).list() + [Piece.letter]
+  var other = copy one
+  other[at % other.size] = each(Piece.all)
+  var design = design_of([])
+  design.conditions[0].name = one.map(it => Text(it.typed)).join("")
+  design.conditions[1].name = other.map(it => Text(it.typed)).join("")
+  if not design.is_coherent() { return }
+
+  var names = design.signals().map(signal => fsl_name(design, signal))
+  for piece in Piece.all {
+    names = names.map(name => name.replace(piece.typed, piece.saved))
+  }
+
+  expect Set.of(names).size == names.size
 }
 
 fn text_of(files: [Export], name: Str) -> Text {
@@ -48,7 +78,8 @@ test "each run reads back from the files with its number, and scores as the sear
   search = Search(random_experiment(seed), seed).advanced(40)
   design = search.suggestion()
   if design.runs.size == 1 { return }
-  (tables, sheet, lists) = (bids(design), csv.rows(spreadsheet(design).text, ','), fsl(design))
+  (tables, sheet, lists) =
+    (bids_files(design), csv.rows(csv_file(design).text, ','), fsl_files(design))
   expect tables.size == design.runs.size and lists.size == design.runs.size * design.signals().size
   expect sheet[0] == ["run", "onset", "duration", "trial_type", "condition", "trial"]
 

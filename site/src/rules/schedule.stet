@@ -1,9 +1,10 @@
-// A run's start times, in the formats that presentation and analysis programs read.
+// A run's start times, and the text that they have in each kind of file. exports.stet says which
+// files there are, and what they're called.
+//
 // An analysis never sees the discarded images, so its files count from the first that's kept, and
 // an earlier step has a negative time. All else counts from the first image taken.
 import csv
 import fields
-import unicode
 import ./design { Design }
 import ./run { Run }
 import ./signals { Scanner, Signal }
@@ -69,7 +70,7 @@ fn Row.cells(self) -> List<Text> {
 }
 
 // The events file of BIDS, which is the usual layout for sharing brain scans.
-pub fn bids(design: Design, run: Run) -> Text {
+pub fn bids_text(design: Design, run: Run) -> Text {
   var out = csv.Writer.for_programs('\t', line_ending: :lf)
   out.write_row(headings)
   for row in analysis_rows(design, run) { out.write_row(row.cells()) }
@@ -77,9 +78,9 @@ pub fn bids(design: Design, run: Run) -> Text {
 }
 
 // One table of all the runs, with a first column that says which if there are several.
-pub fn spreadsheet(design: Design) -> Text {
+pub fn csv_text(design: Design) -> Text {
   first_column = if design.runs.size == 1 { 1 } else { 0 }
-  var out = spreadsheet_writer()
+  var out = csv_writer()
   out.write_row((["run"] + headings)[first_column..])
   for i, run in design.runs {
     for row in rows(design, run) { out.write_row((["{i + 1}"] + row.cells())[first_column..]) }
@@ -90,29 +91,10 @@ pub fn spreadsheet(design: Design) -> Text {
 }
 
 // It puts a ' in any cell that a spreadsheet could run as a formula.
-fn spreadsheet_writer() -> csv.Writer { csv.Writer.for_people(',') }
-
-// The names that the CSV changes, as they're written there.
-pub fn changed_names(design: Design) -> List<Text> {
-  exported_names(design).filter_map(name => {
-    // A name is never the first cell, where a reader would skip a byte-order mark.
-    var out = spreadsheet_writer()
-    out.write_row(["0", name])
-    cells = csv.rows(out.take_text(), ',') catch _ { panic("it was just written") }
-    if cells[0][1] == name { none } else { cells[0][1] }
-  })
-}
-
-pub const missing_in_bids = "n/a"
-
-// Each name that's in a row of some run, once.
-pub fn exported_names(design: Design) -> List<Text> {
-  all = design.runs.flat_map(run => rows(design, run))
-  Set.of(all.flat_map(row => [row.trial_type, row.condition])).keys()
-}
+fn csv_writer() -> csv.Writer { csv.Writer.for_people(',') }
 
 // FSL takes a file for each signal, with a start, a length and a height on each line.
-pub fn fsl(run: Run, scanner: Scanner, signal: Signal) -> Text {
+pub fn fsl_text(run: Run, scanner: Scanner, signal: Signal) -> Text {
   own = run.events().filter(event => signals.signal_of(event) == signal)
 
   // This line is how FSL is told that a signal never occurs.
@@ -123,20 +105,33 @@ pub fn fsl(run: Run, scanner: Scanner, signal: Signal) -> Text {
     .join("")
 }
 
-// Only its name says whose an FSL file is, so they're all numbered if two could be saved alike.
-pub fn fsl_name(design: Design, signal: Signal) -> Text {
-  (all, name) = (design.signals(), "{design.signal_name(signal)}.txt")
-  if Set.of(all.map(it => file_key(design.signal_name(it)))).size == all.size { return name }
-  position = all.find(signal) else panic("it's one of the design's signals")
-  "{position + 1} {name}"
+// The names that the CSV changes, as they're written there.
+pub fn names_changed_in_csv(design: Design) -> List<Text> {
+  names_in_rows(design).filter_map(name => {
+    written = csv_cell(name)
+    if written == name { none } else { written }
+  })
 }
 
-// The part of a file's name that every browser keeps, and every disk tells apart.
-fn file_key(name: Str) -> Text {
-  var key = ""
-  for char in unicode.name_key(name).chars {
-    if unicode.is_letter(char) or char is '0'..='9' | '+' | '-' { key.push_char(char) }
-  }
+// What a script finds in the CSV's cell for this name. It's the writer that decides which cells get
+// a ', so this writes one and reads it back, where a copy of that rule could come to differ.
+fn csv_cell(name: Str) -> Text {
+  // A name is never the first cell, where a reader would skip a byte-order mark.
+  var out = csv_writer()
+  out.write_row(["0", name])
+  cells = csv.rows(out.take_text(), ',') catch _ { panic("it was just written") }
+  cells[0][1]
+}
 
-  key
+// BIDS reads this as a missing value.
+pub const missing_in_bids = "n/a"
+
+pub fn has_name_missing_in_bids(design: Design) -> Bool {
+  names_in_rows(design).has(missing_in_bids)
+}
+
+// Each name that's in a row of some run, once.
+fn names_in_rows(design: Design) -> List<Text> {
+  all = design.runs.flat_map(run => rows(design, run))
+  Set.of(all.flat_map(row => [row.trial_type, row.condition])).keys()
 }

@@ -8,7 +8,7 @@ fn sample() -> Design {
 }
 
 test "the BIDS file has a line for each step, and numbers the trials by their order" {
-  expect bids(sample(), sample().runs[0]).lines() == [
+  expect bids_text(sample(), sample().runs[0]).lines() == [
     "onset\tduration\ttrial_type\tcondition\ttrial",
     "0.5\t1.0\tPlain\tPlain\t1",
     "10.0\t0.5\tCued cue\tCued\t2",
@@ -20,25 +20,26 @@ test "the BIDS file has a line for each step, and numbers the trials by their or
 test "a name with a comma or a quote stays in its cell" {
   var design = sample()
   design.conditions[0].name = `Old, "known"`
-  expect csv.rows(spreadsheet(design), ',')[1]
-    == ["0.5", "1.0", `Old, "known"`, `Old, "known"`, "1"]
+  expect csv.rows(csv_text(design), ',')[1] == ["0.5", "1.0", `Old, "known"`, `Old, "known"`, "1"]
 }
 
 test "an FSL file has only its own signal" {
-  expect fsl(sample().runs[0], Scanner {}, Signal { condition: 0, kind: :picture })
+  expect fsl_text(sample().runs[0], Scanner {}, Signal { condition: 0, kind: :picture })
     == "0.5\t1.0\t1\n20.0\t2.5\t1\n"
-  expect fsl(sample().runs[0], Scanner {}, Signal { condition: 1, kind: :cue }) == "10.0\t0.5\t1\n"
-  expect fsl(sample().runs[0], Scanner {}, Signal { condition: 2, kind: :cue }) == "0\t0\t0\n"
+  expect fsl_text(sample().runs[0], Scanner {}, Signal { condition: 1, kind: :cue })
+    == "10.0\t0.5\t1\n"
+  expect fsl_text(sample().runs[0], Scanner {}, Signal { condition: 2, kind: :cue }) == "0\t0\t0\n"
 }
 
 test "BIDS and FSL count from the first kept image, and the CSV from the first taken" {
   design = Design { ..sample(), scanner: Scanner { interval: 5, discarded: 2 } }
-  expect csv.rows(bids(design, design.runs[0]), '\t')[1..].map(row => row[0])
+  expect csv.rows(bids_text(design, design.runs[0]), '\t')[1..].map(row => row[0])
     == ["-0.5", "9.0", "11.8", "19.0"]
-  expect fsl(design.runs[0], design.scanner, Signal { condition: 0, kind: :picture })
+  expect fsl_text(design.runs[0], design.scanner, Signal { condition: 0, kind: :picture })
     == "-0.5\t1.0\t1\n19.0\t2.5\t1\n"
-  expect fsl(design.runs[0], design.scanner, Signal { condition: 2, kind: :cue }) == "0\t0\t0\n"
-  expect spreadsheet(design) == spreadsheet(sample())
+  expect fsl_text(design.runs[0], design.scanner, Signal { condition: 2, kind: :cue })
+    == "0\t0\t0\n"
+  expect csv_text(design) == csv_text(sample())
 }
 
 // Reads a time such as "12.5" or "-0.5" without the code that wrote it.
@@ -82,19 +83,19 @@ pub fn read_table(design: Design, cells: [List<Text>]) -> List<Showing> {
 // `design` has the names and the settings, and `run` is the arrangement that's scored and exported.
 fn expect_faithful_files(design: Design, run: Run) {
   expected = model.showings(Design { ..design, runs: [run] })
-  cells = csv.rows(bids(design, run), '\t')
-  from_bids = read_bids(design, bids(design, run))
+  cells = csv.rows(bids_text(design, run), '\t')
+  from_bids = read_bids(design, bids_text(design, run))
   expect from_bids == expected
   expect cells[1..].map(row => row[3]) == expected.map(it => {
     design.condition(run.trials[it.trial - 1].condition)?.name else "none"
   })
 
-  sheet = csv.rows(spreadsheet(Design { ..design, runs: [run] }), ',')
+  sheet = csv.rows(csv_text(Design { ..design, runs: [run] }), ',')
   unescaped = sheet.map(row => row.map(cell => csv.unescape_formula(cell)))
   expect read_table(design, unescaped) == expected
   expect unescaped.map(row => row[1..].list()) == cells.map(row => row[1..].list())
   marked = sheet.flat_map(row => row.filter(cell => cell != csv.unescape_formula(cell)))
-  expect changed_names(Design { ..design, runs: [run] }) == Set.of(marked).keys()
+  expect names_changed_in_csv(Design { ..design, runs: [run] }) == Set.of(marked).keys()
 
   var from_fsl = List<Showing>()
   for signal in design.signals() {
@@ -102,7 +103,7 @@ fn expect_faithful_files(design: Design, run: Run) {
       read_fsl(
         design,
         model.name_of(design, signal.condition, signal.kind),
-        fsl(run, design.scanner, signal),
+        fsl_text(run, design.scanner, signal),
       )
     )
   }
@@ -146,7 +147,7 @@ test "the files hold the largest design, up to its last tenth of a second" {
   trials = List.filled_by(run.most_trials, i => cued(u32(i), 1, 45 * i, 30))
   design = Design { ..design_of([]), runs: [run_of(18_000, trials)] }
   expect_faithful_files(design, design.runs[0])
-  expect bids(design, design.runs[0]).ends_with("1799.0\t1.0\tCued\tCued\t400\n")
+  expect bids_text(design, design.runs[0]).ends_with("1799.0\t1.0\tCued\tCued\t400\n")
 }
 
 test "the files of a design with no trials have no times" {
@@ -154,42 +155,20 @@ test "the files of a design with no trials have no times" {
 }
 
 test "the CSV has the mark that Excel needs to read UTF-8, and the BIDS file doesn't" {
-  expect spreadsheet(sample()).starts_with("\u{feff}onset,")
-  expect bids(sample(), sample().runs[0]).starts_with("onset\t")
+  expect csv_text(sample()).starts_with("\u{feff}onset,")
+  expect bids_text(sample(), sample().runs[0]).starts_with("onset\t")
+}
+
+test "the name that BIDS reads as missing is reported only if a trial has it" {
+  var design = design_of([picture(1, 0, 5)])
+  expect not has_name_missing_in_bids(design)
+  renamed = each(0, 1)
+  design.conditions[renamed].name = "n/a"
+  expect has_name_missing_in_bids(design) == (renamed == 0)
 }
 
 test "a spreadsheet won't run a name as a formula" {
   var design = sample()
   design.conditions[0].name = "=1+1"
-  expect csv.rows(spreadsheet(design), ',')[1][2] == "'=1+1"
-}
-
-// A piece of a name, and what's left of it once the page, a browser and a disk have had their way.
-table Piece  | typed: Str | saved: Str {
-  letter     | "a"        | "a"
-  digit      | "1"        | "1"
-  space      | " "        | "_"
-  underscore | "_"        | "_"
-  slash      | "/"        | "_"
-  greater    | ">"        | "_"
-  umlaut     | "ä"        | "ä"
-  capital    | "Ä"        | "ä"
-  combined   | "a\u{308}" | "ä"
-}
-
-test "no two of a design's FSL files are saved under one name" (pieces: List<Piece>, at: u8) {
-  one = pieces.first_items(8).list() + [Piece.letter]
-  var other = copy one
-  other[at % other.size] = each(Piece.all)
-  var design = design_of([])
-  design.conditions[0].name = one.map(it => Text(it.typed)).join("")
-  design.conditions[1].name = other.map(it => Text(it.typed)).join("")
-  if not design.is_coherent() { return }
-
-  var names = design.signals().map(signal => fsl_name(design, signal))
-  for piece in Piece.all {
-    names = names.map(name => name.replace(piece.typed, piece.saved))
-  }
-
-  expect Set.of(names).size == names.size
+  expect csv.rows(csv_text(design), ',')[1][2] == "'=1+1"
 }

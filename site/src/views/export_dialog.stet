@@ -20,13 +20,13 @@ pub view ExportDialog(on.close) {
         <h2>"Start times"</h2>
         if suggestion.has_improved { <untangler.Switch/> }
       </header>
-      <p class="summary">{summary()}</p>
-      if studio.design.scanner.discarded > 0 { <p class="summary">{clocks()}</p> }
+      <Summary/>
       if suggestion.is_showing {
         <p class="alert">"This suggestion isn't kept until you use it or save the design."</p>
       }
-      if warning() is some(text) { <p class="alert warning">{text}</p> }
-      <NameWarnings/>
+      <ScoreWarning/>
+      <CsvNameWarning/>
+      <BidsNameWarning/>
       <Times/>
       if studio.has_several_runs {
         <small class="muted">
@@ -36,8 +36,12 @@ pub view ExportDialog(on.close) {
       <footer>
         <button class="ghost" on.click={on.close()}>"Close"</button>
         <FslFiles/>
-        <button on.click={download([exports.spreadsheet(shown.design)])}>"CSV"</button>
-        <button class="primary" autofocus={true} on.click={download(exports.bids(shown.design))}>
+        <button on.click={download([exports.csv_file(shown.design)])}>"CSV"</button>
+        <button
+          class="primary"
+          autofocus={true}
+          on.click={download(exports.bids_files(shown.design))}
+        >
           <Icon name={icons.download}/>"BIDS events.tsv"
         </button>
       </footer>
@@ -45,44 +49,54 @@ pub view ExportDialog(on.close) {
   </dialog.Dialog>
 }
 
-fn summary() -> Text {
+view Summary() {
+  if studio.design.scanner.discarded == 0 {
+    <p class="summary">"{arrangement()} {one_clock()}"</p>
+  } else {
+    <p class="summary">{arrangement()}</p>
+    <p class="summary">{two_clocks()}</p>
+  }
+}
+
+fn arrangement() -> Text {
   whose = if suggestion.is_showing { "The suggested arrangement" } else { "Your arrangement" }
   score = shown.report.overall().map(it => "a score of {wording.figure(it)}") else "no score"
   trials = "{shown.run.trials.size.with_noun("trial", "trials")} in {ticks.clock(shown.run.length)}"
-  origin = if studio.has_several_runs { "each run's first image" } else { "the first image" }
-  clock = if studio.design.scanner.discarded == 0 {
-    " Times are in seconds from {origin}."
-  } else {
-    ""
-  }
+  if not studio.has_several_runs { return "{whose} has {trials}, and {score}." }
 
-  if not studio.has_several_runs { return "{whose} has {trials}, and {score}.{clock}" }
-
-  "{whose} has {shown.design.runs.size} runs, and {score}. The table shows run {studio.run_position + 1}, which has {trials}.{clock}"
+  "{whose} has {shown.design.runs.size} runs, and {score}. The table shows run {studio.run_position + 1}, which has {trials}."
 }
 
-fn clocks() -> Text {
+fn one_clock() -> Text {
+  origin = if studio.has_several_runs { "each run's first image" } else { "the first image" }
+  "Times are in seconds from {origin}."
+}
+
+fn two_clocks() -> Text {
   blank_start = studio.design.scanner.blank_start()
   both = "The CSV and this table count seconds from the first image taken. The BIDS and FSL files count from the first image kept, which is {ticks.label(blank_start)} later."
   is_any_early = shown.design.runs.any(run => run.trials.any(trial => trial.start < blank_start))
   if is_any_early { "{both} A step that starts before it has a negative time." } else { both }
 }
 
-fn warning() -> Text? {
-  lacking = List
+view ScoreWarning() {
+  live lacking = List
     .filled_by(shown.reports.size, i => i)
     .filter(i => shown.reports[i].scored_count() < shown.reports[i].verdicts.size)
-  if lacking.is_empty() { return none }
-  if not studio.has_several_runs {
-    return "With these times, not every comparison can be estimated."
-  }
 
-  "{wording.runs_at(lacking)} can't estimate every comparison with these times."
+  if not @lacking.is_empty() {
+    <p class="alert warning">
+      if studio.has_several_runs {
+        "{wording.runs_at(@lacking)} can't estimate every comparison with these times."
+      } else {
+        "With these times, not every comparison can be estimated."
+      }
+    </p>
+  }
 }
 
-view NameWarnings() {
-  live changed = schedule.changed_names(studio.design)
-  live has_missing = schedule.exported_names(studio.design).has(schedule.missing_in_bids)
+view CsvNameWarning() {
+  live changed = schedule.names_changed_in_csv(studio.design)
 
   if not @changed.is_empty() {
     <p class="alert warning">
@@ -93,6 +107,11 @@ view NameWarnings() {
       </span>
     </p>
   }
+}
+
+view BidsNameWarning() {
+  live has_missing = schedule.has_name_missing_in_bids(studio.design)
+
   if @has_missing {
     <p class="alert warning">
       "BIDS reads “{schedule.missing_in_bids}” as a missing value, so consider renaming that condition."
@@ -127,15 +146,15 @@ view FslFiles() {
   live signals = studio.design.signals()
 
   if studio.has_several_runs {
-    <button disabled={@signals.is_empty()} on.click={download(exports.fsl(shown.design))}>
+    <button disabled={@signals.is_empty()} on.click={download(exports.fsl_files(shown.design))}>
       "FSL, {studio.design.runs.size * @signals.size} files"
     </button>
   } else {
     <menus.Menu disabled={@signals.is_empty()}>
       view label() { "FSL" <Icon name={icons.chevron_down}/> }
       for signal in @signals key signal {
-        <menus.MenuItem on.click={download([exports.fsl_of(shown.design, 0, signal)])}>
-          {schedule.fsl_name(studio.design, signal)}
+        <menus.MenuItem on.click={download([exports.fsl_file(shown.design, 0, signal)])}>
+          {exports.fsl_name(studio.design, signal)}
         </menus.MenuItem>
       }
     </menus.Menu>

@@ -156,14 +156,14 @@ test "the files that are downloaded get the scores that the page shows, whicheve
   expect (export_and_rescore(tab, design) == model.showings(design)) == wants_own
 }
 
-const two_clocks = "The CSV and this table count seconds from the first image taken. The BIDS and FSL files count from the first image kept, which is 4 s later."
+const clocks_4_s_apart = "The CSV and this table count seconds from the first image taken. The BIDS and FSL files count from the first image kept, which is 4 s later."
 
 test "with two images discarded, BIDS and FSL start 4 s later than the CSV and the table" {
   tab = open_tab("/")
   load(tab, Design { ..Example.faces_and_houses.design(), scanner: Scanner { discarded: 2 } })
   tab.click("Export")
   expect tab.texts(css(".summary"))
-    == ["Your arrangement has 25 trials in 3:30, and a score of 18.1.", two_clocks]
+    == ["Your arrangement has 25 trials in 3:30, and a score of 18.1.", clocks_4_s_apart]
   tab.click("BIDS events.tsv")
   rows = csv.rows(last_download(tab), '\t')[1..].list()
   expect rows.size == 49 and [rows[0][0], rows[48][0]] == ["0.1", "192.3"]
@@ -213,7 +213,7 @@ test "the dialog says if any run has a negative time, though another is showing"
   load(tab, design)
   tab.click("Export")
   expect tab.texts(css(".summary"))[1]
-    == two_clocks
+    == clocks_4_s_apart
       + if start == 39 { " A step that starts before it has a negative time." } else { "" }
 }
 
@@ -427,5 +427,5 @@ test "one press delivers all 128 FSL files of the largest design, even if she th
   wait(20s)
   delivered = tab.downloads().map(it => (it.name, it.text())).sorted()
   expect Set.of(delivered.map(it => it.0)).size == 128
-  expect delivered == exports.fsl(largest_design()).map(it => (it.name, it.text)).sorted()
+  expect delivered == exports.fsl_files(largest_design()).map(it => (it.name, it.text)).sorted()
 }
