@@ -1,12 +1,37 @@
 // Steps and questions that the page tests share.
 import json
-import test_tabs { BrowserTab, css, wait }
+import test_tabs { BrowserTab, TestFile, css, open_blank_tab, wait }
 import ../rules/design { Design }
+
+// The page notices its window's size and a touch screen as it loads, so they're set up first.
+pub fn open_window(width: Int = 1280, height: Int = 800, is_touch: Bool = false) -> BrowserTab {
+  tab = open_blank_tab()
+  if is_touch { tab.add_touch_screen() }
+  tab.resize(width, height)
+  tab.visit("/")
+  tab
+}
 
 // Reloads the page with this as its saved design.
 pub fn load(tab: BrowserTab, design: Design) {
   tab.store(:local, "design", json.encode(design))
   tab.reload()
+}
+
+pub fn stored_design(tab: BrowserTab) -> Design {
+  design.read(tab.stored(:local, "design") else "") else panic("it was saved")
+}
+
+pub fn save_file(tab: BrowserTab) -> TestFile {
+  tab.click("Save the design")
+  tab.downloads().last() else panic("nothing was saved")
+}
+
+// If the page asks before it replaces her work, this leaves the question open.
+pub fn open_file(tab: BrowserTab, name: Str, body: [u8]) {
+  tab.add_file(name, "application/json", body)
+  tab.type(css("input[type=file]"), name)
+  wait(1s)
 }
 
 pub fn open_example(tab: BrowserTab, title: Str) {
@@ -57,6 +82,13 @@ pub fn answers(tab: BrowserTab) -> List<Text> {
 pub fn clips(tab: BrowserTab) -> List<Text> {
   List.filled_by(tab.count(css(".clip")), i => tab.name_of(css(".clip:nth-of-type({i + 1})")))
 }
+
+// The cells that are drawn in the export dialog's table, row by row.
+pub fn table_cells(tab: BrowserTab) -> List<Text> {
+  tab.texts(css("dialog td[data-label], dialog td[role=cell]"))
+}
+
+pub fn last_download(tab: BrowserTab) -> Text { tab.downloads().last()?.text() else "" }
 
 // Searches for long enough to find something, which is a small part of a round.
 pub fn search_briefly(tab: BrowserTab) {

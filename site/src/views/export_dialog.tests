@@ -11,13 +11,11 @@ import ../rules/signals { Scanner }
 import ../rules/trial { Step, Steps, Trial }
 import ../rules/wording
 import ./driving {
-  add_runs, answers, clips, discard, enter, load, open_example, run_scores, score, search_briefly,
-  set_count, show_run,
+  add_runs, answers, clips, discard, enter, last_download, load, open_example, open_file,
+  run_scores, score, search_briefly, set_count, show_run, table_cells,
 }
 
 with test_tabs
-
-fn last_download(tab: BrowserTab) -> Text { tab.downloads().last()?.text() else "" }
 
 test "the table and each kind of file have the design's times" {
   tab = open_tab("/")
@@ -26,8 +24,7 @@ test "the table and each kind of file have the design's times" {
     css(".summary"),
     "Your arrangement has 25 trials in 3:30, and a score of 18.4.",
   )
-  expect tab.texts(css("dialog td[data-label], dialog td[role=cell]"))[..8]
-    == ["1", "Faces cue", "4.1", "0.5", "1", "Faces", "6.1", "1.5"]
+  expect table_cells(tab)[..8] == ["1", "Faces cue", "4.1", "0.5", "1", "Faces", "6.1", "1.5"]
 
   tab.click("BIDS events.tsv")
   lines = last_download(tab).lines().map(line => Text(line))
@@ -100,7 +97,7 @@ test "the table and the other files have the suggestion's times too" {
   tab.click("Export")
   tab.click("BIDS events.tsv")
   rows = csv.rows(last_download(tab), '\t')
-  cells = tab.texts(css("dialog td[data-label], dialog td[role=cell]"))
+  cells = table_cells(tab)
   for i in 0..4 {
     row = rows[i + 1]
     expect cells[4 * i..4 * i + 4] == [row[4], row[2], row[0], row[1]]
@@ -175,7 +172,7 @@ test "with two images discarded, BIDS and FSL start 4 s later than the CSV and t
   tab.click("CSV")
   sheet = csv.rows(last_download(tab), ',')[1..].list()
   expect sheet[0][0] == "4.1" and sheet[24][..3] == ["96.0", "10.0", "Rest"]
-  expect tab.texts(css("dialog td[data-label], dialog td[role=cell]"))[2] == "4.1"
+  expect table_cells(tab)[2] == "4.1"
   tab.scroll_by(css("dialog table"), 0.0, 700.0)
   expect becomes_true(5s, () => tab.texts(css("dialog td")).join(" ").contains("Rest 96.0 10.0"))
 }
@@ -309,7 +306,7 @@ test "one press gives every run's files of one kind, under the numbers that the 
   tab.click("Delete run 2")
   tab.click("Export")
   expect tab.has_text(css(".summary"), "The table shows run 2, which has 25 trials in 3:30.")
-  expect tab.texts(css("dialog td[data-label], dialog td[role=cell]"))[2] == "2.0"
+  expect table_cells(tab)[2] == "2.0"
 
   tab.click("BIDS events.tsv")
   expect tab.downloads().map(it => it.name)
@@ -376,9 +373,7 @@ fn open_saved_each_way(saved: Str) -> BrowserTab {
     tab.store(:local, "design", saved)
     tab.reload()
   } else {
-    tab.add_file("old.json", "application/json", json.pretty(saved).bytes)
-    tab.type(css("input[type=file]"), "old.json")
-    wait(1s)
+    open_file(tab, "old.json", json.pretty(saved).bytes)
   }
 
   tab

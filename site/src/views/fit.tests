@@ -1,6 +1,6 @@
 // A number that's cut off reads as another number, so these show the widest that each place can
 // hold, in windows of each layout.
-import test_tabs { BrowserTab, becomes_true, css, open_blank_tab }
+import test_tabs { BrowserTab, becomes_true, css }
 import ../rules/design { Condition, Design }
 import ../rules/examples { Example }
 import ../rules/limits { Limits, Range }
@@ -8,7 +8,7 @@ import ../rules/samples { picture, run_of }
 import ../rules/scoring { Comparison }
 import ../rules/signals { Signal }
 import ../rules/trial { Step, Steps, Trial }
-import ./driving { load, run_scores }
+import ./driving { load, open_window, run_scores }
 
 with test_tabs
 
@@ -34,11 +34,7 @@ fn widest_design() -> Design {
 fn open_in_each_window() -> BrowserTab {
   (width, height, is_touch) =
     each((1440, 900, false), (1100, 800, true), (700, 900, false), (360, 740, true))
-  tab = open_blank_tab()
-  if is_touch { tab.add_touch_screen() }
-  tab.resize(width, height)
-  tab.visit("/")
-  tab
+  open_window(width: width, height: height, is_touch: is_touch)
 }
 
 // The named field holds this, and neither it nor any other field for a number is cut off.

@@ -1,7 +1,7 @@
-import test_tabs { BrowserTab, css, open_blank_tab, open_tab, wait }
+import test_tabs { BrowserTab, css, open_tab, wait }
 import ../rules/design
 import ../rules/examples { Example }
-import ./driving { clips, enter, load, notices, score, tracks }
+import ./driving { clips, enter, load, notices, open_window, score, stored_design, tracks }
 
 with test_tabs
 
@@ -81,10 +81,7 @@ test "the whole run can be unlocked, and spaced evenly again" {
 
 // Opens the page on a touch screen, and taps the Houses trial at 11.8 s.
 fn touch_second_trial(width: Int) -> BrowserTab {
-  tab = open_blank_tab()
-  tab.add_touch_screen()
-  tab.resize(width, 1100)
-  tab.visit("/")
+  tab = open_window(width: width, height: 1100, is_touch: true)
   tab.tap("Houses at 11.8 s")
   tab
 }
@@ -184,8 +181,7 @@ test "however she leaves a trial's field by touch, its text is entered for that 
     tab.tap("Houses at 11.8 s")
     type_by_touch(tab, "Picture length in step 2", typed)
     leave(tab, exit)
-    saved = design.read(tab.stored(:local, "design") else "") else panic("it was saved")
-    retimed = saved.runs[..2].map(run => {
+    retimed = stored_design(tab).runs[..2].map(run => {
       run.trials.filter(it => it.steps.any(step => step.length == 30)).map(it => Int(it.id))
     })
 

@@ -2,7 +2,8 @@ import test_tabs { BrowserTab, becomes_true, css, open_tab, wait }
 import ../rules/design
 import ../rules/samples { largest_design }
 import ./driving {
-  add_runs, clips, enter, load, open_example, run_scores, run_showing, set_count, show_run, tracks,
+  add_runs, clips, enter, load, open_example, open_file, run_scores, run_showing, save_file,
+  set_count, show_run, tracks,
 }
 
 with test_tabs
@@ -141,11 +142,9 @@ test "the largest design takes no ninth run, and comes back from a reload and fr
   tab = open_tab("/")
   load(tab, largest_design())
   expect run_scores(tab).size == 8 and tab.is_disabled("Add a run")
-  tab.click("Save the design")
-  saved = tab.downloads()[0]
+  saved = save_file(tab)
   open_example(tab, "New experiment")
-  tab.add_file(saved.name, "application/json", saved.body)
-  tab.type(css("input[type=file]"), saved.name)
+  open_file(tab, saved.name, saved.body)
   expect becomes_true(10s, () => run_scores(tab).size == 8)
 
   tab.reload()

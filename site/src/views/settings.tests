@@ -1,7 +1,7 @@
 import test_tabs { css, open_blank_tab, open_tab, wait }
 import ./driving {
-  add_runs, answers, clips, discard, enter, notices, open_example, run_scores, score,
-  search_briefly,
+  add_runs, answers, clips, discard, enter, notices, open_example, open_file, run_scores, save_file,
+  score, search_briefly,
 }
 
 with test_tabs
@@ -157,13 +157,10 @@ test "the number to discard comes back from a reload and from a saved file" {
   tab.reload()
   tab.click("Scan")
   expect tab.value("Images to discard") == "2" and score(tab) == "18.1"
-  tab.click("Save the design")
-  saved = tab.downloads()[0]
+  saved = save_file(tab)
   open_example(tab, "Four kinds of picture")
   expect tab.value("Images to discard") == "0"
-  tab.add_file(saved.name, "application/json", saved.body)
-  tab.type(css("input[type=file]"), saved.name)
-  wait(1s)
+  open_file(tab, saved.name, saved.body)
   expect tab.value("Images to discard") == "2" and score(tab) == "18.1"
 }
 

@@ -1,11 +1,11 @@
 import json
-import test_tabs { BrowserTab, TestFile, css, open_blank_tab, open_tab, wait }
+import test_tabs { BrowserTab, TestFile, css, open_tab, wait }
 import ../rules/design { Design }
 import ../rules/examples { Example }
 import ../rules/samples { cued, run_of }
 import ./driving {
-  add_runs, clips, enter, load, notices, open_example, run_scores, score, search_briefly, show_run,
-  tracks,
+  add_runs, clips, enter, load, notices, open_example, open_file, run_scores, save_file, score,
+  search_briefly, show_run, tracks,
 }
 
 with test_tabs
@@ -27,20 +27,15 @@ test "opening an example can be undone and redone, and outlasts a reload" {
 
 test "a saved file opens again, and any other file is refused" {
   tab = open_tab("/")
-  tab.click("Save the design")
-  saved = tab.downloads()[0]
+  saved = save_file(tab)
   expect saved.name == "Faces and houses.json" and notices(tab).is_empty()
   open_example(tab, "Cues glued to pictures")
 
-  tab.add_file("notes.json", "application/json", `{"title": "Notes"}`.bytes)
-  tab.type(css("input[type=file]"), "notes.json")
-  wait(1s)
+  open_file(tab, "notes.json", `{"title": "Notes"}`.bytes)
   expect tab.is_visible("notes.json isn't a design that this page saved.")
     and tracks(tab) == glued_tracks
 
-  tab.add_file(saved.name, "application/json", saved.body)
-  tab.type(css("input[type=file]"), saved.name)
-  wait(1s)
+  open_file(tab, saved.name, saved.body)
   expect tracks(tab) == first_tracks
 }
 
@@ -80,9 +75,7 @@ const question = "Replace “Faces and houses”?"
 
 fn open_glued_cues_each_way(tab: BrowserTab) {
   if each(false, true) { return open_example(tab, "Cues glued to pictures") }
-  tab.add_file("glued.json", "application/json", json.encode(Example.glued_cues.design()).bytes)
-  tab.type(css("input[type=file]"), "glued.json")
-  wait(1s)
+  open_file(tab, "glued.json", json.encode(Example.glued_cues.design()).bytes)
 }
 
 test "work that's in no file is replaced only if she agrees" {
@@ -106,22 +99,15 @@ test "work that she has just saved as a file is replaced without a question" {
   expect tracks(tab) == glued_tracks and not tab.is_visible(question)
 }
 
-fn save(tab: BrowserTab) -> TestFile {
-  tab.click("Save the design")
-  tab.downloads().last() else panic("nothing was saved")
-}
-
 // Opens a file, and agrees to replace her work if the page asks.
-fn open_file(tab: BrowserTab, file: TestFile) {
-  tab.add_file(file.name, "application/json", file.body)
-  tab.type(css("input[type=file]"), file.name)
-  wait(1s)
+fn open_and_agree(tab: BrowserTab, file: TestFile) {
+  open_file(tab, file.name, file.body)
   if tab.is_visible("Replace") { tab.click("Replace") }
 }
 
 fn open_elsewhere(file: TestFile) -> BrowserTab {
   tab = open_tab("/", browser: "fresh")
-  open_file(tab, file)
+  open_and_agree(tab, file)
   tab
 }
 
@@ -136,7 +122,7 @@ test "saving while the suggestion is showing writes it, and neither takes nor di
   add_runs(tab, 1)
   search_briefly(tab)
   (promised, sheet) = (score(tab), exported_csv(tab))
-  file = save(tab)
+  file = save_file(tab)
   told = notices(tab)
   expect promised != "36.9" and score(tab) == promised and tab.is_visible("Use the suggestion")
   tab.click("Undo")
@@ -151,7 +137,7 @@ test "saving while her own arrangement is showing writes that, and the suggestio
   tab = open_tab("/")
   search_briefly(tab)
   tab.click("Mine")
-  file = save(tab)
+  file = save_file(tab)
   expect notices(tab) == ["Your own arrangement was saved."]
   expect tab.is_visible("Use the suggestion") and score(open_elsewhere(file)) == "18.4"
 }
@@ -160,7 +146,7 @@ test "saving during a search writes the best so far, and says that the search ma
   tab = open_tab("/")
   tab.click("Untangle")
   wait(25ms)
-  (so_far, file) = (score(tab), save(tab))
+  (so_far, file) = (score(tab), save_file(tab))
   expect notices(tab)
     == ["The suggestion was saved as it is now. The search is still going, and may change it."]
   tab.click("Stop")
@@ -206,9 +192,9 @@ test "a file opens as what was showing when it was saved, whatever she pressed b
     load(tab, Design { ..Example.faces_and_houses.design(), runs: [run, run] })
     search_briefly(tab)
     press_if_offered(tab, before)
-    (showing, file) = (arrangement(tab), save(tab))
+    (showing, file) = (arrangement(tab), save_file(tab))
     press_if_offered(tab, after)
-    open_file(tab, file)
+    open_and_agree(tab, file)
     expect arrangement(tab) == showing
   }
 }

@@ -1,5 +1,5 @@
-import test_tabs { BrowserTab, css, open_blank_tab, open_tab, wait }
-import ./driving { clips, score, search_briefly, tracks }
+import test_tabs { BrowserTab, css, open_tab, wait }
+import ./driving { clips, open_window, score, search_briefly, tracks }
 
 with test_tabs
 
@@ -80,9 +80,7 @@ test "a suggestion's trials can't be edited" {
 }
 
 test "a finger that rests on a trial lifts it, and an interrupted touch puts it back" {
-  tab = open_blank_tab()
-  tab.add_touch_screen()
-  tab.visit("/")
+  tab = open_window(is_touch: true)
   second = tab.bounding_box(css(".lanes")).width / 70.0
   tab.finger_down(css(".lanes"), 6.1 * second, 20.0)
   wait(1s)
@@ -93,9 +91,7 @@ test "a finger that rests on a trial lifts it, and an interrupted touch puts it 
 }
 
 test "a pinch on the tracks zooms in" {
-  tab = open_blank_tab()
-  tab.add_touch_screen()
-  tab.visit("/")
+  tab = open_window(is_touch: true)
   tab.finger_down(css(".lanes"), 200.0, 100.0)
   tab.finger_down(css(".lanes"), 300.0, 100.0, finger: 2)
   for x in [330.0, 400.0, 500.0] { tab.finger_move(css(".lanes"), x, 100.0, finger: 2) }

@@ -1,5 +1,4 @@
 import test_tabs { BrowserTab, becomes_true, css, open_tab, wait }
-import ../rules/design
 import ../rules/examples { Example }
 import ../rules/run { Run }
 import ../rules/samples { locked, run_of }
@@ -7,7 +6,7 @@ import ../rules/ticks { Ticks }
 import ../rules/trial { Step, Trial }
 import ./driving {
   add_runs, answers, clips, discard, load, open_example, run_scores, score, search_briefly,
-  set_count, show_run, tracks,
+  set_count, show_run, stored_design, tracks,
 }
 
 with test_tabs
@@ -56,9 +55,7 @@ fn untangled(tab: BrowserTab) -> Run {
   stored_run(tab)
 }
 
-fn stored_run(tab: BrowserTab) -> Run {
-  (design.read(tab.stored(:local, "design") else "") else panic("it was saved")).runs[0]
-}
+fn stored_run(tab: BrowserTab) -> Run { stored_design(tab).runs[0] }
 
 test "a Rest that's locked in the blank start is left alone there, and still gets the warning" {
   set_time_limit(120s)
@@ -227,7 +224,7 @@ test "a whole round parts four copies and doubles each, and is taken and undone 
   }
 
   tab.click("Use the suggestion")
-  taken = design.read(tab.stored(:local, "design") else "") else panic("it was saved")
+  taken = stored_design(tab)
   expect Set.of(taken.runs.map(run => run.trials.map(it => it.condition))).size == 4
   expect run_scores(tab) == promised
 
