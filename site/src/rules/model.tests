@@ -1,5 +1,6 @@
-// A slow, plain model of the score, written from README.md. It calls none of the code that it
+// A slow, plain model of the whole score, written from README.md. It calls none of the code that it
 // checks, and has its own copy of each number, so that a slip in either shows as a difference.
+// scoring.tests has a smaller model, of the fit alone.
 import math
 import ./design { Design }
 import ./scoring { Comparison, Verdict }

@@ -182,9 +182,11 @@ test "a run scores exactly as it did if discarded images are put before it" (
     == assess(run, scanner, design.comparisons)
 }
 
-// The plain model. What's known of a signal is just the part of its column that no other can
-// explain, and the square of that part's length is its score.
-fn unexplained_square(run: Run, scanner: Scanner, wanted: Signal) -> F64 {
+// A model of the fit alone, for one signal against the baseline. It takes the page's own responses
+// and drift, so it checks only the least squares. model.tests has the model of the whole score.
+// What's known of a signal is just the part of its column that no other can explain, and the square
+// of that part's length is its score.
+fn score_by_fit_model(run: Run, scanner: Scanner, wanted: Signal) -> F64 {
   images = scanner.kept_count(run.length)
   sampled = List.filled_by(4, i => {
     own = run.events().filter(event => signals.signal_of(event) == [a, a_cue, b, b_cue][i])
@@ -212,22 +214,22 @@ fn each_way(scanner: Scanner) -> Scanner {
   if each(false, true) { scanner } else { Scanner { ..scanner, discarded: 0 } }
 }
 
-test "a score is what the plain model gives, and a tangle is where that leaves little" (
+test "one signal's score is the fit model's, and a tangle is where that leaves little" (
   sketches: List<Sketch>,
   generated: Scanner,
 ) {
   scanner = each_way(generated)
   run = drawn(sketches, 200)
   wanted = each(a, a_cue, b)
-  model = unexplained_square(run, scanner, wanted)
+  expected = score_by_fit_model(run, scanner, wanted)
   match assess(run, scanner, [Comparison { these: [wanted] }]).verdicts[0] {
-    :scored(score) => expect score.is_near(model, 1e-6 * model)
+    :scored(score) => expect score.is_near(expected, 1e-6 * expected)
     :tangled(_, _) => {
       column = scanner.sample(run.events(), run.length).get(wanted) else panic("it was seen")
       mean = column.sum() / F64(column.size)
-      expect model < 0.1001 * column.sum(x => (x - mean) * (x - mean))
+      expect expected < 0.1001 * column.sum(x => (x - mean) * (x - mean))
     }
-    else => expect model < 1e-3
+    else => expect expected < 1e-3
   }
 }
 
@@ -235,9 +237,10 @@ test "a score isn't overstated when two other signals are nearly the same" {
   run = run_of(342, [cued(1, 0, 63, 49), cued(2, 1, 127, 0)])
   scanner = Scanner { interval: 42, has_drift: false }
   score = assess(run, scanner, [Comparison { these: [a_cue] }]).overall() else panic("it has one")
-  expect score.is_near(unexplained_square(run, scanner, a_cue), 1e-9)
+  expect score.is_near(score_by_fit_model(run, scanner, a_cue), 1e-9)
 }
 
+// From here on, "the model" is that of the whole score, in model.tests.
 fn modeled(design: Design) -> List<Answer> {
   design.comparisons.map(it => model.answer(design, model.showings(design), it))
 }
