@@ -1,8 +1,8 @@
 // The changes that the researcher makes to a run's trials and to its length. Each either
 // fails and changes nothing, or makes room by pushing unlocked trials aside.
-import ./design { Design, kinds }
+import ./design { Design, kinds, most_comparisons, most_runs }
 import ./moves { moves_whole_trials, unplaced }
-import ./run { Run, RunLength }
+import ./run { Run, RunLength, most_trials }
 import ./ticks
 import ./trial { ConditionId, Steps, Trial, TrialId }
 
@@ -23,13 +23,13 @@ pub fn Refusal.message(self) -> Text {
   match self {
     :no_room => "There's no room for that. Lengthen the scan, or unlock or remove some trials."
     :no_room_in_run(number) => "There's no room for that in run {number}. Lengthen that run, or unlock or remove some of its trials."
-    :too_many_trials => "A scan can have at most 400 trials."
-    :too_many_runs => "A design can have at most 8 runs."
+    :too_many_trials => "A scan can have at most {most_trials} trials."
+    :too_many_runs => "A design can have at most {most_runs} runs."
     :only_run => "A design needs at least one run."
     :locked => "That trial is locked. Unlock it first."
     :too_many_locked => "More trials than that are locked. Unlock some first."
     :name_taken => "Another condition already has that name."
-    :too_many_comparisons => "A design can have at most 8 comparisons."
+    :too_many_comparisons => "A design can have at most {most_comparisons} comparisons."
     :already_compared => "You already have that comparison."
     :gone => "That's no longer in the design."
   }
@@ -50,7 +50,7 @@ pub fn fitted(length: RunLength, take trials: List<Trial>) -> Run {
 
   claim if succeeds { keeps_locks(trials, result.trials) }
 
-  if trials.size > run.most_trials { fail Refusal.too_many_trials }
+  if trials.size > most_trials { fail Refusal.too_many_trials }
   var pushed = trials
   moves.make_fit(edit pushed, length)
   Run.of(length, pushed) else fail Refusal.no_room

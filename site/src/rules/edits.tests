@@ -57,6 +57,15 @@ test "a scan has a limit on its trials" {
   expect add_trial(edit design.runs[0], design, 0) fails Refusal.too_many_trials
 }
 
+test "a refusal for too many says how many there can be" {
+  expect [Refusal.too_many_trials, :too_many_runs, :too_many_comparisons].map(it => it.message())
+    == [
+      "A scan can have at most 400 trials.",
+      "A design can have at most 8 runs.",
+      "A design can have at most 8 comparisons.",
+    ]
+}
+
 test "a shorter scan pulls its last trials in, unless they're locked" {
   var design = design_of([])
   design.runs[0] = fitted(600, [picture(1, 0, 20), picture(2, 0, 400), picture(3, 0, 500)])

@@ -9,7 +9,9 @@ import ./trial { Trial, Wait }
 
 pub data Range { low: Wait, high: Wait } where low <= high
 
-pub type Streak = Int where 1 <= it <= 99, "must be from 1 to 99"
+pub const longest_streak = 99
+
+pub type Streak = Int where 1 <= it <= longest_streak, "must be from 1 to 99"
 
 pub data Limits {
   // The blank time between one trial and the next.

@@ -5,7 +5,7 @@ import ../rules/trial { ConditionId, Step, Trial, longest_step, longest_wait }
 import ../state/selection
 import ../state/studio
 import ../state/suggestion
-import ./seconds_field { SecondsField }
+import ./number_fields { SecondsField }
 
 pub view Inspector() {
   <div class="inspector" tabindex="-1">

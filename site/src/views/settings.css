@@ -4,6 +4,5 @@
 .setting { display: flex; flex-wrap: wrap; align-items: center; justify-content: space-between; gap: 0.25rem 0.5rem }
 .range { display: flex; align-items: center; gap: 0.4rem; color: var(--muted-foreground) }
 fieldset { margin: 0; padding: 0; border: 0 }
-.whole { width: 4.75rem }
 .title { width: 13rem }
 small { font-size: 0.78rem }

@@ -3,15 +3,15 @@ import widgets/tabs
 import widgets/toasts
 import ../rules/design { longest_name, tidy_name }
 import ../rules/edits
-import ../rules/limits { Limits, Range, Streak }
+import ../rules/limits { Limits, Range, longest_streak }
 import ../rules/run { shortest_run }
-import ../rules/signals { Discarded, longest_interval, most_discarded, shortest_interval }
+import ../rules/signals { longest_interval, most_discarded, shortest_interval }
 import ../rules/ticks
 import ../rules/trial { longest_wait }
 import ../rules/wording
 import ../state/shown
 import ../state/studio
-import ./seconds_field { SecondsField }
+import ./number_fields { SecondsField, WholeField }
 
 table Page | label: Str {
   limits   | "Search limits"
@@ -51,12 +51,6 @@ view LimitFields() {
     "This arrangement"
   }
 
-  fn set_streak(typed: Int) {
-    streak =
-      Streak.of(typed) else return toasts.show("That has to be from 1 to 99.", kind: :warning)
-    change_limits(it => it.most_in_a_row = streak)
-  }
-
   <div class="setting">
     "Between trials"
     <RangeFields what="gap" range={@limits.gaps} on.enter={change_limits(it => it.gaps = value)}/>
@@ -81,11 +75,12 @@ view LimitFields() {
   </div>
   <label class="setting">
     "Most of a kind in a row"
-    <input
-      class="whole"
-      inputmode="numeric"
-      value={Int(@limits.most_in_a_row)}
-      on.change={set_streak(value)}
+    <WholeField
+      number={@limits.most_in_a_row}
+      least={1}
+      most={longest_streak}
+      asks_for_whole={false}
+      on.enter={change_limits(it => it.most_in_a_row = value)}
     />
   </label>
   <label class="setting">
@@ -179,8 +174,11 @@ view ScanFields() {
   </label>
   <label class="setting">
     "Images to discard"
-    <DiscardField
-      count={@scanner.discarded}
+    <WholeField
+      number={@scanner.discarded}
+      least={0}
+      most={most_discarded}
+      asks_for_whole={true}
       on.enter={studio.attempt(it => it.scanner.discarded = value)}
     />
   </label>
@@ -193,25 +191,4 @@ view ScanFields() {
     "Allow for drift slower than {ticks.label(signals.drift_period)}"
   </label>
   <small class="muted">"{@images} in {ticks.clock(@length)}"</small>
-}
-
-view DiscardField(count: Discarded, on.enter: Discarded) {
-  // This is none while the field's text doesn't read as a whole number, as 1.5 doesn't.
-  var typed: Int? = Int(count)
-  var entries = 0
-
-  // Whether an entry was taken or refused, the field goes back to showing the design's number.
-  task show_count {
-    restart on count, @entries
-
-    @typed = Int(count)
-  }
-
-  fn enter() {
-    @entries += 1
-    if @typed is some(number) and Discarded.of(number) is some(entered) { return on.enter(entered) }
-    toasts.show("That has to be a whole number from 0 to {most_discarded}.", kind: :warning)
-  }
-
-  <input class="whole" inputmode="numeric" value={edit @typed} on.change={enter()}/>
 }

@@ -1,0 +1,1 @@
+.whole { width: 4.75rem }
