@@ -5,6 +5,7 @@ import widgets/dialog
 import ../rules/conditions
 import ../rules/scoring { Comparison }
 import ../rules/signals { Signal }
+import ../rules/typed_names
 import ../state/studio
 
 // `existing` is none for a new comparison.
@@ -87,12 +88,8 @@ view Side(
 ) {
   // The box keeps its own text, so it's drawn afresh to empty it.
   var times_emptied = 0
-  live matches = matching(studio.design.signals(), @typed)
-
-  // Enter picks the first option, so a whole name that's in use mustn't give its place to another.
-  live is_in_use =
-    @matches.first() is some(best) and is_named(best, @typed) and not unused.has(best)
-  live options = if @is_in_use { [] } else { @matches.filter(it => unused.has(it)).map(option_for) }
+  live offer = typed_names.offer(studio.design, @typed, unused)
+  live options = if @offer is :choices(choices) { choices.map(option_for) } else { [] }
 
   // The design's own order makes two comparisons equal if they have the same signals.
   fn choose(chosen: [Option]) {
@@ -115,7 +112,7 @@ view Side(
       id={id}
       autofocus={@times_emptied > 0}
       placeholder="Choose…"
-      no_options={if @is_in_use { "Already in this comparison" } else { none }}
+      no_options={if @offer is :already_chosen { "Already in this comparison" } else { none }}
       chosen={@signals.map(option_for)}
       options={@options}
       on.search={@typed = value}
@@ -123,20 +120,6 @@ view Side(
     />
   </div>
 }
-
-// Those whose names have the text in them, beginning with one that has it as its whole name. Two
-// names in an old file may differ only in case, and then the one that's typed exactly comes first.
-fn matching(signals: [Signal], typed: Str) -> List<Signal> {
-  signals
-    .filter(it => key_of(it).contains(unicode.name_key(typed)))
-    .sorted_by(
-      it => (not is_named(it, typed), studio.design.signal_name(it) != unicode.trim(typed))
-    )
-}
-
-fn is_named(signal: Signal, typed: Str) -> Bool { key_of(signal) == unicode.name_key(typed) }
-
-fn key_of(signal: Signal) -> Text { unicode.name_key(studio.design.signal_name(signal)) }
 
 fn option_for(signal: Signal) -> Option {
   Option {
