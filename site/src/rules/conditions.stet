@@ -28,7 +28,7 @@ pub fn save(edit design: Design, condition: Condition, position: Int, count: Siz
     next.conditions.push(condition)
   }
 
-  if not next.has_distinct_names() or next.has_namesake(condition) { fail Refusal.name_taken }
+  if not next.has_name_fit_to_save(condition) { fail Refusal.name_taken }
   before = design.condition(condition.id)?.steps else condition.steps
   for i, run in design.runs {
     wanted = if i == position { count } else { run.count_of(condition.id) }

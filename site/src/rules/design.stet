@@ -124,7 +124,7 @@ pub fn Design.comparison_name(self, comparison: Comparison) -> Text {
 pub fn Design.is_coherent(self) -> Bool {
   Set.of(@conditions.map(it => it.id)).size == @conditions.size
     and @runs.all(run => @can_show(run))
-    and @has_distinct_names()
+    and @has_names_fit_to_open()
     and @comparisons.size <= most_comparisons
     and @comparisons.all(it => @can_compare(it))
 }
@@ -145,17 +145,19 @@ pub fn Design.can_compare(self, comparison: Comparison) -> Bool {
     and named.all(it => known.has(it))
 }
 
-// Two things with the same name would be taken for one in an export.
-pub fn Design.has_distinct_names(self) -> Bool {
+// The rule for any design, however old. Two things with the same name, ASCII's case aside, would be
+// taken for one in an export.
+fn Design.has_names_fit_to_open(self) -> Bool {
   names = @conditions.flat_map(owner => owner.step_names())
   Set.of(names.map(name => name.lower_ascii())).size == names.size
 }
 
-// This knows case and accents beyond ASCII. A design that's already saved doesn't have to pass it.
-pub fn Design.has_namesake(self, condition: Condition) -> Bool {
+// The stricter rule for one of its conditions that's being saved, which also knows case and accents
+// beyond ASCII. A design that's already saved doesn't have to pass it.
+pub fn Design.has_name_fit_to_save(self, condition: Condition) -> Bool {
   keys = condition.step_names().map(name => unicode.name_key(name))
   others = @conditions.filter(it => it.id != condition.id).flat_map(it => it.step_names())
-  others.any(name => keys.has(unicode.name_key(name)))
+  @has_names_fit_to_open() and not others.any(name => keys.has(unicode.name_key(name)))
 }
 
 pub fn kinds(steps: Steps) -> List<Kind> { steps.map(step => step.kind) }
