@@ -1,7 +1,26 @@
-import test_tabs { css, open_tab, role }
-import ./views/driving { add_runs, clips, score, tracks }
+import test_tabs { becomes_true, css, open_tab, role }
+import ./views/driving { add_runs, clips, discard, last_download, score, tracks }
 
 with test_tabs
+
+test "README.md's example runs as shown" {
+  set_time_limit(120s)
+  tab = open_tab("/")
+  expect tracks(tab) == ["Faces 12", "Houses 12", "Rest 1"] and score(tab) == "18.4"
+  tab.click("Play")
+  discard(tab, 2)
+  expect tab.is_visible("103 of 105 images kept, in 3:30") and score(tab) == "18.1"
+  tab.click("Untangle")
+  expect becomes_true(60s, () => tab.is_visible("Use the suggestion"))
+  expect tab.has_text(css(".untangler"), "24,000 moves")
+  expect score(tab).to_float() is some(suggested) and 38.0 <= suggested <= 40.0
+
+  for button in ["Use the suggestion", "Export", "BIDS events.tsv"] { tab.click(button) }
+  expect tab.downloads().map(it => it.name) == ["Faces_and_houses_events.tsv"]
+  file = last_download(tab)
+  expect file.lines()[0] == "onset\tduration\ttrial_type\tcondition\ttrial"
+  expect file.lines().size == 1 + 49 and file.lines()[25] == "92.0\t10.0\tRest\tRest\t13"
+}
 
 test "a trial can be selected, moved, locked and deleted with the keys" {
   tab = open_tab("/")
