@@ -40,7 +40,7 @@ the Rest's row, since that trial is locked.
 ## Setting up your own design
 
 Start from any example, such as "New experiment". `?` opens the help, which lists the keys. Times
-are in tenths of a second.
+are in seconds, and go down to tenths.
 
 ### Conditions
 
