@@ -174,14 +174,14 @@ fn streaks_in(run: Run) -> List<Int> {
 }
 
 // A lock in blank time doesn't open it to other trials, so only the unlocked ones are compared.
-fn unlocked_starts_in(run: Run) -> List<Int> { unlocked_in(run).map(trial => Int(trial.start)) }
+fn unlocked_starts_in(run: Run) -> List<Int> {
+  run.trials.filter_map(trial => if trial.is_locked { none } else { Int(trial.start) })
+}
 
 // The time that's left in the scan after each unlocked trial.
 fn unlocked_endings_in(run: Run) -> List<Int> {
-  unlocked_in(run).map(trial => run.length - trial.end())
+  run.trials.filter_map(trial => if trial.is_locked { none } else { run.length - trial.end() })
 }
-
-fn unlocked_in(run: Run) -> List<Trial> { run.trials.filter(trial => not trial.is_locked) }
 
 // How far a run is outside all the limits.
 pub fn Limits.strain(self, run: Run, scanner: Scanner) -> Int {

@@ -136,8 +136,7 @@ pub fn Search.suggestion(self) -> Design {
     }) and goes_no_further(result.runs[i], own, @design.limits, @design.scanner)
   }
 
-  // This is the rule for the blank start and ending. `limits.blank_time_stays_blank` follows from
-  // it.
+  // The rule for the blank start and ending, from which `limits.blank_time_stays_blank` follows.
   claim every i, own in @design.runs {
     intrudes_no_further(result.runs[i], own, @design.limits, @design.scanner)
   }
@@ -201,8 +200,9 @@ fn Search.try_move(edit self) {
   @keep_if_best(at)
 }
 
-// Where the walk at `at` would be if it took this run, or none if it won't. It takes fewer faults
-// at any cost, and never takes more. Otherwise it bears a higher cost by chance, more so in heat.
+// Where the walk at `at` would be if it took this run, or none if it won't. Of the runs that the
+// limits allow, it takes any with fewer faults, and none with more. With the same faults, it takes
+// a higher cost only by chance, which the heat makes likelier.
 fn Search.accepted(edit self, at: Int, take run: Run, heat: F64) -> Place? {
   strain = @design.strain(run)
   faults = @faults(at, run, strain)
